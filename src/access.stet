@@ -1,0 +1,65 @@
+// Who is calling, and what they may change. The server belongs to one team, whose members can all
+// read everything. A statement takes each table from one of these functions, so it can only write
+// to a table with a caller whose job that is.
+
+import json { Json }
+import keys
+import sql { Row }
+import server/auth
+import server/http { Staff }
+import server/row_ids
+import server/tables
+
+// ## Callers
+
+// The library knows a role by its number, and only the last is staff.
+pub type Role = mechanic | pit_wall | chief
+pub Role is Json
+pub Role is Row
+
+pub type Chief = Staff<Text>
+
+// The first migration adds this account, which is a chief's.
+const admin_id: Str = "1"
+
+data TokenOwner is Row { id: Int, role: Role }
+
+// The admin's token is a setting. Every other is stored, as its hash.
+pub fn sign_in(request: http.SignInRequest, admin_token: keys.Key) -> auth.SignIn<Text> {
+  proof = auth.verify_key("ADMIN_TOKEN", request.bearer(), admin_token) catch e {
+    return auth.key_unavailable(e)
+  }
+
+  if proof is not none {
+    return auth.by_proof_lookup(proof, _ => :found(copy admin_id, Int(Role.chief)))
+  }
+
+  auth.by_hash(request.bearer(), hash => {
+    owner = Accounts.whole().find_by_token<TokenOwner>("token_hash", hash) else return :unknown
+    :found("{owner.id}", Int(owner.role))
+  })
+}
+
+// ## Tables
+
+pub type Accounts {}
+
+Accounts is tables.OfMember {
+  name = "account"
+  member_column = "id"
+}
+
+pub fn accounts_for(chief: Chief) -> sql.Writable<Accounts, sql.Everyone> {
+  Accounts.whole().for_staff(chief)
+}
+
+pub type Cars {}
+Cars is tables.Shared { name = "car" }
+
+pub Cars is row_ids.Table {
+  Key = Int
+  fn column() -> row_ids.Column { Cars.whole().ids_in("id") }
+}
+
+pub fn cars() -> sql.Rows<Cars> { Cars.rows().read_only() }
+pub fn cars_for(_: Chief) -> sql.Writable<Cars, sql.Everyone> { Cars.rows() }

@@ -1,0 +1,34 @@
+// What the scenes share: the real server beside an empty database, and the people who call it.
+import json
+import keys { FakeKeys }
+import server/db { Schema }
+import server/scenarios { TestClient, as_user }
+import server/test_db
+import ./database
+import ./main
+
+const admin_token: Str = "the admin's token for tests"
+
+// The test database accepts any client, so its password is empty.
+pub fn test_keys() -> FakeKeys {
+  FakeKeys.with_keys([("DATABASE_URL", "".bytes), ("ADMIN_TOKEN", admin_token.bytes)])
+}
+
+pub fn with_server(scene: fn()) { test_db.run(main.main, database.Migrations.steps, scene) }
+
+fn with_token(name: Str, token: Str) -> TestClient {
+  as_user(name).with_header("authorization", "Bearer {token}")
+}
+
+pub fn chief() -> TestClient { with_token("chief", admin_token) }
+
+pub fn hire(name: Str, role: Str) -> TestClient {
+  id = chief()
+    .post("/accounts", json.object().put("name", name).put("role", role).finish())
+    .int_at("id")
+  with_token(name, chief().post("/accounts/{id}/token", "").text_at("token"))
+}
+
+pub fn add_car(name: Str) {
+  expect chief().post("/cars", json.object().put("name", name).finish()).status() == 201
+}
