@@ -63,3 +63,14 @@ pub Cars is row_ids.Table {
 
 pub fn cars() -> sql.Rows<Cars> { Cars.rows().read_only() }
 pub fn cars_for(_: Chief) -> sql.Writable<Cars, sql.Everyone> { Cars.rows() }
+
+pub type Parts {}
+Parts is tables.Shared { name = "part" }
+
+pub Parts is row_ids.Table {
+  Key = Int
+  fn column() -> row_ids.Column { Parts.whole().ids_in("id") }
+}
+
+pub fn parts() -> sql.Rows<Parts> { Parts.rows().read_only() }
+pub fn parts_for(_: Chief) -> sql.Writable<Parts, sql.Everyone> { Parts.rows() }

@@ -24,5 +24,16 @@ pub Migrations is db.Schema {
         """,
     ),
     db.step("create_car", "create table car (id bigserial primary key, name text not null unique)"),
+    db.step(
+      "create_part",
+      """
+        create table part (
+          id bigserial primary key,
+          serial text not null unique,
+          kind text not null,
+          life_metres bigint not null check (life_metres >= 0));
+        create index part_by_kind on part (kind, serial)
+        """,
+    ),
   ]
 }

@@ -2,7 +2,7 @@
 
 const name_bytes = ascii_set_where(c => c is 'a'..='z' | 'A'..='Z' | '0'..='9' | '-' | '_' | '.')
 
-// A car's name or a part's serial number. It can go in a URL as it is.
+// A car's name, or a part's serial number or kind. It can go in a URL as it is.
 pub type Name = Text
   where is_name(it),
     "must be 1 to 64 letters, digits, dots, dashes or underscores, and not begin with a dot"

@@ -32,3 +32,8 @@ pub fn hire(name: Str, role: Str) -> TestClient {
 pub fn add_car(name: Str) {
   expect chief().post("/cars", json.object().put("name", name).finish()).status() == 201
 }
+
+pub fn add_part(serial: Str, kind: Str, life_metres: Int = 1_000_000) {
+  body = json.object().put("serial", serial).put("kind", kind).put("life_metres", life_metres)
+  expect chief().post("/parts", body.finish()).status() == 201
+}
