@@ -1,0 +1,108 @@
+// What was fitted to what, and when. This answers the question that everything else rests on: what
+// was a part inside, at any depth, at each moment?
+
+part proofs/history
+
+pub type CarId = distinct Int
+pub type PartId = distinct Int
+
+// What a part can be fitted to.
+pub type Holder = car(CarId) | part(PartId)
+
+// A stretch of time that includes `from` and leaves out `until`. So a part can leave one place and
+// enter another at the same moment.
+pub data Span { from: Moment, until: Moment } where from < until
+
+// The `until` of a fitting that hasn't been removed. It's later than any time that can be recorded.
+pub const end_of_time = Moment.from_seconds(500_000_000_000)
+pub const all_time = Span { from: Moment.from_seconds(-500_000_000_000), until: end_of_time }
+
+pub spec fn Span.covers(self, moment: Moment) -> Bool { @from <= moment < @until }
+
+pub fn Span.shared_with(self, other: Span) -> Span? {
+  (from, until) = (max(@from, other.from), min(@until, other.until))
+  if from < until { Span { from, until } } else { none }
+}
+
+// A time that a part spent inside a holder.
+pub data Stay { holder: Holder, span: Span }
+
+// Each part's fittings, which are its stays directly inside something.
+pub data History { fittings: Map<PartId, List<Stay>> = Map() }
+
+pub fn History.add(edit self, part: PartId, fitting: Stay) {
+  @fittings.get_or_insert(part, []).push(fitting)
+}
+
+pub fn History.fittings_of(self, part: PartId) -> [Stay] { @fittings.get(part) else [] }
+
+pub spec data Depth { levels: Int }
+
+// Whether a chain of at most `levels` fittings led from the part to the holder at that moment.
+pub spec fn History.leads_to(
+  self,
+  part: PartId,
+  holder: Holder,
+  moment: Moment,
+  levels: Int,
+) -> Bool {
+  decreases levels
+
+  if levels <= 0 { return false }
+  any fitting in @fittings_of(part) {
+    fitting.span.covers(moment)
+      and (fitting.holder == holder
+        or (fitting.holder is :part(outer) and @leads_to(outer, holder, moment, levels - 1)))
+  }
+}
+
+// Whether the part was inside the holder at that moment, at any depth.
+pub spec fn History.is_inside(self, part: PartId, holder: Holder, moment: Moment) -> Bool {
+  any depth: Depth { @leads_to(part, holder, moment, depth.levels) }
+}
+
+pub spec fn has_stay(stays: [Stay], holder: Holder, moment: Moment) -> Bool {
+  any stay in stays { stay.holder == holder and stay.span.covers(moment) }
+}
+
+// Returns the part's stays inside everything that enclosed it during `window`, at any depth. It
+// ends because no part is ever inside itself, which `would_loop` sees to.
+pub fn History.stays(self, part: PartId, window: Span) -> List<Stay> {
+  claim every holder: Holder, moment: Moment {
+    has_stay(result, holder, moment) == (window.covers(moment) and @is_inside(part, holder, moment))
+  }
+
+  prove every holder: Holder, moment: Moment {
+    @is_inside(part, holder, moment)
+      == any fitting in @fittings_of(part) { @reaches(fitting, holder, moment) }
+  } by {
+    one_level(self, part, holder, moment)
+  }
+
+  var stays = List<Stay>()
+  for done, fitting in @fittings_of(part) {
+    invariant every holder: Holder, moment: Moment {
+      has_stay(stays, holder, moment)
+        == (window.covers(moment)
+          and any earlier in @fittings_of(part)[..done] { @reaches(earlier, holder, moment) })
+    }
+
+    span = fitting.span.shared_with(window) else continue
+    stays.push(Stay { holder: fitting.holder, span })
+    if fitting.holder is :part(outer) { stays.append(@stays(outer, span)) }
+  }
+
+  stays
+}
+
+// Whether this fitting would put the part inside itself, at any moment of its span.
+pub fn History.would_loop(self, part: PartId, fitting: Stay) -> Bool {
+  claim result == any moment: Moment {
+    fitting.span.covers(moment)
+      and fitting.holder is :part(outer)
+      and (outer == part or @is_inside(outer, :part(part), moment))
+  }
+
+  :part(outer) = fitting.holder else return false
+  outer == part or @stays(outer, fitting.span).any(stay => stay.holder == :part(part))
+}
