@@ -2,13 +2,15 @@
 // read everything. A statement takes each table from one of these functions, so it can only write
 // to a table with a caller whose job that is.
 
+import error
 import json { Json }
 import keys
 import sql { Row }
 import server/auth
-import server/http { Staff }
+import server/http { SignedIn, Staff }
 import server/row_ids
 import server/tables
+import server/verbs
 
 // ## Callers
 
@@ -18,6 +20,22 @@ pub Role is Json
 pub Role is Row
 
 pub type Chief = Staff<Text>
+
+// A mechanic, or a chief standing in for one.
+pub check Mechanic {}
+
+pub Mechanic is verbs.Caller<Text> {
+  checks = ["not pit_wall"]
+
+  fn admit(take by: SignedIn<Text>, _given: (), edit _tx: verbs.NoDatabase) -> Mechanic {
+    require_job(by, :mechanic)
+    Mechanic {}
+  }
+}
+
+fn require_job(caller: SignedIn<Text>, job: Role) {
+  if caller.role != Int(job) and caller.role != Int(Role.chief) { fail error.forbidden() }
+}
 
 // The first migration adds this account, which is a chief's.
 const admin_id: Str = "1"
@@ -74,3 +92,9 @@ pub Parts is row_ids.Table {
 
 pub fn parts() -> sql.Rows<Parts> { Parts.rows().read_only() }
 pub fn parts_for(_: Chief) -> sql.Writable<Parts, sql.Everyone> { Parts.rows() }
+
+pub type Fittings {}
+Fittings is tables.Shared { name = "fitting" }
+
+pub fn fittings() -> sql.Rows<Fittings> { Fittings.rows().read_only() }
+pub fn fittings_for(_: Mechanic) -> sql.Writable<Fittings, sql.Everyone> { Fittings.rows() }

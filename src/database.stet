@@ -35,5 +35,24 @@ pub Migrations is db.Schema {
         create index part_by_kind on part (kind, serial)
         """,
     ),
+    // A range of one id stands for `part_id with =`, which would need an extension.
+    db.step(
+      "create_fitting",
+      """
+        create table fitting (
+          id bigserial primary key,
+          part_id bigint not null references part,
+          car_id bigint references car,
+          outer_id bigint references part,
+          fitted_at timestamptz not null,
+          removed_at timestamptz,
+          constraint has_one_holder check ((car_id is null) <> (outer_id is null)),
+          constraint removed_after_fitted check (removed_at > fitted_at),
+          constraint one_place_at_a_time exclude using gist (
+            int8range(part_id, part_id, '[]') with &&,
+            tstzrange(fitted_at, removed_at) with &&));
+        create unique index fitting_by_part on fitting (part_id, fitted_at)
+        """,
+    ),
   ]
 }

@@ -3,8 +3,12 @@
 
 part proofs/history
 
+import sql { Row }
+
 pub type CarId = distinct Int
 pub type PartId = distinct Int
+pub CarId is Row
+pub PartId is Row
 
 // What a part can be fitted to.
 pub type Holder = car(CarId) | part(PartId)

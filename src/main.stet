@@ -12,12 +12,14 @@ import ./access { Role }
 import ./accounts
 import ./cars
 import ./database
+import ./fittings
 import ./parts
 
 fn add_routes(edit router: http.Router<Text>) {
   accounts.add_routes(edit router)
   cars.add_routes(edit router)
   parts.add_routes(edit router)
+  fittings.add_routes(edit router)
   router.health("/healthz", () => true)
 }
 

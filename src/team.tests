@@ -2,7 +2,7 @@
 import json
 import keys { FakeKeys }
 import server/db { Schema }
-import server/scenarios { TestClient, as_user }
+import server/scenarios { Reply, TestClient, as_user }
 import server/test_db
 import ./database
 import ./main
@@ -36,4 +36,19 @@ pub fn add_car(name: Str) {
 pub fn add_part(serial: Str, kind: Str, life_metres: Int = 1_000_000) {
   body = json.object().put("serial", serial).put("kind", kind).put("life_metres", life_metres)
   expect chief().post("/parts", body.finish()).status() == 201
+}
+
+// A time on 2027-02-28, the day before the scene begins, so that it's in the past.
+pub fn minute(count: Int) -> Moment { Moment.from_seconds(1_803_772_800) + 1m * count }
+
+// In these tests, the cars are red and blue, and any other name is a part's.
+pub fn fit(part: Str, into: Str, from: Int = 0, until: Int? = none) -> Reply {
+  target = json.object().put(if into is "red" | "blue" { "car" } else { "part" }, into)
+  var body = json.object().put("part", part).object("into", target).put("fitted_at", minute(from))
+  if until is some(end) { body = body.put("removed_at", minute(end)) }
+  chief().post("/fittings", body.finish())
+}
+
+pub fn remove(part: Str, at: Int) -> Reply {
+  chief().post("/removals", json.object().put("part", part).put("removed_at", minute(at)).finish())
 }

@@ -1,0 +1,132 @@
+// Mechanics record what they fit and remove. They may do it late, and in any order.
+import error
+import json { Json }
+import sql { Row }
+import server/db { Page, Tx }
+import server/http { Created, SignedIn }
+import server/owned
+import server/row
+import server/verbs { Verbs }
+import ./access { Mechanic }
+import ./history { CarId, Holder, PartId, Span, Stay, end_of_time }
+import ./names { Name }
+import ./records
+import ./times
+
+pub fn add_routes(edit router: http.Router<Text>) {
+  router.change("POST /fittings", add_fitting)
+  router.change("POST /removals", add_removal)
+  router.change("DELETE /fittings/:id", erase_fitting)
+  router.query("GET /parts/:serial/fittings", list_fittings)
+}
+
+type Target = car(Name) | part(Name)
+
+// `removed_at` is for a fitting that was already over when it was written down.
+data NewFitting is Json {
+  part: Name,
+  into: Target,
+  fitted_at: Moment? = none,
+  removed_at: Moment? = none,
+}
+
+data Recorded is Json, Row { id: Int }
+
+fn add_fitting(mechanic: Mechanic, edit tx: Tx, new: NewFitting) -> Created<Recorded> {
+  span = new.span(Clock.now())
+  part = records.part_id(edit tx, new.part)
+  holder: Holder = match new.into {
+    :car(name) => :car(records.car_id(edit tx, name))
+    :part(serial) => :part(records.part_id(edit tx, serial))
+  }
+
+  check_is_free(edit tx, part, span)
+  if holder is :part(outer)
+      and records.history_of(edit tx, [outer]).would_loop(part, Stay { holder, span }) {
+    fail error.conflict("That would put the part inside itself.", code: "inside_itself")
+  }
+
+  car_id: CarId? = if holder is :car(id) { id } else { none }
+  outer_id: PartId? = if holder is :part(id) { id } else { none }
+  Created(row.required(tx.execute_one<Recorded>("""
+    insert into {access.fittings_for(mechanic)} (part_id, car_id, outer_id, fitted_at, removed_at)
+    values ({part}, {car_id}, {outer_id}, {span.from}, {new.removed_at}) returning id
+    """)))
+}
+
+fn NewFitting.span(self, now: Moment) -> Span {
+  fitted_at = @fitted_at else now
+  times.check_has_passed("fitted_at", fitted_at, now)
+  if @removed_at is some(removed_at) { times.check_has_passed("removed_at", removed_at, now) }
+  times.span(fitted_at, @removed_at else end_of_time, "removed_at")
+}
+
+// The constraint one_place_at_a_time would refuse the row too, but this says what's in the way.
+fn check_is_free(edit tx: Tx, part: PartId, span: Span) {
+  clash = tx.one<Int>("""
+    select id from {access.fittings()}
+    where part_id = {part} and fitted_at < {span.until}
+      and (removed_at is null or removed_at > {span.from})
+    order by fitted_at limit 1
+    """)
+
+  if clash is some(id) {
+    fail error.conflict(
+      "The part is in another place then, by fitting {id}.",
+      code: "already_fitted",
+    )
+  }
+}
+
+data Removal is Json { part: Name, removed_at: Moment? = none }
+data OpenFitting is Row { id: Int, fitted_at: Moment }
+
+// Whatever is inside the part stays inside it. The reply names the fitting that has ended.
+fn add_removal(mechanic: Mechanic, edit tx: Tx, removal: Removal) -> Recorded {
+  now = Clock.now()
+  removed_at = removal.removed_at else now
+  times.check_has_passed("removed_at", removed_at, now)
+
+  fittings = access.fittings_for(mechanic)
+  part = records.part_id(edit tx, removal.part)
+  open = tx.one<OpenFitting>(
+    "select * from {fittings} where part_id = {part} and removed_at is null"
+  ) else fail error.conflict("The part isn't fitted to anything.", code: "not_fitted")
+
+  if removed_at <= open.fitted_at {
+    fail error.conflict("The part wasn't fitted until {open.fitted_at}.", code: "not_fitted")
+  }
+
+  tx.must_change("update {fittings} set removed_at = {removed_at} where id = {open.id}")
+  Recorded { id: open.id }
+}
+
+// For a fitting that was recorded by mistake. It's then as if it had never happened.
+fn erase_fitting(mechanic: Mechanic, edit tx: Tx, id: Int) {
+  tx.must_change("delete from {access.fittings_for(mechanic)} where id = {id}")
+}
+
+data Fitting is Json, Row {
+  id: Int,
+  into_car: Text?,
+  into_part: Text?,
+  fitted_at: Moment,
+  removed_at: Moment?,
+}
+
+fn list_fittings(
+  _: SignedIn<Text>,
+  edit tx: Tx,
+  serial: Name,
+  paging: owned.Wanted<500>,
+) -> Page<Fitting> {
+  part = records.part_id(edit tx, serial)
+  rows: sql.Rows<Fitting> = """
+    select f.id, c.name as into_car, p.serial as into_part, f.fitted_at, f.removed_at
+    from {access.fittings()} f
+    left join {access.cars()} c on c.id = f.car_id
+    left join {access.parts()} p on p.id = f.outer_id
+    where f.part_id = {part}
+    """
+  tx.page<Fitting>(rows, "fitted_at", paging.page())
+}

@@ -1,0 +1,100 @@
+import keys
+import tasks
+import server/scenarios { wait }
+import server/test_db
+import ./team { chief, fit }
+
+with scenarios
+with keys.Keys, KeyChecks = team.test_keys()
+
+fn with_parts(scene: fn()) {
+  team.with_server(() => {
+    for car in ["red", "blue"] { team.add_car(car) }
+    for serial in ["A", "B", "C"] { team.add_part(serial, "hub") }
+    scene()
+  })
+}
+
+test "a part has to be removed before it's fitted elsewhere" {
+  with_parts(() => {
+    expect fit("A", "red", 10).status() == 201
+    expect fit("A", "blue", 20).text_at("code") == "already_fitted"
+    expect team.remove("A", 10).text_at("code") == "not_fitted"
+    expect team.remove("A", 20).status() == 200
+    expect team.remove("A", 30).text_at("code") == "not_fitted"
+    expect fit("A", "B", 19).text_at("code") == "already_fitted"
+    expect fit("A", "B", 20).status() == 201
+
+    listed = chief().get("/parts/A/fittings")
+    expect listed.text_at("items.0.into_car") == "red"
+      and listed.text_at("items.1.into_part") == "B"
+    expect listed.text_at("items.0.removed_at") == "2027-02-28T00:20:00.000Z"
+  })
+}
+
+test "a forgotten fitting goes in a gap, and a wrong one can be erased" {
+  with_parts(() => {
+    id = fit("A", "red", 20).int_at("id")
+    expect fit("A", "blue", 10).status() == 409 and fit("A", "blue", 10, 21).status() == 409
+    expect fit("A", "blue", 10, 20).status() == 201
+    expect chief().delete("/fittings/{id}").status() == 204
+    expect chief().delete("/fittings/{id}").status() == 404
+    expect fit("A", "B", 20).status() == 201
+  })
+}
+
+test "a part is never inside itself, even in the past" {
+  with_parts(() => {
+    expect fit("A", "A").text_at("code") == "inside_itself"
+    expect fit("A", "B", 10, 30).status() == 201 and fit("B", "C", 20, 40).status() == 201
+    expect fit("C", "A", 0).text_at("code") == "inside_itself"
+    expect fit("C", "A", 30).status() == 201
+  })
+}
+
+test "a time that's left out is now, and a wrong time or name is refused" {
+  with_parts(() => {
+    expect fit("A", "red", 5, 5).text_at("field") == "removed_at"
+    expect fit("A", "red", 9999).text_at("code") == "future"
+    expect fit("A", "red", 0, 9999).text_at("code") == "future"
+    expect fit("Z", "red").status() == 404 and fit("A", "Z").status() == 404
+
+    expect chief().post("/fittings", `{"part":"A","into":{"car":"red"}}`).status() == 201
+    wait(1m)
+    expect team.remove("A", 9999).text_at("code") == "future"
+    expect chief().post("/removals", `{"part":"A"}`).status() == 200
+    expect chief()
+      .get("/parts/A/fittings")
+      .text_at("items.0.removed_at")
+      .starts_with("2027-03-01T09:01")
+
+    ancient = `{"part":"B","into":{"car":"red"},"fitted_at":"0000-01-01T00:00:00+23:00"}`
+    expect chief().post("/fittings", ancient).status() == 400
+  })
+}
+
+test "of two mechanics who fit one part at once, only one does" {
+  with_parts(() => {
+    statuses = tasks.map_index(2, i => fit("A", ["red", "blue"][i], i).status())
+    expect statuses.sorted() == [201, 409]
+  })
+}
+
+test "three fittings at once can't close a loop" {
+  with_parts(() => {
+    ring = ["A", "B", "C"]
+    statuses = tasks.map_index(3, i => fit(ring[i], ring[(i + 1) % 3]).status())
+    expect statuses.sorted() == [201, 201, 409]
+  })
+}
+
+test "the database itself refuses a second place" {
+  with_parts(() => {
+    expect fit("A", "red", 10).status() == 201
+    with db.Pool = db.new_pool(), db.Db = test_db.of_scene() {
+      expect db.transaction(tx => {
+        tx.execute("insert into fitting (part_id, car_id, fitted_at) values (1, 2, now())")
+      }) fails error.Error { status: 409, .. }
+    }
+  })
+}
