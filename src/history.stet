@@ -18,8 +18,9 @@ pub type Holder = car(CarId) | part(PartId)
 pub data Span { from: Moment, until: Moment } where from < until
 
 // The `until` of a fitting that hasn't been removed. It's later than any time that can be recorded.
-pub const end_of_time = Moment.from_seconds(500_000_000_000)
-pub const all_time = Span { from: Moment.from_seconds(-500_000_000_000), until: end_of_time }
+pub const end_of_time = Moment.checked_from_micros(1 << 59) else panic("the last Moment")
+const start_of_time = Moment.checked_from_micros(-(1 << 59)) else panic("the first Moment")
+pub const all_time = Span { from: start_of_time, until: end_of_time }
 
 pub spec fn Span.covers(self, moment: Moment) -> Bool { @from <= moment < @until }
 

@@ -1,0 +1,167 @@
+// The runs that the cars have made, and the wear that they put on a part.
+
+part proofs/logbook
+
+import json { Json }
+import ./history { CarId, History, PartId, Span, Stay, all_time, has_stay }
+
+// What has been done to a car or a part.
+pub data Wear { metres: Int = 0, laps: Int = 0, curb_strikes: Int = 0 }
+pub Wear is Json
+
+pub type Measure = metres | laps | curb_strikes
+
+pub spec fn Wear.amount(self, measure: Measure) -> Int {
+  match measure {
+    :metres => @metres
+    :laps => @laps
+    :curb_strikes => @curb_strikes
+  }
+}
+
+fn Wear.plus(self, other: Wear) -> Wear {
+  Wear {
+    metres: @metres + other.metres,
+    laps: @laps + other.laps,
+    curb_strikes: @curb_strikes + other.curb_strikes,
+  }
+}
+
+fn Wear.minus(self, other: Wear) -> Wear {
+  Wear {
+    metres: @metres - other.metres,
+    laps: @laps - other.laps,
+    curb_strikes: @curb_strikes - other.curb_strikes,
+  }
+}
+
+pub data Run { car: CarId, span: Span, wear: Wear }
+
+// A time that a part spent on a car.
+data Stint { car: CarId, span: Span }
+
+// Whether the first comes wholly before the second, in order of car and then of time.
+fn precedes(car: CarId, span: Span, later_car: CarId, later: Span) -> Bool {
+  car < later_car or (car == later_car and span.until <= later.from)
+}
+
+pub spec fn total(runs: [Run], measure: Measure) -> Int {
+  runs.sum(run => run.wear.amount(measure))
+}
+
+// A part may have made many thousands of runs in a few stints. So `totals` keeps the sum of all the
+// runs before each position, and a stint takes two searches and a subtraction.
+pub type Logbook { pub readonly runs: List<Run> = [], totals: List<Wear> = [Wear {}] }
+  claim every i in 0..@runs.size, j in i + 1..@runs.size {
+    precedes(@runs[i].car, @runs[i].span, @runs[j].car, @runs[j].span)
+  }
+  claim @totals.size == @runs.size + 1
+  claim every i in 0..=@runs.size, measure: Measure {
+    @totals[i].amount(measure) == total(@runs[..i], measure)
+  }
+
+// The runs have to come in order of car and then of time, and those of one car mustn't overlap.
+pub fn Logbook.add(edit self, run: Run) {
+  require if @runs.last() is some(last) { precedes(last.car, last.span, run.car, run.span) }
+  claim @runs == old @runs + [run]
+
+  @totals.push(@totals[@runs.size].plus(run.wear))
+  @runs.push(run)
+}
+
+// Whether the part was on the run's car, at any depth, at any moment of the run.
+pub spec fn was_aboard(history: History, part: PartId, run: Run) -> Bool {
+  any moment: Moment {
+    run.span.covers(moment) and history.is_inside(part, :car(run.car), moment)
+  }
+}
+
+// A run counts once and in full, even if the part came or went in the middle of it.
+pub fn Logbook.wear_of(self, history: History, part: PartId) -> Wear {
+  claim every measure: Measure {
+    result.amount(measure)
+      == @runs.sum(run => if was_aboard(history, part, run) { run.wear.amount(measure) } else { 0 })
+  }
+
+  stints = stints_of(history, part)
+  prove every measure: Measure {
+    credit(@runs, stints, measure)
+      == @runs.sum(run => if was_aboard(history, part, run) { run.wear.amount(measure) } else { 0 })
+  } by {
+    sum_same(
+      @runs,
+      run => if meets_any(run, stints) { run.wear.amount(measure) } else { 0 },
+      run => if was_aboard(history, part, run) { run.wear.amount(measure) } else { 0 },
+    )
+  }
+
+  @wear_during(stints)
+}
+
+fn stints_of(history: History, part: PartId) -> List<Stint> {
+  claim are_in_order(result)
+  claim every run: Run { meets_any(run, result) == was_aboard(history, part, run) }
+
+  stays = history.stays(part, all_time)
+  prove every run: Run { meets_a_stay(run, stays) == was_aboard(history, part, run) } by {
+    aboard_in_a_stay(history, part, stays, run)
+  }
+
+  stints_among(stays)
+}
+
+fn stints_among(stays: [Stay]) -> List<Stint> {
+  claim are_in_order(result)
+  claim every run: Run { meets_any(run, result) == meets_a_stay(run, stays) }
+
+  var stints = List<Stint>()
+  for done, stay in stays {
+    invariant every run: Run { meets_any(run, stints) == meets_a_stay(run, stays[..done]) }
+
+    if stay.holder is :car(car) { stints.push(Stint { car, span: stay.span }) }
+  }
+
+  stints.sort_by(stint => (stint.car, stint.span.from))
+  stints
+}
+
+fn Logbook.wear_during(self, stints: [Stint]) -> Wear {
+  proved require are_in_order(stints)
+  claim every measure: Measure { result.amount(measure) == credit(@runs, stints, measure) }
+
+  // Two stints may meet the same run, so each starts after the runs that are already counted.
+  var wear = Wear {}, counted = 0
+  for done, stint in stints {
+    invariant 0 <= counted <= @runs.size
+    invariant every measure: Measure {
+      wear.amount(measure) == credit(@runs, stints[..done], measure)
+    }
+
+    invariant every i in counted..@runs.size { not meets_any(@runs[i], stints[..done]) }
+    invariant every i in 0..counted, next in done..stints.size {
+      if meets(@runs[i], stints[next]) { meets_any(@runs[i], stints[..done]) }
+    }
+
+    first =
+      max(counted, @runs.partition_point(run => precedes(run.car, run.span, stint.car, stint.span)))
+    end = @runs.partition_point(run => not precedes(stint.car, stint.span, run.car, run.span))
+    prove every measure: Measure {
+      credit(@runs, stints[..done + 1], measure)
+        == credit(@runs, stints[..done], measure)
+          + if first < end {
+            total(@runs[..end], measure) - total(@runs[..first], measure)
+          } else {
+            0
+          }
+    } by {
+      one_more_stint(@runs, stints[..done], stints[..done + 1], first, end, measure)
+    }
+
+    if first < end {
+      wear = wear.plus(@totals[end].minus(@totals[first]))
+      counted = end
+    }
+  }
+
+  wear
+}
