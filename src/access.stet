@@ -33,6 +33,18 @@ pub Mechanic is verbs.Caller<Text> {
   }
 }
 
+// Someone on the pit wall, or a chief.
+pub check PitWall {}
+
+pub PitWall is verbs.Caller<Text> {
+  checks = ["not mechanic"]
+
+  fn admit(take by: SignedIn<Text>, _given: (), edit _tx: verbs.NoDatabase) -> PitWall {
+    require_job(by, :pit_wall)
+    PitWall {}
+  }
+}
+
 fn require_job(caller: SignedIn<Text>, job: Role) {
   if caller.role != Int(job) and caller.role != Int(Role.chief) { fail error.forbidden() }
 }
@@ -98,3 +110,9 @@ Fittings is tables.Shared { name = "fitting" }
 
 pub fn fittings() -> sql.Rows<Fittings> { Fittings.rows().read_only() }
 pub fn fittings_for(_: Mechanic) -> sql.Writable<Fittings, sql.Everyone> { Fittings.rows() }
+
+pub type Runs {}
+Runs is tables.Shared { name = "run" }
+
+pub fn runs() -> sql.Rows<Runs> { Runs.rows().read_only() }
+pub fn runs_for(_: PitWall) -> sql.Writable<Runs, sql.Everyone> { Runs.rows() }

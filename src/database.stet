@@ -54,5 +54,23 @@ pub Migrations is db.Schema {
         create unique index fitting_by_part on fitting (part_id, fitted_at)
         """,
     ),
+    db.step(
+      "create_run",
+      """
+        create table run (
+          id bigserial primary key,
+          car_id bigint not null references car,
+          started_at timestamptz not null,
+          ended_at timestamptz not null,
+          laps bigint not null check (laps > 0),
+          lap_metres bigint not null check (lap_metres > 0),
+          curb_strikes bigint not null check (curb_strikes >= 0),
+          constraint ended_after_started check (ended_at > started_at),
+          constraint one_run_at_a_time exclude using gist (
+            int8range(car_id, car_id, '[]') with &&,
+            tstzrange(started_at, ended_at) with &&));
+        create unique index run_by_car on run (car_id, started_at)
+        """,
+    ),
   ]
 }

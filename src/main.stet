@@ -14,12 +14,14 @@ import ./cars
 import ./database
 import ./fittings
 import ./parts
+import ./runs
 
 fn add_routes(edit router: http.Router<Text>) {
   accounts.add_routes(edit router)
   cars.add_routes(edit router)
   parts.add_routes(edit router)
   fittings.add_routes(edit router)
+  runs.add_routes(edit router)
   router.health("/healthz", () => true)
 }
 

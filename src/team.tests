@@ -52,3 +52,30 @@ pub fn fit(part: Str, into: Str, from: Int = 0, until: Int? = none) -> Reply {
 pub fn remove(part: Str, at: Int) -> Reply {
   chief().post("/removals", json.object().put("part", part).put("removed_at", minute(at)).finish())
 }
+
+pub fn run_body(
+  from: Int,
+  until: Int,
+  lap_metres: Int,
+  laps: Int = 1,
+  curb_strikes: Int = 0,
+) -> Text {
+  json.object()
+    .put("started_at", minute(from))
+    .put("ended_at", minute(until))
+    .put("laps", laps)
+    .put("lap_metres", lap_metres)
+    .put("curb_strikes", curb_strikes)
+    .finish()
+}
+
+pub fn drive(
+  car: Str,
+  from: Int,
+  until: Int,
+  lap_metres: Int,
+  laps: Int = 1,
+  curb_strikes: Int = 0,
+) -> Reply {
+  chief().post("/cars/{car}/runs", run_body(from, until, lap_metres, laps, curb_strikes))
+}
