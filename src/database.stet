@@ -72,5 +72,12 @@ pub Migrations is db.Schema {
         create unique index run_by_car on run (car_id, started_at)
         """,
     ),
+    db.step(
+      "index_present_fittings",
+      """
+        create index now_on_car on fitting (car_id) where removed_at is null;
+        create index now_in_part on fitting (outer_id) where removed_at is null
+        """,
+    ),
   ]
 }

@@ -41,6 +41,18 @@ pub fn History.add(edit self, part: PartId, fitting: Stay) {
 
 pub fn History.fittings_of(self, part: PartId) -> [Stay] { @fittings.get(part) else [] }
 
+// Returns each car that any of the fittings is to.
+pub fn History.cars(self) -> List<CarId> {
+  var cars = Set<CarId>()
+  for _, fittings in @fittings {
+    for fitting in fittings {
+      if fitting.holder is :car(car) { cars.add(car) }
+    }
+  }
+
+  cars.keys()
+}
+
 pub spec data Depth { levels: Int }
 
 // Whether a chain of at most `levels` fittings led from the part to the holder at that moment.
@@ -70,8 +82,8 @@ pub spec fn has_stay(stays: [Stay], holder: Holder, moment: Moment) -> Bool {
   any stay in stays { stay.holder == holder and stay.span.covers(moment) }
 }
 
-// Returns the part's stays inside everything that enclosed it during `window`, at any depth. It
-// ends because no part is ever inside itself, which `would_loop` sees to.
+// Returns the part's stays inside everything that enclosed it during `window`, at any depth.
+// allow(may-not-terminate): no part is ever inside itself, since `would_loop` refuses that.
 pub fn History.stays(self, part: PartId, window: Span) -> List<Stay> {
   claim every holder: Holder, moment: Moment {
     has_stay(result, holder, moment) == (window.covers(moment) and @is_inside(part, holder, moment))

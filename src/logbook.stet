@@ -2,12 +2,10 @@
 
 part proofs/logbook
 
-import json { Json }
 import ./history { CarId, History, PartId, Span, Stay, all_time, has_stay }
 
 // What has been done to a car or a part.
 pub data Wear { metres: Int = 0, laps: Int = 0, curb_strikes: Int = 0 }
-pub Wear is Json
 
 pub type Measure = metres | laps | curb_strikes
 
@@ -59,6 +57,12 @@ pub type Logbook { pub readonly runs: List<Run> = [], totals: List<Wear> = [Wear
   claim every i in 0..=@runs.size, measure: Measure {
     @totals[i].amount(measure) == total(@runs[..i], measure)
   }
+
+pub fn Logbook.new() -> Logbook {
+  claim result.runs.is_empty()
+
+  Logbook {}
+}
 
 // The runs have to come in order of car and then of time, and those of one car mustn't overlap.
 pub fn Logbook.add(edit self, run: Run) {

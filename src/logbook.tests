@@ -11,7 +11,7 @@ fn span(from: Int, until: Int) -> Span {
 
 // Each run's distance is a digit of its own, so a sum shows which runs are in it.
 fn four_runs() -> Logbook {
-  var logbook = Logbook {}
+  var logbook = Logbook()
   for (car, from, metres) in [(red, 0, 1), (red, 10, 10), (red, 20, 100), (blue, 20, 1000)] {
     logbook.add(Run {
       car,

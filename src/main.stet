@@ -14,6 +14,7 @@ import ./cars
 import ./database
 import ./fittings
 import ./parts
+import ./reports
 import ./runs
 
 fn add_routes(edit router: http.Router<Text>) {
@@ -22,6 +23,7 @@ fn add_routes(edit router: http.Router<Text>) {
   parts.add_routes(edit router)
   fittings.add_routes(edit router)
   runs.add_routes(edit router)
+  reports.add_routes(edit router)
   router.health("/healthz", () => true)
 }
 

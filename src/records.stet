@@ -3,7 +3,9 @@ import error
 import sql { Row }
 import server/db { Tx }
 import ./access
+import ./assembly { Entry, Place, Workshop }
 import ./history { CarId, History, Holder, PartId, Span, Stay, end_of_time }
+import ./logbook { Logbook, Run, Wear }
 
 pub fn car_id(edit tx: Tx, name: Str) -> CarId {
   tx.one<CarId>("select id from {access.cars()} where name = {name}")
@@ -50,4 +52,88 @@ pub fn history_of(edit tx: Tx, parts: [PartId]) -> History {
   var history = History {}
   for row in rows { history.add(row.part_id, row.stay()) }
   history
+}
+
+data RunRow is Row {
+  car_id: CarId,
+  started_at: Moment,
+  ended_at: Moment,
+  laps: Int,
+  lap_metres: Int,
+  curb_strikes: Int,
+}
+
+fn logbook_of(edit tx: Tx, cars: [CarId]) -> Logbook {
+  rows = tx.all<RunRow>("""
+    select car_id, started_at, ended_at, laps, lap_metres, curb_strikes from {access.runs()}
+    where car_id = any({cars}) order by car_id, started_at
+    """)
+
+  var logbook = Logbook()
+  for row in rows {
+    logbook.add(Run {
+      car: row.car_id,
+      span: Span { from: row.started_at, until: row.ended_at },
+      wear: Wear {
+        metres: row.laps * row.lap_metres,
+        laps: row.laps,
+        curb_strikes: row.curb_strikes,
+      },
+    })
+  }
+
+  logbook
+}
+
+// Returns the parts that are fitted straight to the car now.
+pub fn parts_on(edit tx: Tx, car: CarId) -> List<PartId> {
+  tx.all<PartId>("""
+    select part_id from {access.fittings()} where car_id = {car} and removed_at is null
+    order by part_id
+    """)
+}
+
+data PartRow is Row { entry: Entry, outer_id: PartId? }
+
+// Loads these parts and everything that's in them now. None of them may be inside another.
+pub fn workshop_of(edit tx: Tx, outermost: [PartId]) -> Workshop {
+  rows = tx.all<PartRow>("""
+    with recursive inner_part (id, outer_id) as (
+      select unnest({outermost}::bigint[]), null::bigint
+      union all
+      select f.part_id, f.outer_id
+      from inner_part join {access.fittings()} f on f.outer_id = inner_part.id
+      where f.removed_at is null)
+    select p.id, p.serial, p.kind, p.life_metres, inner_part.outer_id
+    from inner_part join {access.parts()} p on p.id = inner_part.id
+    order by p.id
+    """)
+
+  var contents = Map<PartId, List<PartId>>()
+  for row in rows {
+    if row.outer_id is some(outer) { contents.get_or_insert(outer, []).push(row.entry.id) }
+  }
+
+  history = history_of(edit tx, rows.map(row => row.entry.id))
+  logbook = logbook_of(edit tx, history.cars())
+  Workshop { register: Map.of(rows, row => (row.entry.id, row.entry)), contents, history, logbook }
+}
+
+data HolderRow is Row { car: Text?, serial: Text? }
+
+pub fn place_of(edit tx: Tx, part: PartId) -> Place {
+  holders = tx.all<HolderRow>("""
+    with recursive holder (car_id, part_id, level) as (
+      select null::bigint, {part}::bigint, 0
+      union all
+      select f.car_id, f.outer_id, holder.level + 1
+      from holder join {access.fittings()} f on f.part_id = holder.part_id
+      where f.removed_at is null)
+    select c.name as car, p.serial from holder
+    left join {access.cars()} c on c.id = holder.car_id
+    left join {access.parts()} p on p.id = holder.part_id
+    where holder.level > 0 order by holder.level desc
+    """)
+
+  Place { car: holders.first()?.car, within: holders.filter_map(holder => holder.serial) }
 }

@@ -1,0 +1,79 @@
+// Parts as they're put together now, each with the life that it has left.
+import sql { Row }
+import ./history { History, PartId }
+import ./logbook { Logbook, Wear }
+
+pub data Part { id: PartId, serial: Text, kind: Text, life_metres: Int, wear: Wear }
+
+// This is negative for a part that has run past its life.
+pub fn Part.metres_left(self) -> Int { @life_metres - @wear.metres }
+
+// A part with all that's inside it. One that holds nothing is an assembly too.
+pub data Assembly { part: Part, inside: List<Assembly> = [] }
+
+// Whether this is the part, or has it inside at any depth.
+pub spec fn Assembly.includes(self, part: Part) -> Bool {
+  @part == part or any inner in @inside { inner.includes(part) }
+}
+
+// What the register says about a part.
+pub data Entry { id: PartId, serial: Text, kind: Text, life_metres: Int }
+pub Entry is Row
+
+// Some parts, with all that it takes to work out their contents and their wear.
+pub data Workshop {
+  register: Map<PartId, Entry>,
+  contents: Map<PartId, List<PartId>>,
+  history: History,
+  logbook: Logbook,
+}
+
+// allow(may-not-terminate): no part is ever inside itself.
+pub fn Workshop.assembly(self, id: PartId) -> Assembly {
+  entry = @register.get(id) else panic("a workshop has the parts that it was loaded for")
+  wear = @logbook.wear_of(@history, id)
+  Assembly {
+    part: Part { id, serial: entry.serial, kind: entry.kind, life_metres: entry.life_metres, wear },
+    inside: @assemblies(@contents.get(id) else []),
+  }
+}
+
+pub fn Workshop.assemblies(self, ids: [PartId]) -> List<Assembly> { ids.map(id => @assembly(id)) }
+
+// Where a part is now. `within` has the serials of the parts around it, outermost first.
+pub data Place { car: Text? = none, within: List<Text> = [] }
+
+// Returns the place of what's inside a part that's in this place.
+pub fn Place.inside(self, outer: Part) -> Place {
+  Place { car: @car, within: @within + [outer.serial] }
+}
+
+pub data Piece { part: Part, place: Place }
+
+pub spec fn lists(pieces: [Piece], part: Part) -> Bool {
+  any piece in pieces { piece.part == part }
+}
+
+// Returns every part of the assemblies that are in this place, each before what's inside it.
+pub fn pieces_of(assemblies: [Assembly], place: Place) -> List<Piece> {
+  claim every part: Part {
+    lists(result, part) == any assembly in assemblies { assembly.includes(part) }
+  }
+
+  var pieces = List<Piece>()
+  for done, assembly in assemblies {
+    invariant every part: Part {
+      lists(pieces, part) == any earlier in assemblies[..done] { earlier.includes(part) }
+    }
+
+    pieces.push(Piece { part: assembly.part, place })
+    pieces.append(pieces_of(assembly.inside, place.inside(assembly.part)))
+  }
+
+  pieces
+}
+
+// The part that will run out first comes first.
+pub fn by_life_left(pieces: [Piece]) -> List<Piece> {
+  pieces.sorted_by(piece => piece.part.metres_left())
+}

@@ -1,0 +1,61 @@
+import keys
+import server/scenarios { kill, start }
+import ./team { chief, drive, fit, remove }
+
+with scenarios
+with keys.Keys, KeyChecks = team.test_keys()
+
+fn with_hubs(scene: fn()) {
+  team.with_server(() => {
+    for car in ["red", "blue"] { team.add_car(car) }
+    team.add_part("C-1", "corner")
+    for serial in ["H-1", "H-2"] { team.add_part(serial, "hub", 900_000) }
+    team.add_part("B-1", "bearing", 50_000)
+    scene()
+  })
+}
+
+fn metres(serial: Str) -> Int { chief().get("/parts/{serial}").int_at("part.metres") }
+
+test "a bearing keeps its distance as it moves between hubs that move between cars" {
+  with_hubs(() => {
+    _ = [fit("C-1", "red"), fit("H-1", "C-1"), fit("B-1", "H-1"), fit("H-2", "blue")]
+    _ = [drive("red", 10, 20, 5000, laps: 2, curb_strikes: 3), drive("blue", 10, 20, 100)]
+    _ = [remove("B-1", 30), fit("B-1", "H-2", 30)]
+    _ = [drive("red", 40, 50, 7), drive("blue", 40, 50, 2000, curb_strikes: 1)]
+    _ = [remove("H-1", 60), remove("H-2", 60), fit("H-2", "C-1", 60)]
+    _ = [drive("red", 70, 80, 30), drive("blue", 70, 80, 400)]
+    kill()
+    start([])
+
+    expect ["C-1", "H-1", "H-2", "B-1"].map(serial => metres(serial))
+      == [10_037, 10_007, 2130, 12_030]
+    bearing = `{"serial":"B-1","kind":"bearing","car":"red","within":["C-1","H-2"],`
+      + `"life_metres":50000,"metres":12030,"metres_left":37970,"laps":4,"curb_strikes":4}`
+    expect chief().get("/cars/red").json_at("parts.0") == bearing
+    expect chief().get("/cars/red").int_at("parts.size") == 3
+    expect chief().get("/cars/blue").json_at("parts") == "[]"
+    expect chief().get("/parts/B-1").body == "\{\"part\":{bearing},\"contents\":[]}"
+    expect chief().get("/parts/H-2").json_at("contents") == "[{bearing}]"
+    expect not chief().get("/parts/H-1").contains(`"car"`)
+  })
+}
+
+test "late and erased records change the distance of all that was inside" {
+  with_hubs(() => {
+    _ = fit("B-1", "H-1")
+    run = drive("red", 10, 20, 5000).int_at("id")
+    expect metres("B-1") == 0
+
+    fitting = fit("H-1", "red", 5, 45).int_at("id")
+    expect metres("B-1") == 5000
+    _ = [drive("red", 50, 60, 7), drive("red", 30, 40, 60_000)]
+    expect chief().get("/parts/B-1").int_at("part.metres_left") == -15_000
+
+    _ = chief().delete("/runs/{run}")
+    expect metres("B-1") == 60_000
+    _ = chief().delete("/fittings/{fitting}")
+    expect metres("B-1") == 0
+    expect chief().get("/parts/Z").status() == 404 and chief().get("/cars/Z").status() == 404
+  })
+}
