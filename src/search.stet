@@ -1,0 +1,111 @@
+// Chooses which assemblies to swap. One corner may do the work of three bearings, but spares are
+// few, and the same bearing may suit several assemblies, so the choices depend on each other.
+//
+// The search goes through the candidates in order, and keeps the best attempt for each stock of
+// spares that could be left by then. That's exact, unless there are too many to keep.
+
+// An assembly on a car that is, or holds, a part that won't last. In a list, each comes just before
+// the candidates that are inside it.
+pub data Candidate {
+  build: Size,       // Only a spare with the same number can replace it.
+  end: Size,         // The position after the last candidate that's inside it.
+  part_count: Size,  // Itself, and all that's inside it.
+  expires: Bool,     // Whether the outermost part itself won't last.
+}
+
+// `is_best` is false if the search had to drop some attempts, so that a better choice may exist.
+pub data Choice { positions: List<Size>, is_best: Bool }
+
+// The first field matters most: a plan may use any number of swaps to save one more part.
+data Cost { unresolved: Size = 0, swaps: Size = 0, parts_replaced: Size = 0 }
+Cost is Ordered
+
+// The swaps of all the attempts are kept in one list, where each points to the one before it.
+data Step { position: Size, previous: Size? }
+
+// `stock` has the spares that are left of each scarce build.
+data Attempt { stock: List<Size>, cost: Cost = Cost {}, last_step: Size? = none }
+
+// Roughly how many numbers a search may handle. It takes a few tenths of a second.
+const default_effort = 30_000_000
+
+// `spares` has how many usable spares there are of each build.
+pub fn choose(candidates: [Candidate], spares: [Size], effort: Size = default_effort) -> Choice {
+  var demand = List<Size>.filled(spares.size, 0)
+  for candidate in candidates { demand[candidate.build] += 1 }
+
+  // A build with no spares, or enough for every candidate, needs no counting.
+  var scarce = List<Size>()
+  for build, count in spares {
+    if 0 < count < demand[build] { scarce.push(build) }
+  }
+
+  width = max(1, effort / ((candidates.size + 1) * (scarce.size + 30)))
+  var arrivals = List.filled(candidates.size + 1, List<Attempt>())
+  arrivals[0].push(Attempt { stock: scarce.map(build => spares[build]) })
+  var steps = List<Step>(), is_best = true
+
+  for position, candidate in candidates {
+    var attempts =
+      best_for_each_stock(replace(edit arrivals[position], []), scarce.map(build => demand[build]))
+    if attempts.size > width { is_best = false }
+    attempts.truncate(width)
+
+    slot = scarce.find(candidate.build)
+    for attempt in attempts {
+      has_spare = (if slot is some(at) { attempt.stock[at] } else { spares[candidate.build] }) > 0
+      if has_spare {
+        arrivals[candidate.end].push(attempt.swapping(candidate, slot, steps.size))
+        steps.push(Step { position, previous: attempt.last_step })
+      }
+
+      // A spare that holds nothing can save only one part, so it gains nothing by being kept back.
+      if not has_spare or candidate.part_count > 1 {
+        arrivals[position + 1].push(attempt.keeping(candidate))
+      }
+    }
+
+    demand[candidate.build] -= 1
+  }
+
+  best = arrivals[candidates.size].min_by(attempt => attempt.cost)
+    else panic("each attempt leads to another")
+  Choice { positions: positions_up_to(steps, best.last_step), is_best }
+}
+
+// Returns the cheapest first. Spares beyond the demand that's left make no difference, so they're
+// dropped from each stock, which lets more attempts be compared.
+fn best_for_each_stock(take attempts: List<Attempt>, demand: [Size]) -> List<Attempt> {
+  for edit attempt in attempts {
+    for slot, wanted in demand { attempt.stock[slot] = min(attempt.stock[slot], wanted) }
+  }
+
+  attempts.sort_by(attempt => attempt.cost)
+  var seen = Set<List<Size>>()
+  attempts.retain(attempt => seen.add(attempt.stock))
+  attempts
+}
+
+fn Attempt.swapping(self, candidate: Candidate, slot: Size?, step: Size) -> Attempt {
+  var next = Attempt { ..self, last_step: step }
+  if slot is some(at) { next.stock[at] -= 1 }
+  next.cost.swaps += 1
+  next.cost.parts_replaced += candidate.part_count
+  next
+}
+
+fn Attempt.keeping(self, candidate: Candidate) -> Attempt {
+  var next = self
+  if candidate.expires { next.cost.unresolved += 1 }
+  next
+}
+
+fn positions_up_to(steps: [Step], last_step: Size?) -> List<Size> {
+  var positions = List<Size>(), next = last_step
+  while next is some(at) {
+    positions.push(steps[at].position)
+    next = steps[at].previous
+  }
+
+  positions.reversed()
+}
