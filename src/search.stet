@@ -7,10 +7,10 @@
 // An assembly on a car that is, or holds, a part that won't last. In a list, each comes just before
 // the candidates that are inside it.
 pub data Candidate {
-  build: Size,       // Only a spare with the same number can replace it.
-  end: Size,         // The position after the last candidate that's inside it.
-  part_count: Size,  // Itself, and all that's inside it.
-  expires: Bool,     // Whether the outermost part itself won't last.
+  build: Size,             // Only a spare with the same number can replace it.
+  inner_candidates: Size,  // How many of those there are, at any depth.
+  part_count: Size,        // Itself, and all that's inside it.
+  expires: Bool,           // Whether the outermost part itself won't last.
 }
 
 // `is_best` is false if the search had to drop some attempts, so that a better choice may exist.
@@ -55,7 +55,9 @@ pub fn choose(candidates: [Candidate], spares: [Size], effort: Size = default_ef
     for attempt in attempts {
       has_spare = (if slot is some(at) { attempt.stock[at] } else { spares[candidate.build] }) > 0
       if has_spare {
-        arrivals[candidate.end].push(attempt.swapping(candidate, slot, steps.size))
+        arrivals[position + 1 + candidate.inner_candidates].push(
+          attempt.swapping(candidate, slot, steps.size)
+        )
         steps.push(Step { position, previous: attempt.last_step })
       }
 

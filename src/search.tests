@@ -7,7 +7,7 @@ fn hubs_with(worn_bearings: [Size]) -> List<Candidate> {
   for count in worn_bearings {
     candidates.push(Candidate {
       build: hub,
-      end: candidates.size + 1 + count,
+      inner_candidates: count,
       part_count: 4,
       expires: false,
     })
@@ -15,7 +15,7 @@ fn hubs_with(worn_bearings: [Size]) -> List<Candidate> {
     for _ in 0..count {
       candidates.push(Candidate {
         build: bearing,
-        end: candidates.size + 1,
+        inner_candidates: 0,
         part_count: 1,
         expires: true,
       })

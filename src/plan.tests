@@ -1,0 +1,146 @@
+import ./logbook { Wear }
+
+const race = 300
+
+// The kind is the serial's first letter. A part has 1,000 metres of life.
+fn part(serial: Str, metres_left: Int, inside: List<Assembly> = []) -> Assembly {
+  id = PartId(
+    Int(serial[0]) * 1000 + (serial[1..].to_int() else panic("a serial ends in a number"))
+  )
+  wear = Wear { metres: 1000 - metres_left }
+  Assembly { part: Part { id, serial, kind: serial[..1], life_metres: 1000, wear }, inside }
+}
+
+fn swaps_for(fitted: List<Assembly>, shelf: List<Assembly>) -> List<Text> {
+  plan = for_race([Car { name: "red", fitted }], shelf, race)
+  plan.swaps.map(swap => "{swap.worn.part.serial}>{swap.spare.part.serial}")
+}
+
+test "a part lasts if it has exactly the race left, and not with a metre less" {
+  fitted: List<Assembly> = [part("H1", 900, [part("B1", 300), part("B2", 299)])]
+  expect swaps_for(fitted, [part("B3", 300)]) == ["B2>B3"]
+  expect swaps_for(fitted, [part("B3", 299)]).is_empty()
+}
+
+test "a spare that hides a worn part, or lacks one, isn't proposed" {
+  fitted: List<Assembly> = [part("C1", 900, [part("H1", 900, [part("B1", 0)])])]
+  expect swaps_for(fitted, [part("C2", 999, [part("H2", 999, [part("B2", 299)])])]).is_empty()
+  expect swaps_for(fitted, [part("C2", 999, [part("H2", 999)]), part("H3", 999)]).is_empty()
+  expect swaps_for(fitted, [part("C2", 300, [part("H2", 300, [part("B2", 300)])])]) == ["C1>C2"]
+}
+
+test "the spare that can go furthest is chosen, whatever order its pieces are in" {
+  fitted: List<Assembly> = [part("H1", 0, [part("B1", 900), part("N1", 900)])]
+  shelf: List<Assembly> = [
+    part("H2", 999, [part("B2", 400), part("N2", 999)]),
+    part("H3", 500, [part("N3", 500), part("B3", 500)]),
+  ]
+  expect swaps_for(fitted, shelf) == ["H1>H3"]
+}
+
+// ## Generated workshops, against trying every set of swaps
+
+// With so few kinds, spares often fit, and are often scarce.
+type Pin = sound | worn
+type Pins = List<Pin> where it.size <= 2
+type Hub = pin(Pin) | hub(Pin, Pins)
+type Hubs = List<Hub> where it.size <= 2
+type Sample = small(Hub) | corner(Pin, Hubs)
+type Fitted = List<Sample> where it.size <= 4
+type Shelf = List<Sample> where it.size <= 12
+
+data Maker { count: Int = 0 }
+
+fn Maker.make(edit self, kind: Str, state: Pin, inside: List<Assembly>) -> Assembly {
+  @count += 1
+  var made = part("{kind}{@count}", if state is :worn { race - 1 } else { race }, inside)
+  made.part.id = PartId(@count)
+  made
+}
+
+fn Maker.hub(edit self, hub: Hub) -> Assembly {
+  match hub {
+    :pin(state) => @make("P", state, [])
+    :hub(state, pins) => {
+      inside = pins.map(pin => @make("P", pin, []))
+      @make("H", state, inside)
+    }
+  }
+}
+
+fn Maker.sample(edit self, sample: Sample) -> Assembly {
+  match sample {
+    :small(hub) => @hub(hub)
+    :corner(state, hubs) => {
+      inside = hubs.map(hub => @hub(hub))
+      @make("C", state, inside)
+    }
+  }
+}
+
+fn all_in(assemblies: [Assembly]) -> List<Assembly> {
+  assemblies.flat_map(assembly => [copy assembly] + all_in(assembly.inside))
+}
+
+fn shape(assembly: Assembly) -> Text {
+  "{assembly.part.kind}({assembly.inside.map(inner => shape(inner)).sorted().join(",")})"
+}
+
+fn is_worn(assembly: Assembly) -> Bool { assembly.part.wear.metres + race > 1000 }
+
+// Returns the least (parts left worn, swaps, parts replaced) over every way to use the spares.
+fn best_by_trying_all(to_do: [Assembly], spares: [Text]) -> (Int, Int, Int) {
+  first = to_do.first() else return (0, 0, 0)
+  var best = best_by_trying_all(first.inside + to_do[1..], spares)
+  if is_worn(first) { best.0 += 1 }
+  if spares.find(shape(first)) is some(at) {
+    rest = best_by_trying_all(to_do[1..], spares[..at] + spares[at + 1..])
+    best = min(best, (rest.0, rest.1 + 1, rest.2 + all_in([first]).size))
+  }
+
+  best
+}
+
+fn renewed(assembly: Assembly) -> Assembly {
+  var fresh = Assembly { part: assembly.part, inside: assembly.inside.map(inner => renewed(inner)) }
+  fresh.part.wear = Wear {}
+  fresh
+}
+
+fn after_swaps(assembly: Assembly, swaps: [Swap]) -> Assembly {
+  if swaps.first_where(swap => swap.worn.part == assembly.part) is some(swap) { return swap.spare }
+  Assembly { part: assembly.part, inside: assembly.inside.map(inner => after_swaps(inner, swaps)) }
+}
+
+test "a plan can be carried out, and no other is better" (
+  red: Fitted,
+  blue: Fitted,
+  samples: Shelf,
+  twins: List<u8>,
+) {
+  var maker = Maker {}
+  cars = [
+    Car { name: "red", fitted: red.map(sample => maker.sample(sample)) },
+    Car { name: "blue", fitted: blue.map(sample => maker.sample(sample)) },
+  ]
+  fitted = cars[0].fitted + cars[1].fitted
+  on_cars = all_in(fitted)
+
+  // Few random spares would fit a large assembly, so some are new copies of what's on the cars.
+  var shelf = samples.map(sample => maker.sample(sample))
+  if not on_cars.is_empty() {
+    for twin in twins.first_items(4) { shelf.push(renewed(on_cars[twin % on_cars.size])) }
+  }
+
+  plan = for_race(cars, shelf, race)
+  rebuilt = fitted.map(assembly => after_swaps(assembly, plan.swaps))
+  expect rebuilt.map(assembly => shape(assembly)) == fitted.map(assembly => shape(assembly))
+  expect plan.unresolved.map(piece => copy piece.part.serial)
+    == all_in(rebuilt).filter(each => is_worn(each)).map(each => copy each.part.serial)
+
+  usable = shelf.filter(spare => not all_in([spare]).any(each => is_worn(each)))
+  replaced = all_in(plan.swaps.map(swap => copy swap.spare)).size
+  expect plan.is_fewest
+  expect (plan.unresolved.size, plan.swaps.size, replaced)
+    == best_by_trying_all(fitted, usable.map(spare => shape(spare)))
+}
