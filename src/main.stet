@@ -14,6 +14,7 @@ import ./cars
 import ./database
 import ./fittings
 import ./parts
+import ./races
 import ./reports
 import ./runs
 
@@ -24,6 +25,7 @@ fn add_routes(edit router: http.Router<Text>) {
   fittings.add_routes(edit router)
   runs.add_routes(edit router)
   reports.add_routes(edit router)
+  races.add_routes(edit router)
   router.health("/healthz", () => true)
 }
 

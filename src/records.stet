@@ -93,6 +93,16 @@ pub fn parts_on(edit tx: Tx, car: CarId) -> List<PartId> {
     """)
 }
 
+// Returns the parts that are fitted to nothing now.
+pub fn loose_parts(edit tx: Tx) -> List<PartId> {
+  tx.all<PartId>("""
+    select p.id from {access.parts()} p
+    where not exists (
+      select 1 from {access.fittings()} f where f.part_id = p.id and f.removed_at is null)
+    order by p.id
+    """)
+}
+
 data PartRow is Row { entry: Entry, outer_id: PartId? }
 
 // Loads these parts and everything that's in them now. None of them may be inside another.
