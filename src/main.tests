@@ -1,5 +1,7 @@
 // These tests run the real server beside an empty database, on a simulated network and clock.
+import server/access_test { Customer }
 import server/scenarios { anonymous }
+import server/test_db
 import ./team { add_car, chief, hire, with_server }
 
 with scenarios
@@ -53,4 +55,36 @@ test "each person changes only the records of their job" {
       }
     }
   })
+}
+
+fn set_up_team(name: Str) -> Customer {
+  (mechanic, pit_wall) = (hire("{name}-mechanic", "mechanic"), hire("{name}-pit-wall", "pit_wall"))
+  add_car(name)
+  for serial in ["{name}-hub", "{name}-bearing"] { team.add_part(serial, "any") }
+  _ = mechanic.post("/fittings", "\{\"part\":\"{name}-hub\",\"into\":\{\"car\":\"{name}\"}}")
+  _ = mechanic.post("/fittings", "\{\"part\":\"{name}-bearing\",\"into\":\{\"car\":\"{name}\"}}")
+  _ = mechanic.post("/removals", "\{\"part\":\"{name}-bearing\"}")
+  _ = pit_wall.post("/cars/{name}/runs", team.run_body(0, 1, 5000))
+  _ = pit_wall.get("/race-plan?car={name}&laps=60&lap_metres=5000")
+  Customer {
+    people: [chief(), mechanic, pit_wall],
+    never_changes: [
+      ([mechanic], "select * from run"),
+      ([pit_wall], "select * from fitting"),
+      ([mechanic, pit_wall], "select * from part"),
+      ([mechanic, pit_wall], "select * from car"),
+      ([mechanic, pit_wall], "select id, name, role, token_hash::text from account"),
+    ],
+  }
+}
+
+// This finds each route by itself, so it covers those that are added later.
+test "no route lets in a stranger, or changes another job's records" {
+  set_time_limit(5m)
+  access_test.run(
+    with_server,
+    set_up_team,
+    [:shared("/*"), :untested("/accounts/*")],
+    read_rows: test_db.rows,
+  )
 }
