@@ -63,6 +63,7 @@ fn set_up_team(name: Str) -> Customer {
   for serial in ["{name}-hub", "{name}-bearing"] { team.add_part(serial, "any") }
   _ = mechanic.post("/fittings", "\{\"part\":\"{name}-hub\",\"into\":\{\"car\":\"{name}\"}}")
   _ = mechanic.post("/fittings", "\{\"part\":\"{name}-bearing\",\"into\":\{\"car\":\"{name}\"}}")
+  _ = team.fit("{name}-bearing", "{name}-hub", 0, 1)
   _ = mechanic.post("/removals", "\{\"part\":\"{name}-bearing\"}")
   _ = pit_wall.post("/cars/{name}/runs", team.run_body(0, 1, 5000))
   _ = pit_wall.get("/race-plan?car={name}&laps=60&lap_metres=5000")

@@ -1,0 +1,190 @@
+#!/usr/bin/env python3
+"""Takes the built server through a season, and checks it against a tally of its own.
+
+Two cars share 2,000 parts and log 4,000 laps, or more if SCALE is set. Two copies of the server
+share the database, and the laps are logged by several clients at once, after the parts have moved.
+"""
+import http.client, json, os, random, subprocess, threading, time
+from concurrent.futures import ThreadPoolExecutor
+from datetime import datetime, timedelta, timezone
+
+SCALE = int(os.environ.get("SCALE", 1))
+SESSIONS, LAPS, LAP_METRES, DEPTH = 40 * SCALE, 50, 5000, 300
+CARS, CORNERS, HUBS, BEARINGS = ["red", "blue"], 14 * SCALE, 10, 12
+TOKEN = "a token that only this test uses"
+PORTS = [int(os.environ["PORT"]), int(os.environ["PORT"]) + 1]
+random.seed(1)
+local = threading.local()
+
+
+def call(method, path, body=None, status=200):
+    if not hasattr(local, "link"):
+        local.link = http.client.HTTPConnection("127.0.0.1", PORTS[threading.get_native_id() % 2])
+    headers = {"authorization": f"Bearer {TOKEN}", "content-type": "application/json"}
+    local.link.request(method, path, body and json.dumps(body), headers)
+    reply = local.link.getresponse()
+    text = reply.read()
+    assert reply.status == status, (method, path, body, reply.status, text)
+    return json.loads(text)
+
+
+def timed_get(path):
+    began = time.time()
+    reply = call("GET", path)
+    print(f"{time.time() - began:.2f} s  GET {path}")
+    return reply
+
+
+def post_all(requests):
+    with ThreadPoolExecutor(4) as pool:
+        list(pool.map(lambda request: call("POST", *request, status=201), requests))
+
+
+def at(minute):
+    return (datetime(2020, 1, 1, tzinfo=timezone.utc) + timedelta(minutes=minute)).isoformat()
+
+
+class Team:
+    """What really happened, kept as it happens."""
+
+    def __init__(self):
+        self.parts, self.metres, self.open, self.fittings, self.runs = {}, {}, {}, [], []
+        self.inside = {car: [] for car in CARS}
+
+    def add(self, serial, kind, life, into=None):
+        self.parts[serial] = {"serial": serial, "kind": kind, "life_metres": life}
+        self.metres[serial], self.inside[serial] = 0, []
+        if into:
+            self.fit(serial, into, 0)
+
+    def fit(self, serial, into, minute):
+        holder = {"car" if into in CARS else "part": into}
+        self.fittings.append({"part": serial, "into": holder, "fitted_at": at(minute)})
+        self.open[serial] = (into, self.fittings[-1])
+        self.inside[into].append(serial)
+
+    def remove(self, serial, minute):
+        holder, fitting = self.open.pop(serial)
+        fitting["removed_at"] = at(minute)
+        self.inside[holder].remove(serial)
+        return holder
+
+    def all_in(self, holder):
+        return [each for inner in self.inside[holder] for each in [inner] + self.all_in(inner)]
+
+    def left(self, serial):
+        return self.parts[serial]["life_metres"] - self.metres[serial]
+
+
+def play_season():
+    team = Team()
+    for c in range(CORNERS):
+        team.add(f"C{c}", "corner", 10**9)
+        for h in range(HUBS):
+            team.add(f"H{c}-{h}", f"hub{h}", 10**9, f"C{c}")
+            for b in range(BEARINGS):
+                life = random.randrange(4_000_000, 30_000_000)
+                team.add(f"B{c}-{h}-{b}", f"bearing{b}", life, f"H{c}-{h}")
+    for b in range(40):
+        team.add(f"loose-bearing{b}", f"bearing{b % BEARINGS}", 10**7)
+    for h in range(HUBS):
+        team.add(f"loose-hub{h}", f"hub{h}", 10**9)
+        for b in range(BEARINGS):
+            team.add(f"loose-hub{h}-{b}", f"bearing{b}", 10**7, f"loose-hub{h}")
+
+    for session in range(SESSIONS):
+        start = 100 * (session + 1)
+        for car in CARS:
+            for corner in list(team.inside[car]):
+                team.remove(corner, start)
+        for _ in range(10):
+            place = f"{random.randrange(HUBS)}-{random.randrange(BEARINGS)}"
+            a, b = (f"B{c}-{place}" for c in random.sample(range(CORNERS), 2))
+            if at(start) not in (team.open[a][1]["fitted_at"], team.open[b][1]["fitted_at"]):
+                hub_a, hub_b = team.remove(a, start), team.remove(b, start)
+                team.fit(a, hub_b, start)
+                team.fit(b, hub_a, start)
+        for i, c in enumerate(random.sample(range(CORNERS), 8)):
+            team.fit(f"C{c}", CARS[i % 2], start)
+        for car in CARS:
+            for minute in range(start, start + LAPS):
+                lap = {"started_at": at(minute), "ended_at": at(minute + 1), "laps": 1}
+                team.runs.append((f"/cars/{car}/runs", {**lap, "lap_metres": LAP_METRES}))
+            for serial in team.all_in(car):
+                team.metres[serial] += LAPS * LAP_METRES
+    return team
+
+
+def check_plan(team, laps):
+    race = laps * LAP_METRES
+    plan = timed_get(f"/race-plan?car=red&car=blue&laps={laps}&lap_metres={LAP_METRES}")
+    expiring = {each for car in CARS for each in team.all_in(car) if team.left(each) < race}
+    assert {part["serial"] for part in plan["expiring"]} == expiring
+    assert len({swap["fit"] for swap in plan["swaps"]}) == len(plan["swaps"])
+    for swap in plan["swaps"]:
+        worn, spare = ([top] + team.all_in(top) for top in (swap["remove"]["serial"], swap["fit"]))
+        assert swap["fit"] not in team.open and all(team.left(each) >= race for each in spare)
+        assert sorted(team.parts[p]["kind"] for p in worn) == sorted(team.parts[p]["kind"] for p in spare)
+        expiring -= set(worn)
+    assert {part["serial"] for part in plan["unresolved"]} == expiring
+    print({key: len(value) if isinstance(value, list) else value for key, value in plan.items()})
+
+
+def check_season():
+    team = play_season()
+    records = [("/fittings", fitting) for fitting in team.fittings] + team.runs
+    random.shuffle(records)
+    began = time.time()
+    post_all([("/cars", {"name": car}) for car in CARS] + [("/parts", p) for p in team.parts.values()])
+    post_all(records)
+    print(f"{time.time() - began:.2f} s  {len(team.parts)} parts, {len(team.fittings)} fittings, {len(team.runs)} runs")
+
+    for car in CARS:
+        listed = timed_get(f"/cars/{car}")["parts"]
+        assert {p["serial"]: p["metres"] for p in listed} == {p: team.metres[p] for p in team.all_in(car)}
+        assert listed[0]["metres_left"] == min(map(team.left, team.all_in(car)))
+    assert timed_get("/parts/B0-0-0")["part"]["metres"] == team.metres["B0-0-0"]
+    for laps in [60, 600, 1900]:
+        check_plan(team, laps)
+
+
+def check_deep_chain():
+    call("POST", "/cars", {"name": "deep"}, 201)
+    for level in range(DEPTH):
+        call("POST", "/parts", {"serial": f"D{level}", "kind": "doll", "life_metres": 10**9}, 201)
+        into = {"part": f"D{level - 1}"} if level else {"car": "deep"}
+        call("POST", "/fittings", {"part": f"D{level}", "into": into, "fitted_at": at(0)}, 201)
+    longest = {"laps": 100_000, "lap_metres": 10**7, "curb_strikes": 10**6}
+    call("POST", "/cars/deep/runs", {"started_at": at(1), "ended_at": at(2), **longest}, 201)
+    assert timed_get(f"/parts/D{DEPTH - 1}")["part"]["metres"] == 10**12
+    assert len(timed_get("/race-plan?car=deep&laps=100000&lap_metres=10000000")["unresolved"]) == DEPTH
+
+
+def wait_for(port):
+    for _ in range(600):
+        try:
+            link = http.client.HTTPConnection("127.0.0.1", port)
+            link.request("GET", "/healthz")
+            if link.getresponse().status == 200:
+                return
+        except OSError:
+            pass
+        time.sleep(0.1)
+    raise TimeoutError(open("server.log").read())
+
+
+log = open("server.log", "a")
+servers = [
+    subprocess.Popen(os.environ["PROGRAM"], env={**os.environ, "PORT": str(port), "ADMIN_TOKEN": TOKEN}, stderr=log)
+    for port in PORTS
+]
+try:
+    for port in PORTS:
+        wait_for(port)
+    check_season()
+    check_deep_chain()
+finally:
+    for server in servers:
+        server.terminate()
+    for server in servers:
+        server.wait()
