@@ -13,6 +13,9 @@ pub data Candidate {
   expires: Bool,           // Whether the outermost part itself won't last.
 }
 
+// Returns the position after its contents, if it's at `position` itself.
+fn Candidate.end(self, position: Size) -> Size { position + 1 + @inner_candidates }
+
 // `is_best` is false if the search had to drop some attempts, so that a better choice may exist.
 pub data Choice { positions: List<Size>, is_best: Bool }
 
@@ -26,11 +29,24 @@ data Step { position: Size, previous: Size? }
 // `stock` has the spares that are left of each scarce build.
 data Attempt { stock: List<Size>, cost: Cost = Cost {}, last_step: Size? = none }
 
-// Roughly how many numbers a search may handle. It takes a few tenths of a second.
+// Roughly how many numbers a search may handle. It takes about a tenth of a second.
 const default_effort = 30_000_000
 
 // `spares` has how many usable spares there are of each build.
 pub fn choose(candidates: [Candidate], spares: [Size], effort: Size = default_effort) -> Choice {
+  eager = search(candidates, spares, List.filled(spares.size, 0.0), effort)
+  if eager.choice.is_best { return eager.choice }
+
+  // Keeping only the cheapest attempts favours those that have spent their spares early. So try
+  // again, giving each attempt credit for the spares that it has left.
+  thrifty = search(candidates, spares, estimate_prices(candidates, spares), effort)
+  if eager.cost < thrifty.cost { eager.choice } else { thrifty.choice }
+}
+
+data Outcome { choice: Choice, cost: Cost }
+
+// `prices` has what a spare of each build is worth. They only decide which attempts are dropped.
+fn search(candidates: [Candidate], spares: [Size], prices: [F64], effort: Size) -> Outcome {
   var demand = List<Size>.filled(spares.size, 0)
   for candidate in candidates { demand[candidate.build] += 1 }
 
@@ -40,6 +56,7 @@ pub fn choose(candidates: [Candidate], spares: [Size], effort: Size = default_ef
     if 0 < count < demand[build] { scarce.push(build) }
   }
 
+  scarce_prices = scarce.map(build => prices[build])
   width = max(1, effort / ((candidates.size + 1) * (scarce.size + 30)))
   var arrivals = List.filled(candidates.size + 1, List<Attempt>())
   arrivals[0].push(Attempt { stock: scarce.map(build => spares[build]) })
@@ -48,16 +65,17 @@ pub fn choose(candidates: [Candidate], spares: [Size], effort: Size = default_ef
   for position, candidate in candidates {
     var attempts =
       best_for_each_stock(replace(edit arrivals[position], []), scarce.map(build => demand[build]))
-    if attempts.size > width { is_best = false }
-    attempts.truncate(width)
+    if attempts.size > width {
+      attempts.sort_by(attempt => attempt.score(scarce_prices))
+      attempts.truncate(width)
+      is_best = false
+    }
 
     slot = scarce.find(candidate.build)
     for attempt in attempts {
       has_spare = (if slot is some(at) { attempt.stock[at] } else { spares[candidate.build] }) > 0
       if has_spare {
-        arrivals[position + 1 + candidate.inner_candidates].push(
-          attempt.swapping(candidate, slot, steps.size)
-        )
+        arrivals[candidate.end(position)].push(attempt.swapping(candidate, slot, steps.size))
         steps.push(Step { position, previous: attempt.last_step })
       }
 
@@ -72,7 +90,56 @@ pub fn choose(candidates: [Candidate], spares: [Size], effort: Size = default_ef
 
   best = arrivals[candidates.size].min_by(attempt => attempt.cost)
     else panic("each attempt leads to another")
-  Choice { positions: positions_up_to(steps, best.last_step), is_best }
+  Outcome {
+    choice: Choice { positions: positions_up_to(steps, best.last_step), is_best },
+    cost: best.cost,
+  }
+}
+
+// Scores and prices are counted in swaps, and this is what an unresolved part adds.
+const unresolved_score = 8.0
+
+fn Attempt.score(self, prices: [F64]) -> F64 {
+  var score = unresolved_score * F64(@cost.unresolved) + F64(@cost.swaps)
+  for slot, price in prices { score -= price * F64(@stock[slot]) }
+  score
+}
+
+// Looks for prices at which the cars would buy about as many spares of each build as there are, by
+// raising those that are oversold and lowering the rest. This is a Lagrangian relaxation.
+fn estimate_prices(candidates: [Candidate], spares: [Size]) -> List<F64> {
+  var prices = List.filled(spares.size, 0.0)
+  for round in 1..=400 {
+    step = unresolved_score / F64(round).sqrt()
+    for build, bought in purchases(candidates, spares, prices) {
+      if spares[build] == 0 { continue }
+      excess = F64(bought - spares[build]) / F64(max(bought, spares[build]))
+      prices[build] = max(0.0, prices[build] + step * excess)
+    }
+  }
+
+  prices
+}
+
+// Returns how many of each build the best choice would use, if any that's in stock could be bought
+// without limit at these prices.
+fn purchases(candidates: [Candidate], spares: [Size], prices: [F64]) -> List<Size> {
+  var score_from = List.filled(candidates.size + 1, 0.0)
+  var swaps = List.filled(candidates.size, false)
+  for position, candidate in reverse candidates {
+    kept = score_from[position + 1] + if candidate.expires { unresolved_score } else { 0.0 }
+    swapped = score_from[candidate.end(position)] + 1.0 + prices[candidate.build]
+    swaps[position] = spares[candidate.build] > 0 and swapped < kept
+    score_from[position] = if swaps[position] { swapped } else { kept }
+  }
+
+  var bought = List<Size>.filled(spares.size, 0), next = 0
+  while candidates.get(next) is some(candidate) {
+    if swaps[next] { bought[candidate.build] += 1 }
+    next = if swaps[next] { candidate.end(next) } else { next + 1 }
+  }
+
+  bought
 }
 
 // Returns the cheapest first. Spares beyond the demand that's left make no difference, so they're

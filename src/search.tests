@@ -39,6 +39,25 @@ test "with nothing worn or nothing spare, nothing is swapped" {
   expect choose(hubs_with([2]), [0, 0]) == Choice { positions: [], is_best: true }
 }
 
-test "a search that's cut short still answers, and says that it may not be the best" {
-  expect choose(hubs_with([1, 3]), [1, 0], effort: 0) == Choice { positions: [0], is_best: false }
+test "a search that's cut short says so, and still keeps the hub for where it saves most" {
+  expect choose(hubs_with([1, 3]), [1, 0], effort: 0) == Choice { positions: [2], is_best: false }
+}
+
+type WornBearings = Size where 1 <= it <= 3
+type SpareCount = Size where it <= 5
+
+test "a search that's cut short keeps to the stock" (
+  worn: List<WornBearings>,
+  hubs: SpareCount,
+  bearings: SpareCount,
+) {
+  (candidates, spares) = (hubs_with(worn.map(count => Size(count))), [Size(hubs), Size(bearings)])
+  positions = choose(candidates, spares, effort: 0).positions
+  for build, count in spares {
+    expect positions.count(at => candidates[at].build == build) <= count
+  }
+
+  for i in 1..positions.size {
+    expect positions[i] >= candidates[positions[i - 1]].end(positions[i - 1])
+  }
 }
