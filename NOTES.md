@@ -19,3 +19,23 @@
 6. A plan can be carried out: each spare is on the shelf, is proposed once, and has all the pieces
    of what it replaces.
 7. Only the team sees its records, and each person changes only those of their job.
+
+## Other rules
+- One server belongs to one team.
+- A part that reaches its life exactly at the finish has lasted.
+- A part starts with no distance. For a used one, register the life that it has left.
+- A spare fits if it's of the same kind, and holds the same kinds in the same nesting. So an assembly
+  whose own housing is worn needs a complete spare, and a bare housing isn't proposed.
+- The best plan leaves the fewest parts unresolved, then has the fewest swaps, and then replaces the
+  fewest parts. Of the spares that fit, those that can go furthest are used.
+- A plan reserves nothing. Plans that are asked for separately may propose the same spare.
+- There are no slots, so nothing stops a fifth wheel being fitted. Nor is a fitting or a run refused
+  because a part is worn out: it happened, and the part's `metres_left` is then negative.
+- A part that's fitted just as a run ends, or removed just as it starts, isn't credited with it.
+- A fitting that's recorded after a later one of the same part needs its `removed_at`. To correct a
+  fitting, a removal or a run, erase the fitting or the run and record it again.
+- A time can't be before 1900, or more than a minute ahead of the server's clock.
+- A name, a serial or a kind is 1 to 64 ASCII letters, digits, dots, dashes or underscores, and
+  doesn't begin with a dot. Case matters. Cars and parts can't be renamed or deleted.
+- A life is at most 1,000,000 km. A run or a race has at most 100,000 laps of at most 10,000 km, and
+  a run at most 1,000,000 curb strikes.
