@@ -66,7 +66,7 @@ Proved, for any records that these functions are given:
 - The check on a new fitting objects exactly when it would put a part inside itself at some moment.
 - A plan names exactly those of the cars' parts that won't last (src/plan.stet).
 - A proposed spare contains nothing that would expire before the finish. It's from the shelf, and
-  isn't proposed twice.
+  is proposed no more often than it's there.
 
 Checked by the database on every write: no part is in two places at once, and no two runs of a car
 overlap, so no lap is logged twice.

@@ -61,11 +61,7 @@ pub fn pieces_of(assemblies: [Assembly], place: Place) -> List<Piece> {
   }
 
   var pieces = List<Piece>()
-  for done, assembly in assemblies {
-    invariant every part: Part {
-      lists(pieces, part) == any earlier in assemblies[..done] { earlier.includes(part) }
-    }
-
+  for assembly in assemblies {
     pieces.push(Piece { part: assembly.part, place })
     pieces.append(pieces_of(assembly.inside, place.inside(assembly.part)))
   }

@@ -78,7 +78,7 @@ pub spec fn History.is_inside(self, part: PartId, holder: Holder, moment: Moment
   any depth: Depth { @leads_to(part, holder, moment, depth.levels) }
 }
 
-pub spec fn has_stay(stays: [Stay], holder: Holder, moment: Moment) -> Bool {
+spec fn has_stay(stays: [Stay], holder: Holder, moment: Moment) -> Bool {
   any stay in stays { stay.holder == holder and stay.span.covers(moment) }
 }
 

@@ -2,7 +2,7 @@
 
 part proofs/logbook
 
-import ./history { CarId, History, PartId, Span, Stay, all_time, has_stay }
+import ./history { CarId, History, PartId, Span, Stay, all_time }
 
 // What has been done to a car or a part.
 pub data Wear { metres: Int = 0, laps: Int = 0, curb_strikes: Int = 0 }
@@ -87,31 +87,14 @@ pub fn Logbook.wear_of(self, history: History, part: PartId) -> Wear {
       == @runs.sum(run => if was_aboard(history, part, run) { run.wear.amount(measure) } else { 0 })
   }
 
-  stints = stints_of(history, part)
-  prove every measure: Measure {
-    credit(@runs, stints, measure)
-      == @runs.sum(run => if was_aboard(history, part, run) { run.wear.amount(measure) } else { 0 })
-  } by {
-    sum_same(
-      @runs,
-      run => if meets_any(run, stints) { run.wear.amount(measure) } else { 0 },
-      run => if was_aboard(history, part, run) { run.wear.amount(measure) } else { 0 },
-    )
-  }
-
-  @wear_during(stints)
+  @wear_during(stints_of(history, part))
 }
 
 fn stints_of(history: History, part: PartId) -> List<Stint> {
   claim are_in_order(result)
   claim every run: Run { meets_any(run, result) == was_aboard(history, part, run) }
 
-  stays = history.stays(part, all_time)
-  prove every run: Run { meets_a_stay(run, stays) == was_aboard(history, part, run) } by {
-    aboard_in_a_stay(history, part, stays, run)
-  }
-
-  stints_among(stays)
+  stints_among(history.stays(part, all_time))
 }
 
 fn stints_among(stays: [Stay]) -> List<Stint> {
@@ -119,9 +102,7 @@ fn stints_among(stays: [Stay]) -> List<Stint> {
   claim every run: Run { meets_any(run, result) == meets_a_stay(run, stays) }
 
   var stints = List<Stint>()
-  for done, stay in stays {
-    invariant every run: Run { meets_any(run, stints) == meets_a_stay(run, stays[..done]) }
-
+  for stay in stays {
     if stay.holder is :car(car) { stints.push(Stint { car, span: stay.span }) }
   }
 

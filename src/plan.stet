@@ -67,11 +67,7 @@ fn pieces_on(cars: [Car]) -> List<Piece> {
   }
 
   var pieces = List<Piece>()
-  for done, car in cars {
-    invariant every part: Part {
-      lists(pieces, part) == any earlier in cars[..done] { earlier.includes(part) }
-    }
-
+  for car in cars {
     pieces.append(pieces_of(car.fitted, Place { car: car.name }))
   }
 

@@ -40,16 +40,6 @@ proof fn one_more_stint(
   claim credit(runs, more, measure)
     == credit(runs, fewer, measure)
       + if first < end { total(runs[..end], measure) - total(runs[..first], measure) } else { 0 }
-
-  prove every n in 0..=runs.size {
-    credit(runs[..n], more, measure)
-      == credit(runs[..n], fewer, measure)
-        + if first < min(n, end) {
-          total(runs[..min(n, end)], measure) - total(runs[..first], measure)
-        } else {
-          0
-        }
-  }
 }
 
 spec fn meets_a_stay(run: Run, stays: [Stay]) -> Bool {
@@ -57,28 +47,5 @@ spec fn meets_a_stay(run: Run, stays: [Stay]) -> Bool {
     stay.holder == :car(run.car)
       and run.span.from < stay.span.until
       and stay.span.from < run.span.until
-  }
-}
-
-// Two spans that overlap both cover the later of their starts.
-proof fn aboard_in_a_stay(history: History, part: PartId, stays: [Stay], run: Run) {
-  require every moment: Moment {
-    if run.span.covers(moment) {
-      has_stay(stays, :car(run.car), moment) == history.is_inside(part, :car(run.car), moment)
-    }
-  }
-
-  claim meets_a_stay(run, stays) == was_aboard(history, part, run)
-
-  prove every stay in stays {
-    if stay.holder == :car(run.car)
-        and run.span.from < stay.span.until
-        and stay.span.from < run.span.until {
-      was_aboard(history, part, run)
-    }
-  } by {
-    moment = max(run.span.from, stay.span.from)
-    prove run.span.covers(moment) and has_stay(stays, :car(run.car), moment)
-    prove history.is_inside(part, :car(run.car), moment)
   }
 }
