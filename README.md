@@ -68,8 +68,8 @@ Proved, for any records that these functions are given:
 - A proposed spare contains nothing that would expire before the finish. It's from the shelf, and
   is proposed no more often than it's there.
 
-Checked by the database on every write: no part is in two places at once, and no two runs of a car
-overlap, so no lap is logged twice.
+Checked by the database on every write: no part is in two places at once or inside itself, and no
+two runs of a car overlap, so no lap is logged twice.
 
 Only tested:
 - Reading the records from the database, putting them together into cars and a shelf, and writing

@@ -1,6 +1,20 @@
 // The tables.
 import server/db
+import server/db_rules
 import server/idempotency_sql
+
+// Goes outward from the row that was written, keeping the time that all the fittings on the way
+// share. A new loop has to pass through that row. Two steps below have this text, so never edit it.
+const closes_no_loop: Literal = """
+  new.outer_id is null or not exists (
+    with recursive enclosing (id, span) as (
+      select new.outer_id, tstzrange(new.fitted_at, new.removed_at)
+      union
+      select f.outer_id, enclosing.span * tstzrange(f.fitted_at, f.removed_at)
+      from enclosing join fitting f on f.part_id = enclosing.id
+      where enclosing.span && tstzrange(f.fitted_at, f.removed_at))
+    select 1 from enclosing where enclosing.id = new.part_id)
+  """
 
 pub type Migrations {}
 
@@ -79,5 +93,7 @@ pub Migrations is db.Schema {
         create index now_in_part on fitting (outer_id) where removed_at is null
         """,
     ),
+    db_rules.on_insert("new_fitting_closes_no_loop", "fitting", closes_no_loop),
+    db_rules.on_update("changed_fitting_closes_no_loop", "fitting", closes_no_loop),
   ]
 }

@@ -41,6 +41,8 @@ fn add_fitting(mechanic: Mechanic, edit tx: Tx, new: NewFitting) -> Created<Reco
   }
 
   check_is_free(edit tx, part, span)
+
+  // The rule new_fitting_closes_no_loop would refuse the row too, but as a fault of the server's.
   if holder is :part(outer)
       and records.history_of(edit tx, [outer]).would_loop(part, Stay { holder, span }) {
     fail error.conflict("That would put the part inside itself.", code: "inside_itself")

@@ -98,3 +98,54 @@ test "the database itself refuses a second place" {
     }
   })
 }
+
+// Sends a statement past the handlers, as a route that forgot its check would. Returns the
+// database's objection.
+fn objection_to(statement: sql.Statement) -> Text? {
+  with db.Pool = db.new_pool(), db.Db = test_db.of_scene() {
+    db.transaction(tx => { _ = tx.execute(statement) }) catch e { return "{e}" }
+  }
+
+  none
+}
+
+// A, B and C have the ids 1, 2 and 3.
+fn insertion(part: Int, outer: Int, from: Int) -> sql.Statement {
+  "insert into fitting (part_id, outer_id, fitted_at) values ({part}, {outer}, {team.minute(from)})"
+}
+
+fn is_refused_as_a_loop(statement: sql.Statement) -> Bool {
+  objection_to(statement) is some(why) and why.contains("closes_no_loop")
+}
+
+test "the database itself refuses a new fitting that closes a loop" {
+  with_parts(() => {
+    expect fit("A", "B", 10, 30).status() == 201 and fit("B", "C", 20, 40).status() == 201
+    expect is_refused_as_a_loop(insertion(3, 3, 0))
+    expect is_refused_as_a_loop(insertion(3, 2, 39))
+    expect is_refused_as_a_loop(insertion(3, 1, 29))
+    expect objection_to(insertion(3, 1, 30)) is none
+  })
+}
+
+test "the database itself refuses a change to a fitting that closes a loop" {
+  with_parts(() => {
+    _ = [fit("A", "B", 10, 30), fit("B", "C", 20, 40), fit("C", "A", 30)]
+    expect is_refused_as_a_loop("update fitting set removed_at = null where part_id = 1")
+    expect is_refused_as_a_loop(
+      "update fitting set fitted_at = {team.minute(29)} where part_id = 3"
+    )
+    expect is_refused_as_a_loop("update fitting set outer_id = 2 where part_id = 3")
+    expect objection_to("update fitting set removed_at = null where part_id = 2") is none
+  })
+}
+
+test "the database itself refuses a loop that's written in one statement, or by three at once" {
+  with_parts(() => {
+    expect is_refused_as_a_loop(
+      "insert into fitting (part_id, outer_id, fitted_at) values (1, 2, now()), (2, 1, now())"
+    )
+    refused = tasks.map_index(3, i => is_refused_as_a_loop(insertion(i + 1, (i + 1) % 3 + 1, 0)))
+    expect refused.sorted() == [false, false, true]
+  })
+}

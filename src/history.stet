@@ -83,7 +83,7 @@ spec fn has_stay(stays: [Stay], holder: Holder, moment: Moment) -> Bool {
 }
 
 // Returns the part's stays inside everything that enclosed it during `window`, at any depth.
-// allow(may-not-terminate): no part is ever inside itself, since `would_loop` refuses that.
+// allow(may-not-terminate): no part is ever inside itself, since the database refuses that.
 pub fn History.stays(self, part: PartId, window: Span) -> List<Stay> {
   claim every holder: Holder, moment: Moment {
     has_stay(result, holder, moment) == (window.covers(moment) and @is_inside(part, holder, moment))
