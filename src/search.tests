@@ -1,3 +1,5 @@
+import random
+
 const hub = 0
 const bearing = 1
 
@@ -60,4 +62,150 @@ test "a search that's cut short keeps to the stock" (
   for i in 1..positions.size {
     expect positions[i] >= candidates[positions[i - 1]].end(positions[i - 1])
   }
+}
+
+// ## Drawn cars, whose assemblies are of many builds and share their pieces
+
+// For each build, the builds that are directly inside it.
+data Garage { designs: List<List<Size>>, candidates: List<Candidate> = [], spares: List<Size> = [] }
+
+// How many builds there are at one depth, and how many pieces each holds.
+data Level { builds: Size, pieces: Size }
+
+fn Garage.part_count(self, build: Size) -> Size {
+  1 + @designs[build].sum(inner => @part_count(inner))
+}
+
+// `worn` says, of each part in turn, whether it expires.
+fn Garage.survey(self, build: Size, edit worn: List<Bool>) -> List<Candidate> {
+  inside = @designs[build].flat_map(inner => @survey(inner, edit worn))
+  expires = worn.pop() else panic("there's one for each part")
+  if inside.is_empty() and not expires { return [] }
+  [Candidate { build, inner_candidates: inside.size, part_count: @part_count(build), expires }]
+    + inside
+}
+
+// `levels` begins with the innermost. The cars have `fitted` assemblies of the last level in all.
+fn draw_garage(seed: u64, levels: [Level], fitted: Size, expiring: Size) -> Garage {
+  var rng = random.new(seed), garage = Garage { designs: [] }, below = List<Size>()
+  for level in levels {
+    designs = List.filled_by(
+      level.builds,
+      _ => List.filled_by(level.pieces, _ => below[rng.below(below.size)]),
+    )
+    below = List.filled_by(level.builds, at => Size(garage.designs.size + at))
+    garage.designs.append(designs)
+
+    (fewest, spread) = (rng.below(2), 2 + rng.below(2))
+    for _ in 0..level.builds { garage.spares.push(fewest + rng.below(spread)) }
+  }
+
+  var worn = List.filled_by(fitted * garage.part_count(below[0]), at => at < expiring)
+  rng.shuffle(edit worn)
+  for at in 0..fitted {
+    garage.candidates.append(garage.survey(below[at % below.size], edit worn))
+  }
+
+  garage
+}
+
+// Makes the swaps, and expects each to have a spare and not to be inside another.
+fn Garage.cost_of_making(self, choice: Choice) -> Cost {
+  var cost = Cost {}, spares = @spares, next = 0
+  while @candidates.get(next) is some(candidate) {
+    if choice.positions.has(next) {
+      expect spares[candidate.build] > 0
+      spares[candidate.build] -= 1
+      cost.swaps += 1
+      cost.parts_replaced += candidate.part_count
+      next += candidate.inner_candidates
+    } else if candidate.expires {
+      cost.unresolved += 1
+    }
+
+    next += 1
+  }
+
+  expect cost.swaps == choice.positions.size
+  cost
+}
+
+fn least_by_trying_all(candidates: [Candidate], edit spares: List<Size>) -> Cost {
+  first = candidates.first() else return Cost {}
+  var kept = least_by_trying_all(candidates[1..], edit spares)
+  if first.expires { kept.unresolved += 1 }
+  if spares[first.build] == 0 { return kept }
+
+  spares[first.build] -= 1
+  var swapped = least_by_trying_all(candidates[1 + first.inner_candidates..], edit spares)
+  spares[first.build] += 1
+  swapped.swaps += 1
+  swapped.parts_replaced += first.part_count
+  min(kept, swapped)
+}
+
+// 28 parts of 9 builds, three levels deep.
+fn small_garage(seed: u64) -> Garage {
+  levels = [
+    Level { builds: 4, pieces: 0 },
+    Level { builds: 3, pieces: 2 },
+    Level { builds: 2, pieces: 2 },
+  ]
+  draw_garage(seed, levels, fitted: 4, expiring: 10)
+}
+
+test "with any effort, a choice can be made, and is called the best only if it is" (seed: u64) {
+  set_time_limit(5m)
+  garage = small_garage(seed)
+  var spares = copy garage.spares
+  least = least_by_trying_all(garage.candidates, edit spares)
+  for effort in [0, 2000, 4000, 16_000, default_effort] {
+    packed = pack(garage.candidates, spares, packing_speed * effort)
+    swept = sweep_twice(garage.candidates, spares, effort)
+    chosen = choose(garage.candidates, spares, effort)
+    for choice in [packed, swept, chosen] {
+      expect garage.cost_of_making(choice) == least or not choice.is_best
+      expect choice.is_best or effort < default_effort
+    }
+
+    expect garage.cost_of_making(chosen)
+      == min(garage.cost_of_making(packed), garage.cost_of_making(swept))
+  }
+}
+
+// Each car has 10 assemblies, of 4 smaller ones, of 6 parts.
+fn two_cars_of_290_parts(seed: u64) -> Garage {
+  (small, middling, large) = [(6, 6, 3), (20, 12, 5), (12, 20, 10), (240, 40, 10)][Int(seed % 4)]
+  levels = [
+    Level { builds: small, pieces: 0 },
+    Level { builds: middling, pieces: 6 },
+    Level { builds: large, pieces: 4 },
+  ]
+  draw_garage(seed, levels, fitted: 20, expiring: 49)
+}
+
+test "the search finishes for two cars of 290 parts, of which 49 expire" {
+  set_time_limit(5m)
+  for seed in 0..500 {
+    garage = two_cars_of_290_parts(u64(seed))
+    chosen = choose(garage.candidates, garage.spares)
+    expect chosen.is_best and garage.cost_of_making(chosen) == chosen.cost(garage.candidates)
+  }
+}
+
+// This isn't promised for every garage. It notices a change that makes the sweep worse, and the two
+// searches share no reasoning, so each also checks the other at a size that can't be tried in full.
+test "a sweep that's cut short saves as many parts as the best plan, in as few swaps" {
+  set_time_limit(5m)
+  var cut_short = 0
+  for seed in 0..100 {
+    garage = two_cars_of_290_parts(u64(seed))
+    best = garage.cost_of_making(choose(garage.candidates, garage.spares))
+    swept = sweep_twice(garage.candidates, garage.spares, default_effort / 100)
+    cost = garage.cost_of_making(swept)
+    expect cost >= best and (cost.unresolved, cost.swaps) == (best.unresolved, best.swaps)
+    if not swept.is_best { cut_short += 1 }
+  }
+
+  expect cut_short >= 90
 }

@@ -127,6 +127,7 @@ def check_plan(team, laps):
         assert sorted(team.parts[p]["kind"] for p in worn) == sorted(team.parts[p]["kind"] for p in spare)
         expiring -= set(worn)
     assert {part["serial"] for part in plan["unresolved"]} == expiring
+    assert plan["is_fewest"]
     print({key: len(value) if isinstance(value, list) else value for key, value in plan.items()})
 
 

@@ -1,0 +1,88 @@
+// States the choice of swaps as a packing problem.
+//
+// Each assembly that has a spare is an item. Parts that hold nothing are most of the candidates,
+// and it makes no difference which of one build are swapped, so each such build is a single item.
+part of search
+
+type Item = assembly(position: Size) | bare_parts(build: Size)
+
+fn Candidate.item(self, position: Size) -> Item {
+  if @part_count == 1 { :bare_parts(@build) } else { :assembly(position) }
+}
+
+fn pack(candidates: [Candidate], spares: [Size], effort: Size) -> Choice {
+  // An item's number is its place in `positions`, which has the first candidate that it stands for.
+  var numbers = Map<Item, Size>(), positions = List<Size>()
+  for position, candidate in candidates {
+    if spares[candidate.build] > 0 and not numbers.has(candidate.item(position)) {
+      numbers[candidate.item(position)] = positions.size
+      positions.push(position)
+    }
+  }
+
+  problem = Problem {
+    available: positions.map(at => if candidates[at].part_count == 1 {
+      spares[candidates[at].build]
+    } else {
+      1
+    }),
+    limits: stock_limits(candidates, positions, spares) + overlap_limits(candidates, numbers),
+    goals: goals(candidates, positions),
+  }
+
+  // A bare part is swapped only if nothing around it is, and the limits leave enough of those.
+  var packed = problem.solve(effort), chosen = List<Size>(), next = 0
+  while candidates.get(next) is some(candidate) {
+    if numbers.get(candidate.item(next)) is some(item) and packed.counts[item] > 0 {
+      packed.counts[item] -= 1
+      chosen.push(next)
+      next = candidate.end(next)
+    } else {
+      next += 1
+    }
+  }
+
+  Choice { positions: chosen, is_best: packed.is_best }
+}
+
+// These are the fields of Cost, turned so that more is better.
+fn goals(candidates: [Candidate], positions: [Size]) -> List<List<Term>> {
+  var sums = List.filled(3, List<Term>())
+  for item, at in positions {
+    saved = with_contents(candidates, at).count(each => each.expires)
+    for goal, weight in [saved, -1, -candidates[at].part_count] {
+      sums[goal].push(Term { item, weight })
+    }
+  }
+
+  sums
+}
+
+// No more assemblies of a build are swapped than it has spares.
+fn stock_limits(candidates: [Candidate], positions: [Size], spares: [Size]) -> List<Limit> {
+  var limits = Map<Size, Limit>()
+  for item, at in positions {
+    Candidate { build, part_count, .. } = candidates[at]
+    if part_count == 1 { continue }
+    edit limit = limits.get_or_insert(build, Limit { sum: [], most: spares[build] })
+    limit.sum.push(Term { item, weight: 1 })
+  }
+
+  limits.values()
+}
+
+// Each candidate comes off at most once, by itself or in an assembly around it.
+fn overlap_limits(candidates: [Candidate], numbers: Map<Item, Size>) -> List<Limit> {
+  var limits =
+    List.filled_by(numbers.size, item => Limit { sum: [Term { item, weight: 1 }], most: 0 })
+  for position, candidate in candidates {
+    item = numbers.get(candidate.item(position)) else continue
+    limits[item].most += 1
+    for at in position + 1..candidate.end(position) {
+      inner = numbers.get(candidates[at].item(at)) else continue
+      limits[inner].sum.push(Term { item, weight: 1 })
+    }
+  }
+
+  limits
+}
