@@ -16,6 +16,34 @@ pub spec fn Assembly.includes(self, part: Part) -> Bool {
   @part == part or any inner in @inside { inner.includes(part) }
 }
 
+// How many times it includes the part.
+pub spec fn Assembly.count(self, part: Part) -> Int {
+  claim result >= 0
+  claim (result > 0) == @includes(part)
+
+  (if @part == part { 1 } else { 0 }) + @inside.sum(inner => inner.count(part))
+}
+
+pub data Car { name: Text, fitted: List<Assembly> }
+
+pub spec fn Car.includes(self, part: Part) -> Bool {
+  any assembly in @fitted { assembly.includes(part) }
+}
+
+// Whether you come to `wanted` by opening the parts with these serials, outermost first.
+pub spec fn is_within(assemblies: [Assembly], serials: [Text], wanted: Assembly) -> Bool {
+  decreases serials.size
+
+  if serials.is_empty() { return assemblies.has(wanted) }
+  any outer in assemblies {
+    outer.part.serial == serials[0] and is_within(outer.inside, serials[1..], wanted)
+  }
+}
+
+pub spec fn times_on(cars: [Car], part: Part) -> Int {
+  cars.sum(car => car.fitted.sum(assembly => assembly.count(part)))
+}
+
 // What the register says about a part.
 pub data Entry { id: PartId, serial: Text, kind: Text, life_metres: Int }
 pub Entry is Row
@@ -52,6 +80,10 @@ pub data Piece { part: Part, place: Place }
 
 pub spec fn lists(pieces: [Piece], part: Part) -> Bool {
   any piece in pieces { piece.part == part }
+}
+
+pub spec fn times_listed(pieces: [Piece], part: Part) -> Int {
+  pieces.count(piece => piece.part == part)
 }
 
 // Returns every part of the assemblies that are in this place, each before what's inside it.

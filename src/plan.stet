@@ -1,10 +1,13 @@
 // The plan for a race: which parts won't last it, and which spares to swap in.
-import ./assembly { Assembly, Part, Piece, Place, by_life_left, lists, pieces_of }
+import ./assembly {
+  Assembly, Car, Part, Piece, Place, by_life_left, lists, pieces_of, times_listed, times_on,
+}
+import ./build { Build, are_alike, build_of, is_built_as }
 import ./history { PartId }
 import ./search { Candidate }
+import ./teardown { Removal }
 
-pub data Car { name: Text, fitted: List<Assembly> }
-pub data Swap { worn: Piece, spare: Assembly }
+pub data Swap { worn: Removal, spare: Assembly }
 
 // `unresolved` has those of `expiring` that would still be on a car after the swaps. `is_fewest` is
 // false if the search was cut short, so that a better plan may exist.
@@ -21,8 +24,13 @@ spec fn is_sound(assembly: Assembly, race_metres: Int) -> Bool {
   }
 }
 
-spec fn Car.includes(self, part: Part) -> Bool {
-  any assembly in @fitted { assembly.includes(part) }
+spec fn times_removed(swaps: [Swap], part: Part) -> Int {
+  swaps.sum(swap => swap.worn.assembly.count(part))
+}
+
+// How many times the part is on the cars once the swaps are made.
+spec fn times_on_after(cars: [Car], swaps: [Swap], part: Part) -> Int {
+  times_on(cars, part) - times_removed(swaps, part) + swaps.sum(swap => swap.spare.count(part))
 }
 
 // The cars are planned together, so that no spare is promised to two of them. `shelf` has the
@@ -42,23 +50,57 @@ pub fn for_race(cars: [Car], shelf: [Assembly], race_metres: Int) -> Plan {
     result.swaps.count(swap => swap.spare == spare) <= shelf.count(each => each == spare)
   }
 
-  pieces = pieces_on(cars)
-  expiring = by_life_left(pieces.filter(piece => piece.part.metres_left() < race_metres))
-
-  var builds = Builds {}
-  spares = usable_spares(shelf, race_metres, edit builds)
-  var survey = Survey { race_metres, builds }
-  for car in cars {
-    for assembly in car.fitted { _ = survey.add(assembly) }
+  // Each swap removes something that's on one of these cars, just where it says.
+  claim every swap in result.swaps {
+    any car in cars { swap.worn.is_from(car) }
   }
 
-  var stock = List<Size>.filled(survey.builds.numbers.size, 0)
-  for spare in spares { stock[spare.build] += 1 }
+  // No part comes off more often than it's on, so no swap is repeated or lies inside another.
+  claim every part: Part { times_removed(result.swaps, part) <= times_on(cars, part) }
 
-  choice = search.choose(survey.candidates, stock)
-  wanted = Map.of(choice.positions, at => (survey.ids[at], survey.candidates[at].build))
-  swaps = assign(pieces, wanted, spares)
-  Plan { unresolved: left_after(swaps, expiring), expiring, swaps, is_fewest: choice.is_best }
+  // Each spare has the pieces of what it replaces, in the same nesting.
+  claim every swap in result.swaps { are_alike(swap.worn.assembly, swap.spare) }
+
+  // Exactly the parts that won't last, and are on a car after the swaps, are unresolved.
+  claim every part: Part {
+    lists(result.unresolved, part)
+      == (expires(part, race_metres) and times_on_after(cars, result.swaps, part) > 0)
+  }
+
+  spares = usable_spares(shelf, race_metres)
+  (chosen, is_fewest) = choose_removals(cars, spares, race_metres)
+  stripped = teardown.of(cars, chosen)
+  swaps = assign(stripped.removals, spares)
+  prove every part: Part {
+    times_removed(swaps, part) == stripped.removals.sum(removal => removal.assembly.count(part))
+  }
+
+  prove every part: Part {
+    times_listed(stripped.kept, part) == times_on(cars, part) - times_removed(swaps, part)
+  }
+
+  prove every part: Part {
+    lists(stripped.kept, part) == (times_listed(stripped.kept, part) > 0)
+  }
+
+  prove every part: Part {
+    if expires(part, race_metres) { swaps.sum(swap => swap.spare.count(part)) == 0 }
+  }
+
+  Plan {
+    expiring: expiring_among(pieces_on(cars), race_metres),
+    swaps,
+    unresolved: expiring_among(stripped.kept, race_metres),
+    is_fewest,
+  }
+}
+
+fn expiring_among(pieces: [Piece], race_metres: Int) -> List<Piece> {
+  claim every part: Part {
+    lists(result, part) == (expires(part, race_metres) and lists(pieces, part))
+  }
+
+  by_life_left(pieces.filter(piece => piece.part.metres_left() < race_metres))
 }
 
 fn pieces_on(cars: [Car]) -> List<Piece> {
@@ -74,19 +116,6 @@ fn pieces_on(cars: [Car]) -> List<Piece> {
   pieces
 }
 
-// Two assemblies have the same build if they're of one kind and hold the same builds, in any order.
-// Kind alone isn't enough: a bare hub holds nothing that expires, but leaves the car no bearing.
-data Builds { numbers: Map<(Text, List<Size>), Size> = Map() }
-
-fn Builds.number(edit self, kind: Text, inside: [Size]) -> Size {
-  @numbers.get_or_insert((kind, inside.sorted()), @numbers.size)
-}
-
-fn Builds.number_of(edit self, assembly: Assembly) -> Size {
-  inside = assembly.inside.map(inner => @number_of(inner))
-  @number(assembly.part.kind, inside)
-}
-
 // Returns how far the assembly can go before something in it runs out.
 pub fn range_metres(assembly: Assembly) -> Int {
   claim every part: Part {
@@ -98,11 +127,12 @@ pub fn range_metres(assembly: Assembly) -> Int {
   least
 }
 
-data Spare { assembly: Assembly, build: Size, range_metres: Int }
+data Spare { assembly: Assembly, build: Build, range_metres: Int }
 
 // The one that can go furthest comes first.
-fn usable_spares(shelf: [Assembly], race_metres: Int, edit builds: Builds) -> List<Spare> {
+fn usable_spares(shelf: [Assembly], race_metres: Int) -> List<Spare> {
   claim every spare in result { is_sound(spare.assembly, race_metres) }
+  claim every spare in result { is_built_as(spare.assembly, spare.build) }
   claim every assembly: Assembly {
     result.count(spare => spare.assembly == assembly) <= shelf.count(each => each == assembly)
   }
@@ -111,7 +141,7 @@ fn usable_spares(shelf: [Assembly], race_metres: Int, edit builds: Builds) -> Li
   for assembly in shelf {
     range = range_metres(assembly)
     if range >= race_metres {
-      spares.push(Spare { assembly, build: builds.number_of(assembly), range_metres: range })
+      spares.push(Spare { assembly, build: build_of(assembly), range_metres: range })
     }
   }
 
@@ -119,42 +149,58 @@ fn usable_spares(shelf: [Assembly], race_metres: Int, edit builds: Builds) -> Li
   spares
 }
 
-// The assemblies on the cars that a swap could help. `ids` has each one's outermost part.
+// Returns the outermost part of each assembly to swap, and whether no choice is better. The claims
+// of `for_race` hold whatever this returns, so only the number of swaps depends on the search.
+fn choose_removals(cars: [Car], spares: [Spare], race_metres: Int) -> (Set<PartId>, Bool) {
+  var survey = Survey { race_metres }
+  for car in cars {
+    for assembly in car.fitted { _ = survey.add(assembly) }
+  }
+
+  var stock = List<Size>.filled(survey.builds.size, 0)
+  for spare in spares {
+    if survey.builds.get(spare.build) is some(number) { stock[number] += 1 }
+  }
+
+  choice = search.choose(survey.candidates, stock)
+  (Set.of(choice.positions.map(at => survey.ids[at])), choice.is_best)
+}
+
+// The assemblies on the cars that a swap could help. `ids` has each one's outermost part, and
+// `builds` has the number by which the search knows each build.
 data Survey {
   race_metres: Int,
-  builds: Builds,
+  builds: Map<Build, Size> = Map(),
   candidates: List<Candidate> = [],
   ids: List<PartId> = [],
 }
 
-data Outline { build: Size, part_count: Size }
-
-fn Survey.add(edit self, assembly: Assembly) -> Outline {
+// Returns how many parts the assembly has.
+fn Survey.add(edit self, assembly: Assembly) -> Size {
   position = @candidates.size
-  inside = assembly.inside.map(inner => @add(inner))
-  outline = Outline {
-    build: @builds.number(assembly.part.kind, inside.map(inner => inner.build)),
-    part_count: 1 + inside.sum(inner => inner.part_count),
-  }
-
+  part_count = 1 + assembly.inside.map(inner => @add(inner)).sum()
   is_worn = assembly.part.metres_left() < @race_metres
   inner_candidates = @candidates.size - position
   if is_worn or inner_candidates > 0 {
+    number = @builds.get_or_insert(build_of(assembly), @builds.size)
     @candidates.insert(position, Candidate {
-      build: outline.build,
+      build: number,
       inner_candidates,
-      part_count: outline.part_count,
+      part_count,
       expires: is_worn,
     })
 
     @ids.insert(position, assembly.part.id)
   }
 
-  outline
+  part_count
 }
 
-// Gives each part in `wanted` the first spare that's left of the build that it needs.
-fn assign(pieces: [Piece], wanted: Map<PartId, Size>, spares: [Spare]) -> List<Swap> {
+// Gives each removal the first spare that's left of the build that it needs.
+fn assign(removals: [Removal], spares: [Spare]) -> List<Swap> {
+  proved require every spare in spares { is_built_as(spare.assembly, spare.build) }
+  claim result.map(swap => swap.worn) == removals
+  claim every swap in result { are_alike(swap.worn.assembly, swap.spare) }
   claim every swap in result {
     any spare in spares { spare.assembly == swap.spare }
   }
@@ -165,24 +211,17 @@ fn assign(pieces: [Piece], wanted: Map<PartId, Size>, spares: [Spare]) -> List<S
   }
 
   var swaps = List<Swap>(), left = copy spares
-  for worn in pieces {
+  for done, worn in removals {
+    invariant swaps.map(swap => swap.worn) == removals[..done]
     invariant every assembly: Assembly {
       swaps.count(swap => swap.spare == assembly) + left.count(spare => spare.assembly == assembly)
         == spares.count(spare => spare.assembly == assembly)
     }
 
-    build = wanted.get(worn.part.id) else continue
-    at = left.find_where(spare => spare.build == build) else panic("the search keeps to the stock")
+    needed = build_of(worn.assembly)
+    at = left.find_where(spare => spare.build == needed) else panic("the search keeps to the stock")
     swaps.push(Swap { worn, spare: left.remove(at).assembly })
   }
 
   swaps
-}
-
-fn left_after(swaps: [Swap], pieces: [Piece]) -> List<Piece> {
-  removed = Set.of(swaps.map(swap => copy swap.worn.part.serial))
-  pieces.filter(
-    piece => not removed.has(piece.part.serial)
-      and not piece.place.within.any(outer => removed.has(outer))
-  )
 }

@@ -13,7 +13,7 @@ fn part(serial: Str, metres_left: Int, inside: List<Assembly> = []) -> Assembly 
 
 fn swaps_for(fitted: List<Assembly>, shelf: List<Assembly>) -> List<Text> {
   plan = for_race([Car { name: "red", fitted }], shelf, race)
-  plan.swaps.map(swap => "{swap.worn.part.serial}>{swap.spare.part.serial}")
+  plan.swaps.map(swap => "{swap.worn.assembly.part.serial}>{swap.spare.part.serial}")
 }
 
 test "a part lasts if it has exactly the race left, and not with a metre less" {
@@ -108,7 +108,10 @@ fn renewed(assembly: Assembly) -> Assembly {
 }
 
 fn after_swaps(assembly: Assembly, swaps: [Swap]) -> Assembly {
-  if swaps.first_where(swap => swap.worn.part == assembly.part) is some(swap) { return swap.spare }
+  if swaps.first_where(swap => swap.worn.assembly.part == assembly.part) is some(swap) {
+    return swap.spare
+  }
+
   Assembly { part: assembly.part, inside: assembly.inside.map(inner => after_swaps(inner, swaps)) }
 }
 

@@ -4,8 +4,9 @@ import json { Json }
 import server/db
 import server/http { SignedIn }
 import server/verbs { Verbs }
+import ./assembly { Car, Piece }
 import ./names { Name }
-import ./plan { Car, Plan, Swap }
+import ./plan { Plan, Swap }
 import ./records
 import ./reports { PieceView, view }
 import ./runs { LapMetres, Laps }
@@ -60,7 +61,7 @@ fn view_plan(proposed: Plan, race_metres: Int) -> PlanView {
 
 fn view_swap(swap: Swap) -> SwapView {
   SwapView {
-    remove: view(swap.worn),
+    remove: view(Piece { part: swap.worn.assembly.part, place: swap.worn.place }),
     fit: swap.spare.part.serial,
     spare_metres_left: plan.range_metres(swap.spare),
   }

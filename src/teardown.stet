@@ -1,0 +1,74 @@
+// Takes some assemblies off the cars, on paper, and accounts for every part.
+import ./assembly { Assembly, Car, Part, Piece, Place, is_within, times_listed, times_on }
+import ./history { PartId }
+
+pub data Removal { assembly: Assembly, place: Place }
+
+pub spec fn Removal.is_from(self, car: Car) -> Bool {
+  @place.car == some(car.name) and is_within(car.fitted, @place.within, @assembly)
+}
+
+// The same, for the assemblies that are in some place on a car.
+spec fn Removal.is_among(self, assemblies: [Assembly], outer: Place) -> Bool {
+  @place.car == outer.car
+    and outer.within.is_prefix_of(@place.within)
+    and is_within(assemblies, @place.within[outer.within.size..], @assembly)
+}
+
+// `kept` has the parts that stay on the cars.
+pub data Teardown { removals: List<Removal> = [], kept: List<Piece> = [] }
+
+pub spec fn Teardown.count(self, part: Part) -> Int {
+  times_listed(@kept, part) + @removals.sum(removal => removal.assembly.count(part))
+}
+
+// Removes each chosen part, with all that's inside it.
+pub fn of(cars: [Car], chosen: Set<PartId>) -> Teardown {
+  claim every removal in result.removals {
+    any car in cars { removal.is_from(car) }
+  }
+
+  claim every part: Part { result.count(part) == times_on(cars, part) }
+
+  var teardown = Teardown {}
+  for done, car in cars {
+    invariant every removal in teardown.removals {
+      any each in cars { removal.is_from(each) }
+    }
+
+    invariant every part: Part { teardown.count(part) == times_on(cars[..done], part) }
+
+    teardown.append(take_apart(car.fitted, Place { car: car.name }, chosen))
+  }
+
+  teardown
+}
+
+fn take_apart(assemblies: [Assembly], place: Place, chosen: Set<PartId>) -> Teardown {
+  claim every removal in result.removals { removal.is_among(assemblies, place) }
+  claim every part: Part {
+    result.count(part) == assemblies.sum(assembly => assembly.count(part))
+  }
+
+  var teardown = Teardown {}
+  for done, assembly in assemblies {
+    invariant every removal in teardown.removals { removal.is_among(assemblies, place) }
+    invariant every part: Part {
+      teardown.count(part) == assemblies[..done].sum(each => each.count(part))
+    }
+
+    if chosen.has(assembly.part.id) {
+      teardown.removals.push(Removal { assembly, place })
+    } else {
+      teardown.kept.push(Piece { part: assembly.part, place })
+      teardown.append(take_apart(assembly.inside, place.inside(assembly.part), chosen))
+    }
+  }
+
+  teardown
+}
+
+fn Teardown.append(edit self, take more: Teardown) {
+  @removals.append(more.removals)
+  @kept.append(more.kept)
+}
