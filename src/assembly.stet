@@ -1,7 +1,6 @@
 // Parts as they're put together now, each with the life that it has left.
-import sql { Row }
-import ./history { History, PartId }
-import ./logbook { Logbook, Wear }
+import ./history { PartId }
+import ./logbook { Wear }
 
 pub data Part { id: PartId, serial: Text, kind: Text, life_metres: Int, wear: Wear }
 
@@ -43,30 +42,6 @@ pub spec fn is_within(assemblies: [Assembly], serials: [Text], wanted: Assembly)
 pub spec fn times_on(cars: [Car], part: Part) -> Int {
   cars.sum(car => car.fitted.sum(assembly => assembly.count(part)))
 }
-
-// What the register says about a part.
-pub data Entry { id: PartId, serial: Text, kind: Text, life_metres: Int }
-pub Entry is Row
-
-// Some parts, with all that it takes to work out their contents and their wear.
-pub data Workshop {
-  register: Map<PartId, Entry>,
-  contents: Map<PartId, List<PartId>>,
-  history: History,
-  logbook: Logbook,
-}
-
-// allow(may-not-terminate): no part is ever inside itself.
-pub fn Workshop.assembly(self, id: PartId) -> Assembly {
-  entry = @register.get(id) else panic("a workshop has the parts that it was loaded for")
-  wear = @logbook.wear_of(@history, id)
-  Assembly {
-    part: Part { id, serial: entry.serial, kind: entry.kind, life_metres: entry.life_metres, wear },
-    inside: @assemblies(@contents.get(id) else []),
-  }
-}
-
-pub fn Workshop.assemblies(self, ids: [PartId]) -> List<Assembly> { ids.map(id => @assembly(id)) }
 
 // Where a part is now. `within` has the serials of the parts around it, outermost first.
 pub data Place { car: Text? = none, within: List<Text> = [] }

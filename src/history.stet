@@ -22,6 +22,9 @@ pub const end_of_time = Moment.checked_from_micros(1 << 59) else panic("the last
 const start_of_time = Moment.checked_from_micros(-(1 << 59)) else panic("the first Moment")
 pub const all_time = Span { from: start_of_time, until: end_of_time }
 
+// Stands for now. A fitting covers this moment only if it hasn't been removed.
+pub const present = Moment.checked_from_micros((1 << 59) - 1) else panic("a Moment before the last")
+
 pub spec fn Span.covers(self, moment: Moment) -> Bool { @from <= moment < @until }
 
 pub fn Span.shared_with(self, other: Span) -> Span? {
@@ -32,10 +35,21 @@ pub fn Span.shared_with(self, other: Span) -> Span? {
 // A time that a part spent inside a holder.
 pub data Stay { holder: Holder, span: Span }
 
+pub fn Stay.is_current(self) -> Bool { @span.from <= present < @span.until }
+
 // Each part's fittings, which are its stays directly inside something.
 pub data History { fittings: Map<PartId, List<Stay>> = Map() }
 
 pub fn History.add(edit self, part: PartId, fitting: Stay) {
+  claim every each: PartId {
+    @fittings_of(each)
+      == if each == part {
+        (old self).fittings_of(each) + [fitting]
+      } else {
+        (old self).fittings_of(each)
+      }
+  }
+
   @fittings.get_or_insert(part, []).push(fitting)
 }
 
@@ -76,6 +90,28 @@ pub spec fn History.leads_to(
 // Whether the part was inside the holder at that moment, at any depth.
 pub spec fn History.is_inside(self, part: PartId, holder: Holder, moment: Moment) -> Bool {
   any depth: Depth { @leads_to(part, holder, moment, depth.levels) }
+}
+
+// Whether the part was `top` or was inside it, so that they would move together.
+pub spec fn History.is_part_of(self, part: PartId, top: PartId, moment: Moment) -> Bool {
+  part == top or @is_inside(part, :part(top), moment)
+}
+
+// Whether the part was directly inside the holder.
+pub spec fn History.is_fitted(self, part: PartId, holder: Holder, moment: Moment) -> Bool {
+  has_stay(@fittings_of(part), holder, moment)
+}
+
+pub spec fn History.is_loose(self, part: PartId) -> Bool {
+  every fitting in @fittings_of(part) { not fitting.span.covers(present) }
+}
+
+// No part was in two places, or inside itself. The database keeps this true of every moment.
+pub spec fn History.is_possible(self, moment: Moment) -> Bool {
+  (every part: PartId { not @is_inside(part, :part(part), moment) })
+    and every part: PartId, one: Holder, other: Holder {
+      if @is_fitted(part, one, moment) and @is_fitted(part, other, moment) { one == other }
+    }
 }
 
 spec fn has_stay(stays: [Stay], holder: Holder, moment: Moment) -> Bool {

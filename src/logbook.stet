@@ -80,12 +80,13 @@ pub spec fn was_aboard(history: History, part: PartId, run: Run) -> Bool {
   }
 }
 
+pub spec fn Logbook.total_for(self, history: History, part: PartId, measure: Measure) -> Int {
+  @runs.sum(run => if was_aboard(history, part, run) { run.wear.amount(measure) } else { 0 })
+}
+
 // A run counts once and in full, even if the part came or went in the middle of it.
 pub fn Logbook.wear_of(self, history: History, part: PartId) -> Wear {
-  claim every measure: Measure {
-    result.amount(measure)
-      == @runs.sum(run => if was_aboard(history, part, run) { run.wear.amount(measure) } else { 0 })
-  }
+  claim every measure: Measure { result.amount(measure) == @total_for(history, part, measure) }
 
   @wear_during(stints_of(history, part))
 }

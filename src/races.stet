@@ -5,6 +5,7 @@ import server/db
 import server/http { SignedIn }
 import server/verbs { Verbs }
 import ./assembly { Car, Piece }
+import ./history { CarId }
 import ./names { Name }
 import ./plan { Plan, Swap }
 import ./records
@@ -31,21 +32,19 @@ fn show_plan(_: SignedIn<Text>, request: http.Request, race: Race) -> PlanView {
     fail error.with_field(error.bad_request("Name at least one car."), "car")
   }
 
-  (entrants, loose, workshop) = db.snapshot(tx => {
-    on_cars = Set.of(race.car).map(name => {
-      car = records.car_id(edit tx, name)
-      (copy name, records.parts_on(edit tx, car))
-    })
+  (entrants, workshop) = db.snapshot(tx => {
+    var names = Map<CarId, Text>()
+    for name in Set.of(race.car) { names[records.car_id(edit tx, name)] = name }
 
-    on_shelf = records.loose_parts(edit tx)
-    outermost = on_cars.flat_map(((_, ids)) => copy ids) + on_shelf
-    (on_cars, on_shelf, records.workshop_of(edit tx, outermost))
+    var outermost = records.loose_parts(edit tx)
+    for car, _ in names { outermost.append(records.parts_on(edit tx, car)) }
+    (names, records.workshop_of(edit tx, outermost))
   })
 
   race_metres = race.laps * race.lap_metres
   request.compute(() => {
-    cars = entrants.map(((name, ids)) => Car { name, fitted: workshop.assemblies(ids) })
-    view_plan(plan.for_race(cars, workshop.assemblies(loose), race_metres), race_metres)
+    cars = entrants.map((id, name) => Car { name, fitted: workshop.assemblies_in(:car(id)) })
+    view_plan(plan.for_race(cars, workshop.shelf(), race_metres), race_metres)
   })
 }
 

@@ -3,9 +3,10 @@ import error
 import sql { Row }
 import server/db { Tx }
 import ./access
-import ./assembly { Entry, Place, Workshop }
+import ./assembly { Place }
 import ./history { CarId, History, Holder, PartId, Span, Stay, end_of_time }
 import ./logbook { Logbook, Run, Wear }
+import ./workshop { Entry, Workshop }
 
 pub fn car_id(edit tx: Tx, name: Str) -> CarId {
   tx.one<CarId>("select id from {access.cars()} where name = {name}")
@@ -46,7 +47,7 @@ pub fn history_of(edit tx: Tx, parts: [PartId]) -> History {
       where f.outer_id is not null)
     select f.part_id, f.car_id, f.outer_id, f.fitted_at, f.removed_at
     from enclosing join {fittings} f on f.part_id = enclosing.id
-    order by f.fitted_at
+    order by f.part_id, f.fitted_at
     """)
 
   var history = History {}
@@ -103,30 +104,22 @@ pub fn loose_parts(edit tx: Tx) -> List<PartId> {
     """)
 }
 
-data PartRow is Row { entry: Entry, outer_id: PartId? }
-
 // Loads these parts and everything that's in them now. None of them may be inside another.
 pub fn workshop_of(edit tx: Tx, outermost: [PartId]) -> Workshop {
-  rows = tx.all<PartRow>("""
-    with recursive inner_part (id, outer_id) as (
-      select unnest({outermost}::bigint[]), null::bigint
+  entries = tx.all<Entry>("""
+    with recursive inner_part (id) as (
+      select unnest({outermost}::bigint[])
       union all
-      select f.part_id, f.outer_id
-      from inner_part join {access.fittings()} f on f.outer_id = inner_part.id
+      select f.part_id from inner_part join {access.fittings()} f on f.outer_id = inner_part.id
       where f.removed_at is null)
-    select p.id, p.serial, p.kind, p.life_metres, inner_part.outer_id
+    select p.id, p.serial, p.kind, p.life_metres
     from inner_part join {access.parts()} p on p.id = inner_part.id
     order by p.id
     """)
 
-  var contents = Map<PartId, List<PartId>>()
-  for row in rows {
-    if row.outer_id is some(outer) { contents.get_or_insert(outer, []).push(row.entry.id) }
-  }
-
-  history = history_of(edit tx, rows.map(row => row.entry.id))
+  history = history_of(edit tx, entries.map(entry => entry.id))
   logbook = logbook_of(edit tx, history.cars())
-  Workshop { register: Map.of(rows, row => (row.entry.id, row.entry)), contents, history, logbook }
+  Workshop(entries, history, logbook)
 }
 
 data HolderRow is Row { car: Text?, serial: Text? }

@@ -48,15 +48,15 @@ fn view_all(assemblies: [Assembly], place: Place) -> List<PieceView> {
 data CarReport is Json { name: Text, parts: List<PieceView> }
 
 fn show_car(_: SignedIn<Text>, request: http.Request, name: Name) -> CarReport {
-  (fitted, workshop) = db.snapshot(tx => {
-    car = records.car_id(edit tx, name)
-    ids = records.parts_on(edit tx, car)
-    (ids, records.workshop_of(edit tx, ids))
+  (car, workshop) = db.snapshot(tx => {
+    found = records.car_id(edit tx, name)
+    ids = records.parts_on(edit tx, found)
+    (found, records.workshop_of(edit tx, ids))
   })
 
   request.compute(() => CarReport {
     name,
-    parts: view_all(workshop.assemblies(fitted), Place { car: name }),
+    parts: view_all(workshop.assemblies_in(:car(car)), Place { car: name }),
   })
 }
 
