@@ -14,7 +14,7 @@ pub data Swap { worn: Removal, spare: Assembly }
 pub data Plan { expiring: List<Piece>, swaps: List<Swap>, unresolved: List<Piece>, is_fewest: Bool }
 
 // A part that reaches its life just as it crosses the line has lasted.
-spec fn expires(part: Part, race_metres: Int) -> Bool {
+pub spec fn expires(part: Part, race_metres: Int) -> Bool {
   part.wear.metres + race_metres > part.life_metres
 }
 
@@ -24,7 +24,7 @@ spec fn is_sound(assembly: Assembly, race_metres: Int) -> Bool {
   }
 }
 
-spec fn times_removed(swaps: [Swap], part: Part) -> Int {
+pub spec fn times_removed(swaps: [Swap], part: Part) -> Int {
   swaps.sum(swap => swap.worn.assembly.count(part))
 }
 

@@ -4,10 +4,11 @@ import json { Json }
 import server/db
 import server/http { SignedIn }
 import server/verbs { Verbs }
-import ./assembly { Car, Piece }
+import ./assembly { Piece }
 import ./history { CarId }
 import ./names { Name }
 import ./plan { Plan, Swap }
+import ./race_check
 import ./records
 import ./reports { PieceView, view }
 import ./runs { LapMetres, Laps }
@@ -42,10 +43,9 @@ fn show_plan(_: SignedIn<Text>, request: http.Request, race: Race) -> PlanView {
   })
 
   race_metres = race.laps * race.lap_metres
-  request.compute(() => {
-    cars = entrants.map((id, name) => Car { name, fitted: workshop.assemblies_in(:car(id)) })
-    view_plan(plan.for_race(cars, workshop.shelf(), race_metres), race_metres)
-  })
+  request.compute(
+    () => view_plan(race_check.plan_for(workshop, entrants, race_metres), race_metres)
+  )
 }
 
 fn view_plan(proposed: Plan, race_metres: Int) -> PlanView {

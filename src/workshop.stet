@@ -63,11 +63,16 @@ pub spec fn Workshop.describes(self, part: Part) -> Bool {
     }
 }
 
-// Whether each part of it is as described, and holds directly just what's fitted to it now.
+// Whether each part of it is as described, and holds directly just what's fitted to it now. So no
+// buried part is dropped, made up or given another's wear.
 pub spec fn Workshop.depicts(self, assembly: Assembly) -> Bool {
   @describes(assembly.part)
     and @are_contents(assembly.inside, :part(assembly.part.id))
-    and every inner in assembly.inside { @depicts(inner) }
+    and (every inner in assembly.inside { @depicts(inner) })
+    and every part: Part {
+      assembly.includes(part)
+        == (@describes(part) and @history.is_part_of(part.id, assembly.part.id, present))
+    }
 }
 
 pub spec fn Workshop.are_contents(self, assemblies: [Assembly], holder: Holder) -> Bool {
@@ -79,12 +84,6 @@ pub spec fn Workshop.are_contents(self, assemblies: [Assembly], holder: Holder) 
 // allow(may-not-terminate): no part is ever inside itself, since the database refuses that.
 pub fn Workshop.assembly(self, id: PartId) -> Assembly {
   claim result.part.id == id and @depicts(result)
-
-  // No buried part is dropped, made up or given another's wear.
-  claim every part: Part {
-    result.includes(part) == (@describes(part) and @history.is_part_of(part.id, id, present))
-  }
-
   claim if @history.is_possible(present) {
     every part: Part { result.count(part) <= 1 }
   }

@@ -232,3 +232,14 @@ proof fn chains_are_nested(
     chains_are_nested(history, outer, one, other, moment, levels - 1)
   }
 }
+
+// A part is on only one car, however deep it's buried.
+pub proof fn on_one_car(history: History, part: PartId, one: CarId, other: CarId, moment: Moment) {
+  require history.is_possible(moment)
+  claim if history.is_inside(part, :car(one), moment)
+      and history.is_inside(part, :car(other), moment) {
+    one == other
+  }
+
+  are_nested(history, part, :car(one), :car(other), moment)
+}

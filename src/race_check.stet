@@ -1,0 +1,188 @@
+// From the records to the plan. The claims here are about fittings and runs alone, so they don't
+// depend on how the cars are put together in between.
+import ./assembly { Assembly, Car, Part, is_within, lists, times_on }
+import ./build { are_alike }
+import ./history { CarId, PartId, on_one_car, present }
+import ./plan { Plan, Swap, expires, times_removed }
+import ./workshop { Workshop }
+
+spec fn is_aboard(workshop: Workshop, cars: [CarId], id: PartId) -> Bool {
+  any car in cars { workshop.history.is_inside(id, :car(car), present) }
+}
+
+spec fn takes_off(workshop: Workshop, swap: Swap, id: PartId) -> Bool {
+  workshop.history.is_part_of(id, swap.worn.assembly.part.id, present)
+}
+
+// `entrants` has the cars that are to race, with their names.
+pub fn plan_for(workshop: Workshop, entrants: Map<CarId, Text>, race_metres: Int) -> Plan {
+  // Exactly the parts on these cars whose runs and this race come to more than their life are
+  // named.
+  claim every part: Part {
+    lists(result.expiring, part)
+      == (workshop.describes(part)
+        and expires(part, race_metres)
+        and is_aboard(workshop, entrants.keys(), part.id))
+  }
+
+  // Exactly those of them that no swap takes off are unresolved.
+  claim if workshop.history.is_possible(present) {
+    every part: Part {
+      lists(result.unresolved, part)
+        == (lists(result.expiring, part)
+          and not any swap in result.swaps { takes_off(workshop, swap, part.id) })
+    }
+  }
+
+  // Each swap exchanges something on these cars for something like it that's fitted to nothing.
+  claim every swap in result.swaps {
+    is_aboard(workshop, entrants.keys(), swap.worn.assembly.part.id)
+  }
+
+  claim every swap in result.swaps { workshop.history.is_loose(swap.spare.part.id) }
+  claim every swap in result.swaps {
+    workshop.depicts(swap.worn.assembly)
+      and workshop.depicts(swap.spare)
+      and are_alike(swap.worn.assembly, swap.spare)
+  }
+
+  // Nothing that the records put in a spare would expire.
+  claim every swap in result.swaps, part: Part {
+    if workshop.describes(part)
+        and workshop.history.is_part_of(part.id, swap.spare.part.id, present) {
+      not expires(part, race_metres)
+    }
+  }
+
+  // No spare is proposed twice, and no swap is repeated or lies inside another.
+  claim every swap in result.swaps {
+    result.swaps.count(other => other.spare.part.id == swap.spare.part.id) == 1
+  }
+
+  claim if workshop.history.is_possible(present) {
+    every swap in result.swaps {
+      result.swaps.count(other => takes_off(workshop, other, swap.worn.assembly.part.id)) == 1
+    }
+  }
+
+  (cars, shelf) = (cars_of(workshop, entrants), workshop.shelf())
+  proposed = plan.for_race(cars, shelf, race_metres)
+
+  prove every swap in proposed.swaps { shelf.has(swap.spare) } by {
+    prove proposed.swaps.count(other => other.spare == swap.spare) > 0
+  }
+
+  prove every swap in proposed.swaps { workshop.depicts(swap.spare) }
+  prove every swap in proposed.swaps, car in cars {
+    if swap.worn.is_from(car) {
+      workshop.depicts(swap.worn.assembly) and car.includes(swap.worn.assembly.part)
+    }
+  } by {
+    depicts_within(workshop, car.fitted, swap.worn.place.within, swap.worn.assembly)
+  }
+
+  prove every swap in proposed.swaps { workshop.depicts(swap.worn.assembly) }
+  prove every swap in proposed.swaps, part: Part {
+    swap.worn.assembly.includes(part)
+      == (workshop.describes(part) and takes_off(workshop, swap, part.id))
+  }
+
+  prove every part: Part {
+    (times_removed(proposed.swaps, part) > 0)
+      == (workshop.describes(part)
+        and any swap in proposed.swaps { takes_off(workshop, swap, part.id) })
+  }
+
+  prove every part: Part {
+    (times_on(cars, part) > 0) == any car in cars { car.includes(part) }
+  }
+
+  prove every part: Part {
+    if expires(part, race_metres) { proposed.swaps.sum(swap => swap.spare.count(part)) == 0 }
+  }
+
+  prove every swap in proposed.swaps {
+    proposed.swaps.count(other => takes_off(workshop, other, swap.worn.assembly.part.id))
+      <= times_removed(proposed.swaps, swap.worn.assembly.part)
+  }
+
+  prove every swap in proposed.swaps {
+    proposed.swaps.count(other => other.spare.part.id == swap.spare.part.id) == 1
+  } by {
+    prove shelf.count(each => each == swap.spare) <= 1
+    prove every other in proposed.swaps {
+      (other.spare.part.id == swap.spare.part.id) == (other.spare == swap.spare)
+    }
+  }
+
+  proposed
+}
+
+proof fn depicts_within(
+  workshop: Workshop,
+  assemblies: [Assembly],
+  serials: [Text],
+  wanted: Assembly,
+) {
+  require every each in assemblies { workshop.depicts(each) }
+  require is_within(assemblies, serials, wanted)
+  claim workshop.depicts(wanted) and any each in assemblies { each.includes(wanted.part) }
+  decreases serials.size
+
+  if not serials.is_empty() {
+    prove every outer in assemblies {
+      if is_within(outer.inside, serials[1..], wanted) {
+        workshop.depicts(wanted) and outer.includes(wanted.part)
+      }
+    } by {
+      depicts_within(workshop, outer.inside, serials[1..], wanted)
+    }
+  }
+}
+
+fn cars_of(workshop: Workshop, entrants: Map<CarId, Text>) -> List<Car> {
+  claim every car in result, fitted in car.fitted { workshop.depicts(fitted) }
+  claim every part: Part {
+    (any car in result { car.includes(part) })
+      == (workshop.describes(part) and is_aboard(workshop, entrants.keys(), part.id))
+  }
+
+  claim if workshop.history.is_possible(present) {
+    every part: Part { times_on(result, part) <= 1 }
+  }
+
+  ids = entrants.keys()
+  var cars = List<Car>()
+  for done, id in ids {
+    invariant every car in cars, fitted in car.fitted { workshop.depicts(fitted) }
+    invariant every part: Part {
+      (any car in cars { car.includes(part) })
+        == (workshop.describes(part) and is_aboard(workshop, ids[..done], part.id))
+    }
+
+    invariant if workshop.history.is_possible(present) {
+      every part: Part { times_on(cars, part) <= 1 }
+    }
+
+    next = Car { name: entrants[id], fitted: workshop.assemblies_in(:car(id)) }
+    prove every earlier in ids[..done], part: Part {
+      if workshop.history.is_possible(present) and next.includes(part) {
+        not workshop.history.is_inside(part.id, :car(earlier), present)
+      }
+    } by {
+      on_one_car(workshop.history, part.id, id, earlier, present)
+    }
+
+    prove every part: Part {
+      (times_on(cars, part) > 0) == any car in cars { car.includes(part) }
+    }
+
+    prove every part: Part {
+      (next.fitted.sum(each => each.count(part)) > 0) == next.includes(part)
+    }
+
+    cars.push(next)
+  }
+
+  cars
+}
