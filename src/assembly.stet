@@ -53,6 +53,10 @@ pub fn Place.inside(self, outer: Part) -> Place {
 
 pub data Piece { part: Part, place: Place }
 
+pub spec fn Piece.is_on(self, car: Car) -> Bool {
+  @place.car == some(car.name) and car.includes(@part)
+}
+
 pub spec fn lists(pieces: [Piece], part: Part) -> Bool {
   any piece in pieces { piece.part == part }
 }
@@ -78,5 +82,11 @@ pub fn pieces_of(assemblies: [Assembly], place: Place) -> List<Piece> {
 
 // The part that will run out first comes first.
 pub fn by_life_left(pieces: [Piece]) -> List<Piece> {
+  claim is_permutation(result, pieces)
+  claim every i in 0..result.size, j in i..result.size {
+    result[i].part.life_metres - result[i].part.wear.metres
+      <= result[j].part.life_metres - result[j].part.wear.metres
+  }
+
   pieces.sorted_by(piece => piece.part.metres_left())
 }

@@ -1,5 +1,8 @@
 // What a spare has to be, to take the place of an assembly. Its kind alone isn't enough: a bare hub
 // holds nothing that expires, but leaves the car no bearing.
+
+part proofs/build
+
 import ./assembly { Assembly }
 
 // The kinds in an assembly, and how they're nested.
@@ -40,4 +43,24 @@ pub fn build_of(assembly: Assembly) -> Build {
   }
 
   Build { kind: assembly.part.kind, inside }
+}
+
+spec fn count_in(assembly: Assembly, kind: Text) -> Int {
+  (if assembly.part.kind == kind { 1 } else { 0 })
+    + assembly.inside.sum(inner => count_in(inner, kind))
+}
+
+// The harm that `are_alike` has to rule out: a swap that leaves a car short of some kind of part.
+pub proof fn nothing_is_missing(worn: Assembly, spare: Assembly, kind: Text) {
+  require are_alike(worn, spare)
+  claim count_in(spare, kind) == count_in(worn, kind)
+
+  prove every build: Build {
+    if is_built_as(worn, build) and is_built_as(spare, build) {
+      count_in(spare, kind) == count_in(worn, kind)
+    }
+  } by {
+    counts_as_its_build(worn, build, kind)
+    counts_as_its_build(spare, build, kind)
+  }
 }

@@ -67,6 +67,11 @@ pub fn for_race(cars: [Car], shelf: [Assembly], race_metres: Int) -> Plan {
       == (expires(part, race_metres) and times_on_after(cars, result.swaps, part) > 0)
   }
 
+  // An unresolved part is blamed on the car that it's on, so that car isn't taken to be fit.
+  claim every piece in result.unresolved {
+    any car in cars { piece.is_on(car) }
+  }
+
   spares = usable_spares(shelf, race_metres)
   (chosen, is_fewest) = choose_removals(cars, spares, race_metres)
   stripped = teardown.of(cars, chosen)
@@ -96,6 +101,7 @@ pub fn for_race(cars: [Car], shelf: [Assembly], race_metres: Int) -> Plan {
 }
 
 fn expiring_among(pieces: [Piece], race_metres: Int) -> List<Piece> {
+  claim every piece in result { pieces.has(piece) }
   claim every part: Part {
     lists(result, part) == (expires(part, race_metres) and lists(pieces, part))
   }
@@ -122,6 +128,10 @@ pub fn range_metres(assembly: Assembly) -> Int {
     if assembly.includes(part) { result <= part.life_metres - part.wear.metres }
   }
 
+  claim any part: Part {
+    assembly.includes(part) and result == part.life_metres - part.wear.metres
+  }
+
   var least = assembly.part.metres_left()
   for inner in assembly.inside { least = min(least, range_metres(inner)) }
   least
@@ -133,6 +143,14 @@ data Spare { assembly: Assembly, build: Build, range_metres: Int }
 fn usable_spares(shelf: [Assembly], race_metres: Int) -> List<Spare> {
   claim every spare in result { is_sound(spare.assembly, race_metres) }
   claim every spare in result { is_built_as(spare.assembly, spare.build) }
+
+  // No sound spare is overlooked.
+  claim every assembly in shelf {
+    if is_sound(assembly, race_metres) {
+      any spare in result { spare.assembly == assembly }
+    }
+  }
+
   claim every assembly: Assembly {
     result.count(spare => spare.assembly == assembly) <= shelf.count(each => each == assembly)
   }

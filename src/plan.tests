@@ -38,6 +38,12 @@ test "the spare that can go furthest is chosen, whatever order its pieces are in
   expect swaps_for(fitted, shelf) == ["H1>H3"]
 }
 
+test "a spare with the same pieces in another nesting isn't proposed" {
+  (one, two) = (part("H1", 900, [part("B1", 900)]), part("H2", 900, [part("B2", 900)]))
+  lopsided = part("C2", 900, [part("H3", 900, [part("B3", 900), part("B4", 900)]), part("H4", 900)])
+  expect swaps_for([part("C1", 0, [one, two])], [lopsided]).is_empty()
+}
+
 // ## Generated workshops, against trying every set of swaps
 
 // With so few kinds, spares often fit, and are often scarce.

@@ -28,12 +28,20 @@ pub fn of(cars: [Car], chosen: Set<PartId>) -> Teardown {
     any car in cars { removal.is_from(car) }
   }
 
+  claim every piece in result.kept {
+    any car in cars { piece.is_on(car) }
+  }
+
   claim every part: Part { result.count(part) == times_on(cars, part) }
 
   var teardown = Teardown {}
   for done, car in cars {
     invariant every removal in teardown.removals {
       any each in cars { removal.is_from(each) }
+    }
+
+    invariant every piece in teardown.kept {
+      any each in cars { piece.is_on(each) }
     }
 
     invariant every part: Part { teardown.count(part) == times_on(cars[..done], part) }
@@ -46,6 +54,10 @@ pub fn of(cars: [Car], chosen: Set<PartId>) -> Teardown {
 
 fn take_apart(assemblies: [Assembly], place: Place, chosen: Set<PartId>) -> Teardown {
   claim every removal in result.removals { removal.is_among(assemblies, place) }
+  claim every piece in result.kept {
+    piece.place.car == place.car and any assembly in assemblies { assembly.includes(piece.part) }
+  }
+
   claim every part: Part {
     result.count(part) == assemblies.sum(assembly => assembly.count(part))
   }
