@@ -1,5 +1,8 @@
 // From the records to the plan. The claims here are about fittings and runs alone, so they don't
 // depend on how the cars are put together in between.
+
+part proofs/race_check
+
 import ./assembly { Assembly, Car, Part, is_within, lists, times_on }
 import ./build { are_alike }
 import ./history { CarId, PartId, on_one_car, present }
@@ -10,14 +13,20 @@ spec fn is_aboard(workshop: Workshop, cars: [CarId], id: PartId) -> Bool {
   any car in cars { workshop.history.is_inside(id, :car(car), present) }
 }
 
+// Whether the part is on the entrant that has this name.
+spec fn is_on(workshop: Workshop, entrants: Map<CarId, Text>, id: PartId, name: Text?) -> Bool {
+  any car in entrants.keys() {
+    entrants.get(car) == name and workshop.history.is_inside(id, :car(car), present)
+  }
+}
+
 spec fn takes_off(workshop: Workshop, swap: Swap, id: PartId) -> Bool {
   workshop.history.is_part_of(id, swap.worn.assembly.part.id, present)
 }
 
 // `entrants` has the cars that are to race, with their names.
 pub fn plan_for(workshop: Workshop, entrants: Map<CarId, Text>, race_metres: Int) -> Plan {
-  // Exactly the parts on these cars whose runs and this race come to more than their life are
-  // named.
+  // It names exactly the parts on these cars whose runs and this race would exceed their life.
   claim every part: Part {
     lists(result.expiring, part)
       == (workshop.describes(part)
@@ -34,9 +43,14 @@ pub fn plan_for(workshop: Workshop, entrants: Map<CarId, Text>, race_metres: Int
     }
   }
 
+  // Each is blamed on the car that it's on.
+  claim every piece in result.unresolved {
+    is_on(workshop, entrants, piece.part.id, piece.place.car)
+  }
+
   // Each swap exchanges something on these cars for something like it that's fitted to nothing.
   claim every swap in result.swaps {
-    is_aboard(workshop, entrants.keys(), swap.worn.assembly.part.id)
+    is_on(workshop, entrants, swap.worn.assembly.part.id, swap.worn.place.car)
   }
 
   claim every swap in result.swaps { workshop.history.is_loose(swap.spare.part.id) }
@@ -118,30 +132,12 @@ pub fn plan_for(workshop: Workshop, entrants: Map<CarId, Text>, race_metres: Int
   proposed
 }
 
-proof fn depicts_within(
-  workshop: Workshop,
-  assemblies: [Assembly],
-  serials: [Text],
-  wanted: Assembly,
-) {
-  require every each in assemblies { workshop.depicts(each) }
-  require is_within(assemblies, serials, wanted)
-  claim workshop.depicts(wanted) and any each in assemblies { each.includes(wanted.part) }
-  decreases serials.size
-
-  if not serials.is_empty() {
-    prove every outer in assemblies {
-      if is_within(outer.inside, serials[1..], wanted) {
-        workshop.depicts(wanted) and outer.includes(wanted.part)
-      }
-    } by {
-      depicts_within(workshop, outer.inside, serials[1..], wanted)
-    }
-  }
-}
-
 fn cars_of(workshop: Workshop, entrants: Map<CarId, Text>) -> List<Car> {
   claim every car in result, fitted in car.fitted { workshop.depicts(fitted) }
+  claim every car in result, part: Part {
+    if car.includes(part) { is_on(workshop, entrants, part.id, car.name) }
+  }
+
   claim every part: Part {
     (any car in result { car.includes(part) })
       == (workshop.describes(part) and is_aboard(workshop, entrants.keys(), part.id))

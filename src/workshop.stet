@@ -3,7 +3,7 @@
 import sql { Row }
 import ./assembly { Assembly, Part }
 import ./history { History, Holder, PartId, outermost_level, one_way_in, present }
-import ./logbook { Logbook, Measure, was_aboard }
+import ./logbook { Logbook, Measure }
 
 // What the register says about a part.
 pub data Entry { id: PartId, serial: Text, kind: Text, life_metres: Int }
