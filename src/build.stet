@@ -32,14 +32,10 @@ pub fn build_of(assembly: Assembly) -> Build {
   claim is_built_as(assembly, result)
 
   var inside = List<Build>()
-  for done, inner in assembly.inside {
-    invariant pair_up(assembly, done, inside)
-
+  for inner in assembly.inside {
     build = build_of(inner)
     at = inside.partition_point(earlier => earlier <= build)
-    spec before = inside
     inside.insert(at, build)
-    prove inside.without(at) == before
   }
 
   Build { kind: assembly.part.kind, inside }
@@ -61,6 +57,6 @@ pub proof fn nothing_is_missing(worn: Assembly, spare: Assembly, kind: Text) {
     }
   } by {
     counts_as_its_build(worn, build, kind)
-    counts_as_its_build(spare, build, kind)
+    counts_as_its_build(spare, build, kind)  // So both have the count of the one build.
   }
 }

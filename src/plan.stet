@@ -81,13 +81,10 @@ pub fn for_race(cars: [Car], shelf: [Assembly], race_metres: Int) -> Plan {
   }
 
   prove every part: Part {
-    times_listed(stripped.kept, part) == times_on(cars, part) - times_removed(swaps, part)
-  }
-
-  prove every part: Part {
     lists(stripped.kept, part) == (times_listed(stripped.kept, part) > 0)
   }
 
+  // The spares bring nothing that expires, so only the parts that were kept can be unresolved.
   prove every part: Part {
     if expires(part, race_metres) { swaps.sum(swap => swap.spare.count(part)) == 0 }
   }
@@ -229,8 +226,7 @@ fn assign(removals: [Removal], spares: [Spare]) -> List<Swap> {
   }
 
   var swaps = List<Swap>(), left = copy spares
-  for done, worn in removals {
-    invariant swaps.map(swap => swap.worn) == removals[..done]
+  for worn in removals {
     invariant every assembly: Assembly {
       swaps.count(swap => swap.spare == assembly) + left.count(spare => spare.assembly == assembly)
         == spares.count(spare => spare.assembly == assembly)

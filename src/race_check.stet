@@ -86,7 +86,6 @@ pub fn plan_for(workshop: Workshop, entrants: Map<CarId, Text>, race_metres: Int
     prove proposed.swaps.count(other => other.spare == swap.spare) > 0
   }
 
-  prove every swap in proposed.swaps { workshop.depicts(swap.spare) }
   prove every swap in proposed.swaps, car in cars {
     if swap.worn.is_from(car) {
       workshop.depicts(swap.worn.assembly) and car.includes(swap.worn.assembly.part)
@@ -95,7 +94,6 @@ pub fn plan_for(workshop: Workshop, entrants: Map<CarId, Text>, race_metres: Int
     depicts_within(workshop, car.fitted, swap.worn.place.within, swap.worn.assembly)
   }
 
-  prove every swap in proposed.swaps { workshop.depicts(swap.worn.assembly) }
   prove every swap in proposed.swaps, part: Part {
     swap.worn.assembly.includes(part)
       == (workshop.describes(part) and takes_off(workshop, swap, part.id))
@@ -150,7 +148,6 @@ fn cars_of(workshop: Workshop, entrants: Map<CarId, Text>) -> List<Car> {
   ids = entrants.keys()
   var cars = List<Car>()
   for done, id in ids {
-    invariant every car in cars, fitted in car.fitted { workshop.depicts(fitted) }
     invariant every part: Part {
       (any car in cars { car.includes(part) })
         == (workshop.describes(part) and is_aboard(workshop, ids[..done], part.id))

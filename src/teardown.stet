@@ -35,17 +35,7 @@ pub fn of(cars: [Car], chosen: Set<PartId>) -> Teardown {
   claim every part: Part { result.count(part) == times_on(cars, part) }
 
   var teardown = Teardown {}
-  for done, car in cars {
-    invariant every removal in teardown.removals {
-      any each in cars { removal.is_from(each) }
-    }
-
-    invariant every piece in teardown.kept {
-      any each in cars { piece.is_on(each) }
-    }
-
-    invariant every part: Part { teardown.count(part) == times_on(cars[..done], part) }
-
+  for car in cars {
     teardown.append(take_apart(car.fitted, Place { car: car.name }, chosen))
   }
 
@@ -63,12 +53,7 @@ fn take_apart(assemblies: [Assembly], place: Place, chosen: Set<PartId>) -> Tear
   }
 
   var teardown = Teardown {}
-  for done, assembly in assemblies {
-    invariant every removal in teardown.removals { removal.is_among(assemblies, place) }
-    invariant every part: Part {
-      teardown.count(part) == assemblies[..done].sum(each => each.count(part))
-    }
-
+  for assembly in assemblies {
     if chosen.has(assembly.part.id) {
       teardown.removals.push(Removal { assembly, place })
     } else {

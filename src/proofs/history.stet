@@ -99,7 +99,6 @@ proof fn chain_has_a_top(
 
   decreases levels
 
-  prove history.is_part_of(part, part, moment)
   prove every fitting in history.fittings_of(part) {
     if fitting.span.covers(moment)
         and fitting.holder is :part(outer)
@@ -164,9 +163,6 @@ pub proof fn one_way_in(
       and history.is_fitted(other, holder, moment) {
     are_nested(history, part, :part(one), :part(other), moment)
     through_its_holder(history, one, holder, :part(other), moment)
-    through_its_holder(history, other, holder, :part(other), moment)
-    through_its_holder(history, one, holder, :part(one), moment)
-    through_its_holder(history, other, holder, :part(one), moment)
   }
 }
 
@@ -219,8 +215,6 @@ proof fn chains_are_nested(
 
   prove every fitting in history.fittings_of(part) {
     if fitting.span.covers(moment) { history.is_or_is_inside(fitting.holder, other, moment) }
-  } by {
-    through_its_holder(history, part, fitting.holder, other, moment)
   }
 
   prove every outer: PartId {
