@@ -341,3 +341,9 @@ test "the server agrees with the model as a new life or kind changes which spare
   ]
   play(changes.flat_map(change => [change, Action.plan(race)]), race)
 }
+
+test "the server agrees with the model as every part is scrapped in turn" {
+  race = Race { entrants: :both, laps: 1 }
+  scrapping = Part.all.flat_map(part => [Action.set_life(part, 0), Action.plan(race)])
+  play([Action.fit(:bearing, :car(:red), 5, none)] + scrapping, race)
+}

@@ -22,6 +22,14 @@ test "it takes whole items, and a later goal only breaks a tie" {
   expect triangle([[1, 1, 1]]).solve(0) == Packing { counts: [0, 0, 0], is_best: false }
 }
 
+test "a tie on any number of goals is broken by the next" {
+  (ties, tied_gain, winner) = (each(0..3), each(0, 1), each(0..3))
+  var last = [2, 2, 2]
+  last[winner] = 3  // Half of each would gain more, so the winner is only found by branching.
+  found = triangle(List.filled(ties, [tied_gain; 3]) + [last]).solve(plenty)
+  expect found.is_best and found.counts[winner] == 1 and found.counts.sum() == 1
+}
+
 // ## Drawn problems, against trying every packing
 
 type Available = Int where 0 <= it <= 3
