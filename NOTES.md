@@ -14,11 +14,13 @@
    whatever order the fittings and the runs were typed in.
 2. No part is in two places at once, or inside itself.
 3. No lap is counted twice.
-4. Every part that won't last the race is named, however deep it's buried.
+4. Every part that won't last the race is named, however deep it's buried, and is unresolved unless
+   a swap takes it off.
 5. A proposed spare never contains anything that would expire before the finish.
-6. A plan can be carried out: each spare is on the shelf, is proposed once, and has all the pieces
-   of what it replaces.
-7. Only the team sees its records, and each person changes only those of their job.
+6. A plan can be carried out: each swap removes something that's on a named car, and none lies inside
+   another. Each spare is on the shelf, is proposed once, and has all the pieces of what it replaces.
+7. A plan says `is_fewest` only if no other is better.
+8. Only the team sees its records, and each person changes only those of their job.
 
 ## Other rules
 - One server belongs to one team.

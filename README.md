@@ -60,24 +60,53 @@ A refusal is JSON with an `error`. A write that's sent again with the same `Idem
 is done once.
 
 ## What's proved, and what's only tested
-Proved, for any records that these functions are given:
+### Proved
+The proofs begin at the parts, fittings and runs that have been read from the database, and end at
+the values that a reply is written from. They cover the calls that return, so they don't rule out a
+request that fails.
+
 - A part's distance, laps and curb strikes are exactly the sums over the runs during which it was on
   the car, at any depth (src/history.stet, src/logbook.stet).
+- A car or an assembly is put together from exactly the parts that are in it now, each in its place
+  and with its own life and distance. The shelf has exactly those that are fitted to nothing
+  (src/workshop.stet).
+- Listing an assembly's parts leaves none out, and sorting them puts the one that will run out first
+  at the top (src/assembly.stet).
 - The check on a new fitting objects exactly when it would put a part inside itself at some moment.
-- A plan names exactly those of the cars' parts that won't last (src/plan.stet).
-- A proposed spare contains nothing that would expire before the finish. It's from the shelf, and
-  is proposed no more often than it's there.
 
-Checked by the database on every write: no part is in two places at once or inside itself, and no
-two runs of a car overlap, so no lap is logged twice.
+Of a plan, in terms of those records (src/race_check.stet):
+- It names exactly those of the cars' parts that won't last.
+- `unresolved` has exactly those of them that no swap takes off, each with the car that it's on. So
+  once the swaps are made, nothing on a car with no unresolved part would expire.
+- Each swap removes something that's on the car that it names, which is one of those asked about. No
+  swap is repeated, or lies inside another.
+- Each spare is fitted to nothing, is proposed once, and contains nothing that would expire before
+  the finish.
+- Each spare has the same kinds in the same nesting as what it replaces, so a swap leaves a car with
+  as many of each kind as it had (src/build.stet).
 
-Only tested:
-- Reading the records from the database, putting them together into cars and a shelf, and writing
-  the replies. The server is compared with a model that looks at each minute in turn.
-- That a plan proposes any swaps at all, that a spare has the same pieces as what it replaces, that
-  `unresolved` is right, and that the swaps are the fewest. Small plans are compared with trying
-  every set of swaps.
+That `unresolved` is exact, and that no swap is repeated or lies inside another, assume the first two
+rules below.
+
+### Checked by the database on every write, from any route or program
+- No part is in two places at once.
+- No part is inside itself, at any moment. The recursive functions and queries rely on this to end,
+  and aren't proved to. Fittings that were saved before this check was added had only the handler's.
+- No two runs of a car overlap, so no lap is logged twice.
+
+### Only tested
+- Reading the records, writing the replies, and the `car` and `within` that are shown for a part,
+  except as above. On drawn histories, with changes of life and kind, reports and plans are compared
+  with a model that looks at each minute in turn, and a plan is then carried out (src/model.tests).
+- That a plan proposes any swaps at all, that they're the fewest when `is_fewest` says so, and that
+  the spares that can go furthest are used. A plan that left every worn part unresolved would meet
+  the proofs. Small searches, finished or cut short, are compared with trying every set of swaps.
+- That the search finishes. It does for all of 500 drawn pairs of cars with 290 parts each and 49
+  expiring, and for the plans in test/season.py, which have over 400 expiring. A harder case can
+  still be cut short, and its plan may then leave more unresolved, or use more swaps, than it has to.
 - Who may do what, people writing at the same time, and retries after a failure.
 
+That the search asks for no more spares than there are is tested, and checked on every call.
+
 test/season.py runs a season through the built server. At ten times that size, with 18,000 parts,
-30,000 fittings and 40,000 runs, a plan for two cars took about a second.
+30,000 fittings and 40,000 runs, a plan for two cars took under half a second.
