@@ -37,13 +37,16 @@ fn FittingRow.stay(self) -> Stay {
 }
 
 // Returns every fitting of these parts, of whatever they've ever been inside, and so on outward.
+// `offset 0` keeps Postgres to the index. Without it, it may scan every fitting at each level.
 pub fn history_of(edit tx: Tx, parts: [PartId]) -> History {
   fittings = access.fittings()
   rows = tx.all<FittingRow>("""
     with recursive enclosing (id) as (
       select unnest({parts}::bigint[])
       union
-      select f.outer_id from enclosing join {fittings} f on f.part_id = enclosing.id
+      select f.outer_id
+      from enclosing, lateral (
+        select outer_id from {fittings} where part_id = enclosing.id offset 0) f
       where f.outer_id is not null)
     select f.part_id, f.car_id, f.outer_id, f.fitted_at, f.removed_at
     from enclosing join {fittings} f on f.part_id = enclosing.id
