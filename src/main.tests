@@ -1,6 +1,7 @@
 // These tests run the real server beside an empty database, on a simulated network and clock.
+import tasks
 import server/access_test { Customer }
-import server/scenarios { anonymous }
+import server/scenarios { Reply, TestClient, anonymous, wait }
 import server/test_db
 import ./team { add_car, chief, hire, with_server }
 
@@ -14,6 +15,32 @@ test "only a chief hands out tokens, and a new token ends the last one" {
     expect ann.post("/accounts/2/token", "").status() == 403
     expect chief().post("/accounts/2/token", "").status() == 201
     expect ann.get("/cars").status() == 401
+  })
+}
+
+// Sends a write whose body is still on its way when the token of the sender's account is replaced.
+fn send_while_dismissed(
+  sender: TestClient,
+  account: Int,
+  method: Str,
+  path: Str,
+  body: Str,
+) -> Reply {
+  (reply, _) = tasks.all(
+    () => sender.with_slow_body(1s).call(method, path, body),
+    () => {
+      wait(500ms)
+      expect chief().post("/accounts/{account}/token", "").status() == 201
+    },
+  )
+
+  reply
+}
+
+test "a chief whose token has ended can't use it to get another" {
+  with_server(() => {
+    eve = hire("eve", "chief")
+    expect send_while_dismissed(eve, 2, "POST", "/accounts/2/token", `{}`).status() == 401
   })
 }
 
