@@ -53,25 +53,29 @@ test "a car has a name of its own" {
   })
 }
 
+// Returns the job, method, path and body of each kind of write. They succeed in this order, given
+// the car red, the part H-1 and three accounts.
+fn writes() -> List<(Text, Text, Text, Text)> {
+  [
+    ("mechanic", "POST", "/fittings", `{"part":"H-1","into":{"car":"red"}}`),
+    ("mechanic", "POST", "/removals", `{"part":"H-1"}`),
+    ("mechanic", "DELETE", "/fittings/1", ""),
+    ("pit_wall", "POST", "/cars/red/runs", team.run_body(0, 1, 5000)),
+    ("pit_wall", "DELETE", "/runs/1", ""),
+    ("chief", "POST", "/cars", `{"name":"blue"}`),
+    ("chief", "POST", "/parts", `{"serial":"H-2","kind":"hub","life_metres":9}`),
+    ("chief", "PATCH", "/parts/H-1", `{"life_metres":9}`),
+    ("chief", "POST", "/accounts", `{"name":"cy","role":"chief"}`),
+    ("chief", "POST", "/accounts/4/token", ""),
+  ]
+}
+
 test "each person changes only the records of their job" {
   with_server(() => {
     add_car("red")
     team.add_part("H-1", "hub")
     (mechanic, pit_wall) = (hire("ann", "mechanic"), hire("bo", "pit_wall"))
-    writes: List<(Text, Text, Text, Text)> = [
-      ("mechanic", "POST", "/fittings", `{"part":"H-1","into":{"car":"red"}}`),
-      ("mechanic", "POST", "/removals", `{"part":"H-1"}`),
-      ("mechanic", "DELETE", "/fittings/1", ""),
-      ("pit_wall", "POST", "/cars/red/runs", team.run_body(0, 1, 5000)),
-      ("pit_wall", "DELETE", "/runs/1", ""),
-      ("chief", "POST", "/cars", `{"name":"blue"}`),
-      ("chief", "POST", "/parts", `{"serial":"H-2","kind":"hub","life_metres":9}`),
-      ("chief", "PATCH", "/parts/H-1", `{"life_metres":9}`),
-      ("chief", "POST", "/accounts", `{"name":"cy","role":"chief"}`),
-      ("chief", "POST", "/accounts/4/token", ""),
-    ]
-
-    for (job, method, path, body) in writes {
+    for (job, method, path, body) in writes() {
       expect anonymous().call(method, path, body).status() == 401
       for (role, person) in [("mechanic", mechanic), ("pit_wall", pit_wall), ("chief", chief())] {
         if role == job {
@@ -80,6 +84,22 @@ test "each person changes only the records of their job" {
           expect person.call(method, path, body).status() == 403
         }
       }
+    }
+  })
+}
+
+test "no write is done if its token ends while it's on its way" {
+  with_server(() => {
+    add_car("red")
+    team.add_part("H-1", "hub")
+    for (job, method, path, body) in writes() {
+      leaver = hire("eve", job)
+      account = test_db.rows("select id from account").size
+      expect send_while_dismissed(leaver, account, method, path, "{body}  ").status() == 401
+
+      // Most of these would be refused if the leaver's had been done.
+      expect hire("ann", job).with_slow_body(1s).call(method, path, "{body}  ").status() is 200
+        | 201 | 204
     }
   })
 }
