@@ -21,6 +21,7 @@
    another. Each spare is on the shelf, is proposed once, and has all the pieces of what it replaces.
 7. A plan says `is_fewest` only if no other is better.
 8. Only the team sees its records, and each person changes only those of their job.
+9. No write begins with a token that has been replaced, even if it was already on its way.
 
 ## Other rules
 - One server belongs to one team.

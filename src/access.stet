@@ -7,6 +7,7 @@ import json { Json }
 import keys
 import sql { Row }
 import server/auth
+import server/db { Tx }
 import server/http { SignedIn, Staff }
 import server/row_ids
 import server/tables
@@ -19,15 +20,28 @@ pub type Role = mechanic | pit_wall | chief
 pub Role is Json
 pub Role is Row
 
-pub type Chief = Staff<Text>
+// Who has signed in, and with which stored token. ADMIN_TOKEN isn't one.
+pub type Person { account: Int, token_hash: [u8; 32]? }
+
+pub check Chief { staff: Staff<Person> }
+
+pub Chief is verbs.Caller<Person> {
+  checks = ["not mechanic", "not pit_wall", "token not ended"]
+
+  fn admit(take by: Staff<Person>, _given: (), edit tx: Tx) -> Chief {
+    require_token(edit tx, http.caller_of_staff(by))
+    Chief { staff: by }
+  }
+}
 
 // A mechanic, or a chief standing in for one.
 pub check Mechanic {}
 
-pub Mechanic is verbs.Caller<Text> {
-  checks = ["not pit_wall"]
+pub Mechanic is verbs.Caller<Person> {
+  checks = ["not pit_wall", "token not ended"]
 
-  fn admit(take by: SignedIn<Text>, _given: (), edit _tx: verbs.NoDatabase) -> Mechanic {
+  fn admit(take by: SignedIn<Person>, _given: (), edit tx: Tx) -> Mechanic {
+    require_token(edit tx, by)
     require_job(by, :mechanic)
     Mechanic {}
   }
@@ -36,39 +50,53 @@ pub Mechanic is verbs.Caller<Text> {
 // Someone on the pit wall, or a chief.
 pub check PitWall {}
 
-pub PitWall is verbs.Caller<Text> {
-  checks = ["not mechanic"]
+pub PitWall is verbs.Caller<Person> {
+  checks = ["not mechanic", "token not ended"]
 
-  fn admit(take by: SignedIn<Text>, _given: (), edit _tx: verbs.NoDatabase) -> PitWall {
+  fn admit(take by: SignedIn<Person>, _given: (), edit tx: Tx) -> PitWall {
+    require_token(edit tx, by)
     require_job(by, :pit_wall)
     PitWall {}
   }
 }
 
-fn require_job(caller: SignedIn<Text>, job: Role) {
+fn require_job(caller: SignedIn<Person>, job: Role) {
   if caller.role != Int(job) and caller.role != Int(Role.chief) { fail error.forbidden() }
 }
 
+// `sign_in` runs before a request's body has arrived, and the token may be replaced in between. So
+// a write looks again, in its own transaction.
+fn require_token(edit tx: Tx, caller: SignedIn<Person>) {
+  hash = caller.id.token_hash else return
+  found =
+    tx.one<Int>("select id from {Accounts.readable(caller.owner())} where token_hash = {hash}")
+  if found is none { fail error.new(401, "That token has ended.") }
+}
+
 // The first migration adds this account, which is a chief's.
-const admin_id: Str = "1"
+const admin = Person { account: 1, token_hash: none }
 
 data TokenOwner is Row { id: Int, role: Role }
 
 // The admin's token is a setting. Every other is stored, as its hash.
-pub fn sign_in(request: http.SignInRequest, admin_token: keys.Key) -> auth.SignIn<Text> {
+pub fn sign_in(request: http.SignInRequest, admin_token: keys.Key) -> auth.SignIn<Person> {
   proof = auth.verify_key("ADMIN_TOKEN", request.bearer(), admin_token) catch e {
     return auth.key_unavailable(e)
   }
 
   if proof is not none {
-    return auth.by_proof_lookup(proof, _ => :found(copy admin_id, Int(Role.chief)))
+    return auth.by_proof_lookup_with_id(proof, _ => :found(admin, Int(Role.chief)), account_id)
   }
 
-  auth.by_hash(request.bearer(), hash => {
-    owner = Accounts.whole().find_by_token<TokenOwner>("token_hash", hash) else return :unknown
-    :found("{owner.id}", Int(owner.role))
-  })
+  auth.by_hash_with_id(request.bearer(), hash => owner_of(hash), account_id)
 }
+
+fn owner_of(token_hash: [u8; 32]) -> auth.LookupResult<Person> {
+  owner = Accounts.whole().find_by_token<TokenOwner>("token_hash", token_hash) else return :unknown
+  :found(Person { account: owner.id, token_hash }, Int(owner.role))
+}
+
+fn account_id(person: Person) -> Text { "{person.account}" }
 
 // ## Tables
 
@@ -80,7 +108,7 @@ Accounts is tables.OfMember {
 }
 
 pub fn accounts_for(chief: Chief) -> sql.Writable<Accounts, sql.Everyone> {
-  Accounts.whole().for_staff(chief)
+  Accounts.whole().for_staff(chief.staff)
 }
 
 pub type Cars {}

@@ -7,10 +7,10 @@ import server/http { Created, SignedIn }
 import server/owned
 import server/row_ids { Id }
 import server/verbs { Verbs }
-import ./access { Cars, Chief }
+import ./access { Cars, Chief, Person }
 import ./names { Name }
 
-pub fn add_routes(edit router: http.Router<Text>) {
+pub fn add_routes(edit router: http.Router<Person>) {
   router.change("POST /cars", add_car)
   router.read("GET /cars", list_cars)
 }
@@ -28,6 +28,6 @@ fn add_car(chief: Chief, edit tx: Tx, new: NewCar) -> Created<Car> {
   )
 }
 
-fn list_cars(_: SignedIn<Text>, paging: owned.Wanted<500>) -> Page<Car> {
+fn list_cars(_: SignedIn<Person>, paging: owned.Wanted<500>) -> Page<Car> {
   db.page<Car>(access.cars(), "name", paging.page())
 }

@@ -7,13 +7,13 @@ import server/http { Created, SignedIn }
 import server/owned
 import server/row
 import server/verbs { Verbs }
-import ./access { Mechanic }
+import ./access { Mechanic, Person }
 import ./history { CarId, Holder, PartId, Span, Stay, end_of_time }
 import ./names { Name }
 import ./records
 import ./times
 
-pub fn add_routes(edit router: http.Router<Text>) {
+pub fn add_routes(edit router: http.Router<Person>) {
   router.change("POST /fittings", add_fitting)
   router.change("POST /removals", add_removal)
   router.change("DELETE /fittings/:id", erase_fitting)
@@ -117,7 +117,7 @@ data Fitting is Json, Row {
 }
 
 fn list_fittings(
-  _: SignedIn<Text>,
+  _: SignedIn<Person>,
   edit tx: Tx,
   serial: Name,
   paging: owned.Wanted<500>,

@@ -8,7 +8,7 @@ import system
 import server/config
 import server/db { Db, Tx }
 import server/http
-import ./access { Role }
+import ./access { Person, Role }
 import ./accounts
 import ./cars
 import ./database
@@ -18,7 +18,7 @@ import ./races
 import ./reports
 import ./runs
 
-fn add_routes(edit router: http.Router<Text>) {
+fn add_routes(edit router: http.Router<Person>) {
   accounts.add_routes(edit router)
   cars.add_routes(edit router)
   parts.add_routes(edit router)

@@ -8,10 +8,10 @@ import server/owned
 import server/row
 import server/row_ids { Id }
 import server/verbs { Verbs }
-import ./access { Chief, Parts }
+import ./access { Chief, Parts, Person }
 import ./names { Name }
 
-pub fn add_routes(edit router: http.Router<Text>) {
+pub fn add_routes(edit router: http.Router<Person>) {
   router.change("POST /parts", add_part)
   router.read("GET /parts", list_parts)
   router.change("PATCH /parts/:serial", amend_part)
@@ -36,7 +36,7 @@ fn add_part(chief: Chief, edit tx: Tx, new: NewPart) -> Created<Part> {
 
 data Filter is http.Query { kind: Name? = none }
 
-fn list_parts(_: SignedIn<Text>, filter: Filter, paging: owned.Wanted<500>) -> Page<Part> {
+fn list_parts(_: SignedIn<Person>, filter: Filter, paging: owned.Wanted<500>) -> Page<Part> {
   var rows = access.parts()
   if filter.kind is some(kind) { rows = rows.where("kind = {kind}") }
   db.page<Part>(rows, "serial", paging.page())

@@ -4,6 +4,7 @@ import json { Json }
 import server/db
 import server/http { SignedIn }
 import server/verbs { Verbs }
+import ./access { Person }
 import ./assembly { Piece }
 import ./history { CarId }
 import ./names { Name }
@@ -13,7 +14,7 @@ import ./records
 import ./reports { PieceView, view }
 import ./runs { LapMetres, Laps }
 
-pub fn add_routes(edit router: http.Router<Text>) { router.read("GET /race-plan", show_plan) }
+pub fn add_routes(edit router: http.Router<Person>) { router.read("GET /race-plan", show_plan) }
 
 data Race is http.Query { car: List<Name> = [], laps: Laps, lap_metres: LapMetres }
 
@@ -28,7 +29,7 @@ data PlanView is Json {
   is_fewest: Bool,
 }
 
-fn show_plan(_: SignedIn<Text>, request: http.Request, race: Race) -> PlanView {
+fn show_plan(_: SignedIn<Person>, request: http.Request, race: Race) -> PlanView {
   if race.car.is_empty() {
     fail error.with_field(error.bad_request("Name at least one car."), "car")
   }

@@ -4,11 +4,12 @@ import json { Json }
 import server/db
 import server/http { SignedIn }
 import server/verbs { Verbs }
+import ./access { Person }
 import ./assembly { Assembly, Piece, Place, by_life_left, pieces_of }
 import ./names { Name }
 import ./records
 
-pub fn add_routes(edit router: http.Router<Text>) {
+pub fn add_routes(edit router: http.Router<Person>) {
   router.read("GET /cars/:name", show_car)
   router.read("GET /parts/:serial", show_part)
 }
@@ -47,7 +48,7 @@ fn view_all(assemblies: [Assembly], place: Place) -> List<PieceView> {
 
 data CarReport is Json { name: Text, parts: List<PieceView> }
 
-fn show_car(_: SignedIn<Text>, request: http.Request, name: Name) -> CarReport {
+fn show_car(_: SignedIn<Person>, request: http.Request, name: Name) -> CarReport {
   (car, workshop) = db.snapshot(tx => {
     found = records.car_id(edit tx, name)
     ids = records.parts_on(edit tx, found)
@@ -62,7 +63,7 @@ fn show_car(_: SignedIn<Text>, request: http.Request, name: Name) -> CarReport {
 
 data PartReport is Json { part: PieceView, contents: List<PieceView> }
 
-fn show_part(_: SignedIn<Text>, request: http.Request, serial: Name) -> PartReport {
+fn show_part(_: SignedIn<Person>, request: http.Request, serial: Name) -> PartReport {
   (id, place, workshop) = db.snapshot(tx => {
     found = records.part_id(edit tx, serial)
     (found, records.place_of(edit tx, found), records.workshop_of(edit tx, [found]))

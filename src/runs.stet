@@ -7,13 +7,13 @@ import server/http { Created, SignedIn }
 import server/owned
 import server/row
 import server/verbs { Verbs }
-import ./access { PitWall }
+import ./access { Person, PitWall }
 import ./history { CarId, Span }
 import ./names { Name }
 import ./records
 import ./times
 
-pub fn add_routes(edit router: http.Router<Text>) {
+pub fn add_routes(edit router: http.Router<Person>) {
   router.change("POST /cars/:car/runs", add_run)
   router.query("GET /cars/:car/runs", list_runs)
   router.change("DELETE /runs/:id", erase_run)
@@ -70,7 +70,7 @@ fn check_is_unlogged(edit tx: Tx, car: CarId, span: Span) {
 }
 
 fn list_runs(
-  _: SignedIn<Text>,
+  _: SignedIn<Person>,
   edit tx: Tx,
   car: Name,
   paging: owned.Wanted<500>,
