@@ -80,6 +80,14 @@ test "of two mechanics who fit one part at once, only one does" {
   })
 }
 
+test "the mechanic who loses a race for a part is told what's in the way" {
+  with_parts(() => {
+    replies = simulate(only: [], () => tasks.map_index(2, i => fit("A", ["red", "blue"][i], i)))
+    refusals = replies.filter(reply => reply.status() != 201)
+    expect refusals.map(reply => reply.text_at("code")) == ["already_fitted"]
+  })
+}
+
 test "three fittings at once can't close a loop" {
   with_parts(() => {
     ring = ["A", "B", "C"]

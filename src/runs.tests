@@ -48,6 +48,14 @@ test "when two people log the same laps at once, they count once" {
   })
 }
 
+test "the person who loses a race to log some laps is told what's in the way" {
+  with_cars(() => {
+    replies = simulate(only: [], () => tasks.map_index(2, i => drive("red", 10 + i, 20, 5000)))
+    refusals = replies.filter(reply => reply.status() != 201)
+    expect refusals.map(reply => reply.text_at("code")) == ["already_logged"]
+  })
+}
+
 test "a retry logs a run exactly once, whatever failed" {
   set_time_limit(5m)
   with_cars(() => {
