@@ -9,7 +9,7 @@ from concurrent.futures import ThreadPoolExecutor
 from datetime import datetime, timedelta, timezone
 
 SCALE = int(os.environ.get("SCALE", 1))
-SESSIONS, LAPS, LAP_METRES, DEPTH = 40 * SCALE, 50, 5000, 300
+SESSIONS, LAPS, LAP_METRES, DEPTH, CLASHES = 40 * SCALE, 50, 5000, 300, 50
 CARS, CORNERS, HUBS, BEARINGS = ["red", "blue"], 14 * SCALE, 10, 12
 TOKEN = "a token that only this test uses"
 PORTS = [int(os.environ["PORT"]), int(os.environ["PORT"]) + 1]
@@ -17,15 +17,19 @@ random.seed(1)
 local = threading.local()
 
 
-def call(method, path, body=None, status=200):
+def send(method, path, body=None):
     if not hasattr(local, "link"):
         local.link = http.client.HTTPConnection("127.0.0.1", PORTS[threading.get_native_id() % 2])
     headers = {"authorization": f"Bearer {TOKEN}", "content-type": "application/json"}
     local.link.request(method, path, body and json.dumps(body), headers)
     reply = local.link.getresponse()
-    text = reply.read()
-    assert reply.status == status, (method, path, body, reply.status, text)
-    return json.loads(text)
+    return reply.status, json.loads(reply.read())
+
+
+def call(method, path, body=None, status=200):
+    got, reply = send(method, path, body)
+    assert got == status, (method, path, body, got, reply)
+    return reply
 
 
 def timed_get(path):
@@ -161,6 +165,30 @@ def check_deep_chain():
     assert len(timed_get("/race-plan?car=deep&laps=100000&lap_metres=10000000")["unresolved"]) == DEPTH
 
 
+def check_clashes():
+    """Eight people at once send each kind of write that only one of them can make."""
+    with ThreadPoolExecutor(8) as pool:
+        for turn in range(CLASHES):
+            name, outer = f"X{turn}", f"Y{turn}"
+            call("POST", "/parts", {"serial": outer, "kind": "hub", "life_metres": 1}, 201)
+            ring, lap = [name, outer], {"ended_at": at(9), "laps": 1, "lap_metres": 1}
+            for path, body, codes in [
+                ("/cars", lambda i: {"name": name}, ["name_taken"] * 7),
+                ("/parts", lambda i: {"serial": name, "kind": "hub", "life_metres": i}, ["serial_taken"] * 7),
+                (f"/cars/{name}/runs", lambda i: {"started_at": at(i), **lap}, ["already_logged"] * 7),
+                ("/fittings", lambda i: {"part": name, "into": {"car": name}, "fitted_at": at(i)}, ["already_fitted"] * 7),
+                ("/removals", lambda i: {"part": name, "removed_at": at(10 + i)}, ["not_fitted"] * 7),
+                (
+                    "/fittings",
+                    lambda i: {"part": ring[i % 2], "into": {"part": ring[1 - i % 2]}, "fitted_at": at(20 + i)},
+                    ["already_fitted"] * 3 + ["inside_itself"] * 4,
+                ),
+            ]:
+                replies = list(pool.map(lambda i: send("POST", path, body(i)), range(8)))
+                refusals = sorted((status, reply.get("code", "")) for status, reply in replies if status >= 300)
+                assert refusals == [(409, code) for code in codes], (path, replies)
+
+
 def wait_for(port):
     for _ in range(600):
         try:
@@ -184,8 +212,12 @@ try:
         wait_for(port)
     check_season()
     check_deep_chain()
+    check_clashes()
 finally:
     for server in servers:
         server.terminate()
     for server in servers:
         server.wait()
+
+# A write that deadlocks is tried again, so its reply doesn't show the second that everyone lost.
+assert "deadlock" not in open("server.log").read()
