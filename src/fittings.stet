@@ -50,9 +50,13 @@ fn add_fitting(mechanic: Mechanic, edit tx: Tx, new: NewFitting) -> Created<Reco
 
   car_id: CarId? = if holder is :car(id) { id } else { none }
   outer_id: PartId? = if holder is :part(id) { id } else { none }
+
+  // With `on conflict`, a clash with a write that began at the same time runs this transaction
+  // again, and the check above then sees it. Plain inserts can deadlock on an exclusion constraint.
   Created(row.required(tx.execute_one<Recorded>("""
     insert into {access.fittings_for(mechanic)} (part_id, car_id, outer_id, fitted_at, removed_at)
-    values ({part}, {car_id}, {outer_id}, {span.from}, {new.removed_at}) returning id
+    values ({part}, {car_id}, {outer_id}, {span.from}, {new.removed_at})
+    on conflict do nothing returning id
     """)))
 }
 

@@ -48,11 +48,12 @@ fn add_run(pit_wall: PitWall, edit tx: Tx, car: Name, new: NewRun) -> Created<Lo
   car_id = records.car_id(edit tx, car)
   check_is_unlogged(edit tx, car_id, span)
 
+  // As for a fitting, `on conflict` has the loser of a race run again, and not deadlock.
   Created(row.required(tx.execute_one<LoggedRun>("""
     insert into {access.runs_for(pit_wall)}
       (car_id, started_at, ended_at, laps, lap_metres, curb_strikes)
     values ({car_id}, {span.from}, {span.until}, {new.laps}, {new.lap_metres}, {new.curb_strikes})
-    returning *
+    on conflict do nothing returning *
     """)))
 }
 
