@@ -209,3 +209,34 @@ test "a sweep that's cut short saves as many parts as the best plan, in as few s
 
   expect cut_short >= 90
 }
+
+// ## Spares that are left over
+
+// Returns the candidates for which a spare is left, and which it would be better to swap too, in
+// place of any swaps inside them.
+fn Garage.missed_swaps(self, choice: Choice) -> List<Size> {
+  cost = @cost_of_making(choice)
+  var missed = List<Size>()
+  for at, candidate in @candidates {
+    used = choice.positions.count(each => @candidates[each].build == candidate.build)
+    is_off = choice.positions.any(outer => outer <= at < @candidates[outer].end(outer))
+    if is_off or used == @spares[candidate.build] { continue }
+
+    positions = choice.positions.filter(each => not (at < each < candidate.end(at))) + [at]
+    with_it = Choice { positions, is_best: false }
+    if with_it.cost(@candidates) < cost { missed.push(at) }
+  }
+
+  missed
+}
+
+test "two cars of 4,930 parts aren't left with a worn part whose spare is on the shelf" {
+  set_time_limit(5m)
+  levels = [
+    Level { builds: 2000, pieces: 0 },
+    Level { builds: 600, pieces: 6 },
+    Level { builds: 170, pieces: 4 },
+  ]
+  garage = draw_garage(6, levels, fitted: 340, expiring: 1500)
+  expect garage.missed_swaps(choose(garage.candidates, garage.spares)) == []
+}
