@@ -240,3 +240,14 @@ test "two cars of 4,930 parts aren't left with a worn part whose spare is on the
   garage = draw_garage(6, levels, fitted: 340, expiring: 1500)
   expect garage.missed_swaps(choose(garage.candidates, garage.spares)) == []
 }
+
+test "however short a search is cut, no spare that's left over could improve it" {
+  set_time_limit(5m)
+  for seed in 0..300 {
+    for garage in [small_garage(u64(seed)), two_cars_of_290_parts(u64(seed))] {
+      for effort in [0, 2000, 30_000] {
+        expect garage.missed_swaps(choose(garage.candidates, garage.spares, effort)) == []
+      }
+    }
+  }
+}
