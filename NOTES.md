@@ -19,7 +19,8 @@
 5. A proposed spare never contains anything that would expire before the finish.
 6. A plan can be carried out: each swap removes something that's on a named car, and none lies inside
    another. Each spare is on the shelf, is proposed once, and has all the pieces of what it replaces.
-7. A plan says `is_fewest` only if no other is better.
+7. A plan says `is_fewest` only if no other is better. Even one that doesn't leaves no spare on the
+   shelf that would save a part, or do the work of several of its swaps.
 8. Only the team sees its records, and each person changes only those of their job.
 9. No write begins with a token that has been replaced, even if it was already on its way.
 

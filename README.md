@@ -104,6 +104,7 @@ rules below.
 - That the search finishes. It does for all of 500 drawn pairs of cars with 290 parts each and 49
   expiring, and for the plans in test/season.py, which have over 400 expiring. A harder case can
   still be cut short, and its plan may then leave more unresolved, or use more swaps, than it has to.
+- That a plan that's cut short still leaves no spare unused that would save a part.
 - Who may do what, that a replaced token can't write, people writing at the same time, and retries
   after a failure.
 

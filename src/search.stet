@@ -4,7 +4,7 @@
 // It's solved as a packing problem, which nearly always finishes. If that's too large or too hard,
 // a sweep looks for a better answer than the one that it had reached.
 
-part search/pack, search/sweep
+part search/leftovers, search/pack, search/sweep
 
 import ./packing { Problem }
 import ./simplex { Limit, Term }

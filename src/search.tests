@@ -251,3 +251,12 @@ test "however short a search is cut, no spare that's left over could improve it"
     }
   }
 }
+
+test "a leftover hub frees the spares of its bearings, but isn't used if one bearing would do" {
+  nothing = Choice { positions: [], is_best: false }
+  expect nothing.using_leftovers(hubs_with([1]), [1, 1]).positions == [1]
+
+  two_bearings = Choice { positions: [1, 2], is_best: false }
+  hub_and_bearing = hubs_with([2]) + hubs_with([1])[1..]
+  expect two_bearings.using_leftovers(hub_and_bearing, [1, 2]).positions == [0, 3]
+}

@@ -42,7 +42,7 @@ fn pack(candidates: [Candidate], spares: [Size], effort: Size) -> Choice {
     }
   }
 
-  Choice { positions: chosen, is_best: packed.is_best }
+  Choice { positions: chosen, is_best: packed.is_best }.using_leftovers(candidates, spares)
 }
 
 // These are the fields of Cost, turned so that more is better.

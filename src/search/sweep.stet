@@ -64,7 +64,8 @@ fn sweep(candidates: [Candidate], spares: [Size], prices: [F64], effort: Size) -
 
   best = arrivals[candidates.size].min_by(attempt => attempt.cost)
     else panic("each attempt leads to another")
-  Choice { positions: positions_up_to(steps, best.last_step), is_best }
+  positions = positions_up_to(steps, best.last_step)
+  Choice { positions, is_best }.using_leftovers(candidates, spares)
 }
 
 // Scores and prices are counted in swaps, and this is what an unresolved part adds.
