@@ -1,0 +1,78 @@
+#!/usr/bin/env python3
+"""Checks that the built server still answers once many years of records have piled up.
+
+It takes a few minutes, and needs psql. Run `stet build`, and name an empty database in DATABASE_URL.
+"""
+import http.client, json, os, subprocess, time
+from concurrent.futures import ThreadPoolExecutor
+
+RETIRED, FITTINGS_EACH, READERS = 130_000, 10, 8
+TOKEN = "a token that only this test uses"
+PORT = int(os.environ.get("PORT", 8080))
+PLAN = "/race-plan?car=red&laps=60&lap_metres=5000"
+
+
+def get(path):
+    link = http.client.HTTPConnection("127.0.0.1", PORT)
+    link.request("GET", path, headers={"authorization": f"Bearer {TOKEN}"})
+    reply = link.getresponse()
+    text = reply.read()
+    assert reply.status == 200, (path, reply.status, text)
+    return json.loads(text)
+
+
+def get_at_once(path):
+    began = time.time()
+    with ThreadPoolExecutor(READERS) as pool:
+        first, *rest = pool.map(get, [path] * READERS)
+    print(f"{time.time() - began:.2f} s  {READERS} x GET {path}")
+    assert all(reply == first for reply in rest)
+    return first
+
+
+def load(statements):
+    subprocess.run(["psql", "-qX", os.environ["DATABASE_URL"], "-c", statements], check=True)
+
+
+def at(minute):
+    return f"timestamptz '2000-01-01 00:00Z' + ({minute}) * interval '1 minute'"
+
+
+def check_plan():
+    swaps = get_at_once(PLAN)["swaps"]
+    assert [(swap["remove"]["serial"], swap["fit"]) for swap in swaps] == [("old1", "new")]
+
+
+def check_retired_parts():
+    """Every bolt but the new one has been scrapped, and one of them is still on the car."""
+    load(f"""
+        insert into car (name) values ('red');
+        insert into run (car_id, started_at, ended_at, laps, lap_metres, curb_strikes)
+        select id, {at(0)}, {at(1)}, 1, 5000, 0 from car;
+        insert into part (serial, kind, life_metres)
+        select 'old' || n, 'bolt', 0 from generate_series(1, {RETIRED}) n;
+        insert into fitting (part_id, car_id, fitted_at, removed_at)
+        select part.id, car.id, {at('n - 1')}, {at('n')} from part, car, generate_series(1, {FITTINGS_EACH}) n;
+        insert into fitting (part_id, car_id, fitted_at)
+        select part.id, car.id, {at(FITTINGS_EACH)} from part, car where serial = 'old1';
+        insert into part (serial, kind, life_metres) values ('new', 'bolt', 300000);
+        analyze part, fitting""")
+    check_plan()
+
+
+def wait_for_server():
+    for _ in range(600):
+        try:
+            return get("/cars")
+        except OSError:
+            time.sleep(0.1)
+
+
+server = subprocess.Popen(os.environ.get("PROGRAM", "tmp/main"), env={**os.environ, "ADMIN_TOKEN": TOKEN})
+try:
+    wait_for_server()
+    assert not get("/cars")["items"] and not get("/parts")["items"], "the database isn't empty"
+    check_retired_parts()
+finally:
+    server.terminate()
+    server.wait()
