@@ -60,6 +60,21 @@ def check_retired_parts():
     check_plan()
 
 
+def check_obsolete_parts():
+    """The same bolts have life left, but are of kinds that the car doesn't use."""
+    load("""
+        update part set kind = 'bolt-mk' || id % 50, life_metres = 1000000 where serial not in ('old1', 'new');
+        analyze part""")
+    check_plan()
+
+
+def check_reports():
+    assert [part["serial"] for part in get_at_once("/cars/red")["parts"]] == ["old1"]
+    assert get_at_once("/parts/old2")["part"]["metres"] == 5000
+    assert len(get_at_once("/parts/old2/fittings")["items"]) == FITTINGS_EACH
+    assert len(get_at_once("/parts?limit=500")["items"]) == 500
+
+
 def wait_for_server():
     for _ in range(600):
         try:
@@ -73,6 +88,8 @@ try:
     wait_for_server()
     assert not get("/cars")["items"] and not get("/parts")["items"], "the database isn't empty"
     check_retired_parts()
+    check_obsolete_parts()
+    check_reports()
 finally:
     server.terminate()
     server.wait()
