@@ -68,8 +68,8 @@ request that fails.
 - A part's distance, laps and curb strikes are exactly the sums over the runs during which it was on
   the car, at any depth (src/history.stet, src/logbook.stet).
 - A car or an assembly is put together from exactly the parts that are in it now, each in its place
-  and with its own life and distance. The shelf has exactly those that are fitted to nothing
-  (src/workshop.stet).
+  and with its own life and distance. The shelf has exactly those of the parts read that are fitted
+  to nothing (src/workshop.stet).
 - Listing an assembly's parts leaves none out, and sorting them puts the one that will run out first
   at the top (src/assembly.stet).
 - The check on a new fitting objects exactly when it would put a part inside itself at some moment.
@@ -95,9 +95,10 @@ rules below.
 - No two runs of a car overlap, so no lap is logged twice.
 
 ### Only tested
-- Reading the records, writing the replies, and the `car` and `within` that are shown for a part,
-  except as above. On drawn histories, with changes of life and kind, reports and plans are compared
-  with a model that looks at each minute in turn, and a plan is then carried out (src/model.tests).
+- Reading all the records that matter, writing the replies, that a list shows a part only once, and
+  the `car` and `within` that are shown for it, except as above. On drawn histories, with changes of
+  life and kind, reports and plans are compared with a model that looks at each minute in turn, and a
+  plan is then carried out (src/model.tests).
 - That a plan proposes any swaps at all, that they're the fewest when `is_fewest` says so, and that
   the spares that can go furthest are used. A plan that left every worn part unresolved would meet
   the proofs. Small searches, finished or cut short, are compared with trying every set of swaps.
@@ -112,3 +113,7 @@ That the search asks for no more spares than there are is tested, and checked on
 
 test/season.py runs a season through the built server. At ten times that size, with 18,000 parts,
 30,000 fittings and 40,000 runs, a plan for two cars took under half a second.
+
+Scrap the parts that you retire. A plan reads the history of every other loose part of a kind that's
+on the cars, and begins to fail at about 800,000 of their fittings. slow/archive.py, which is run by
+hand, checks that 130,000 scrapped or obsolete parts don't hold it up.

@@ -34,16 +34,13 @@ fn show_plan(_: SignedIn<Person>, request: http.Request, race: Race) -> PlanView
     fail error.with_field(error.bad_request("Name at least one car."), "car")
   }
 
+  race_metres = race.laps * race.lap_metres
   (entrants, workshop) = db.snapshot(tx => {
     var names = Map<CarId, Text>()
     for name in Set.of(race.car) { names[records.car_id(edit tx, name)] = name }
-
-    var outermost = records.loose_parts(edit tx)
-    for car, _ in names { outermost.append(records.parts_on(edit tx, car)) }
-    (names, records.workshop_of(edit tx, outermost))
+    (names, records.workshop_for_race(edit tx, names.keys(), race_metres))
   })
 
-  race_metres = race.laps * race.lap_metres
   request.compute(
     () => view_plan(race_check.plan_for(workshop, entrants, race_metres), race_metres)
   )

@@ -77,6 +77,18 @@ test "a spare isn't taken from another car, or proposed with a scrapped part in 
   })
 }
 
+test "a spare is found if it has just the race's life, and its kind is buried in one of the cars" {
+  with_worn_cars(() => {
+    for (serial, life_metres) in [("S-1", 0), ("S-2", 299_999), ("S-3", 300_000)] {
+      add_part(serial, "seal", life_metres)
+    }
+
+    _ = fit("S-1", each("B-0a", "B-1a"))
+    reply = plan_for("car=red&car=blue")
+    expect reply.text_at("swaps.0.remove.serial") == "S-1" and reply.text_at("swaps.0.fit") == "S-3"
+  })
+}
+
 test "a plan needs a car and a distance" {
   with_worn_cars(() => {
     expect plan_for("").status() == 400 and plan_for("car=").status() == 400

@@ -97,19 +97,35 @@ pub fn parts_on(edit tx: Tx, car: CarId) -> List<PartId> {
     """)
 }
 
-// Returns the parts that are fitted to nothing now.
-pub fn loose_parts(edit tx: Tx) -> List<PartId> {
+// Loads these parts and everything that's in them now. None of them may be inside another.
+pub fn workshop_of(edit tx: Tx, outermost: [PartId]) -> Workshop {
+  entries = with_contents(edit tx, outermost)
+  workshop_with(edit tx, entries)
+}
+
+// Loads what's on these cars now, and every assembly that might be a spare for them.
+pub fn workshop_for_race(edit tx: Tx, cars: [CarId], race_metres: Int) -> Workshop {
+  fitted = cars.flat_map(car => parts_on(edit tx, car))
+  aboard = with_contents(edit tx, fitted)
+  kinds = Set.of(aboard.map(entry => copy entry.kind)).keys()
+  loose = possible_spares(edit tx, kinds, race_metres)
+  shelved = with_contents(edit tx, loose)
+  workshop_with(edit tx, aboard + shelved)
+}
+
+// Parts are never deleted, so in time most of those that are fitted to nothing are scrapped or out
+// of date. This leaves out the ones that the register alone rules out.
+fn possible_spares(edit tx: Tx, kinds: [Text], race_metres: Int) -> List<PartId> {
   tx.all<PartId>("""
     select p.id from {access.parts()} p
-    where not exists (
-      select 1 from {access.fittings()} f where f.part_id = p.id and f.removed_at is null)
-    order by p.id
+    where p.kind = any({kinds}) and p.life_metres >= {race_metres}
+      and not exists (
+        select 1 from {access.fittings()} f where f.part_id = p.id and f.removed_at is null)
     """)
 }
 
-// Loads these parts and everything that's in them now. None of them may be inside another.
-pub fn workshop_of(edit tx: Tx, outermost: [PartId]) -> Workshop {
-  entries = tx.all<Entry>("""
+fn with_contents(edit tx: Tx, outermost: [PartId]) -> List<Entry> {
+  tx.all<Entry>("""
     with recursive inner_part (id) as (
       select unnest({outermost}::bigint[])
       union all
@@ -119,7 +135,9 @@ pub fn workshop_of(edit tx: Tx, outermost: [PartId]) -> Workshop {
     from inner_part join {access.parts()} p on p.id = inner_part.id
     order by p.id
     """)
+}
 
+fn workshop_with(edit tx: Tx, entries: [Entry]) -> Workshop {
   history = history_of(edit tx, entries.map(entry => entry.id))
   logbook = logbook_of(edit tx, history.cars())
   Workshop(entries, history, logbook)
