@@ -55,11 +55,25 @@ pub fn History.add(edit self, part: PartId, fitting: Stay) {
 
 pub fn History.fittings_of(self, part: PartId) -> [Stay] { @fittings.get(part) else [] }
 
-// Returns each car that any of the fittings is to.
+// Returns each car that any of the fittings is to. Only their runs are loaded, so if one were left
+// out, its parts would seem newer than they are.
 pub fn History.cars(self) -> List<CarId> {
+  claim every part: PartId, car: CarId, moment: Moment {
+    if @is_fitted(part, :car(car), moment) { result.has(car) }
+  }
+
   var cars = Set<CarId>()
   for _, fittings in @fittings {
-    for fitting in fittings {
+    invariant every part: PartId, car: CarId, moment: Moment {
+      if not _rest.has(part) and @is_fitted(part, :car(car), moment) { cars.has(car) }
+    }
+
+    spec before = cars
+    for done, fitting in fittings {
+      invariant every car: CarId, moment: Moment {
+        if before.has(car) or has_stay(fittings[..done], :car(car), moment) { cars.has(car) }
+      }
+
       if fitting.holder is :car(car) { cars.add(car) }
     }
   }
