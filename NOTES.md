@@ -8,6 +8,19 @@
   early, but never late. To be exact, log the laps before and after a pit stop as two runs.
 - **May a spare be stripped for its pieces?** We assume not. A spare is a part that's fitted to
   nothing, with all that's inside it. Once a piece has been removed, it's a spare of its own.
+- **May a spare differ from what it replaces?** We assume not, since the records don't say what an
+  assembly should hold. So a hub with a worn housing is unresolved even with a new bare housing on
+  the shelf, or a complete hub that also has a sensor. The alternative is to propose moving pieces
+  across. For the same reason, a car with parts missing, or with none, has nothing unresolved.
+- **How long may a plan take?** The search stops after a fixed effort. On drawn pairs of 5,000-part
+  cars that often cuts it short, and the plan, which says `is_fewest: false`, can leave more parts
+  unresolved than it has to. Searching longer would cost time and memory.
+- **Should a chief be able to list accounts?** There's no such route, so a chief who leaves could keep
+  an account that they made, unnoticed. They can also give the admin's account, number 1, a token.
+  Changing ADMIN_TOKEN doesn't end that one, and replacing it doesn't end ADMIN_TOKEN.
+- **Did any other program write fittings before the database checked for loops?** We assume not, and
+  don't recheck them, since a failed check would stop the server from starting. Asking about a part
+  in such a loop times out, and fills temporary files, until one of its fittings is erased.
 
 ## Rules that must always hold
 1. A part's distance is exactly the sum of the runs during which it was on a car, at any depth,
@@ -36,6 +49,8 @@
 - There are no slots, so nothing stops a fifth wheel being fitted. Nor is a fitting or a run refused
   because a part is worn out: it happened, and the part's `metres_left` is then negative.
 - A part that's fitted just as a run ends, or removed just as it starts, isn't credited with it.
+- A removal ends the part's open fitting. So it's refused until that fitting is recorded, and the
+  part's next fitting is refused until the removal is.
 - A fitting that's recorded after a later one of the same part needs its `removed_at`. To correct a
   fitting, a removal or a run, erase the fitting or the run and record it again.
 - A time can't be before 1900, or more than a minute ahead of the server's clock.

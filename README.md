@@ -3,8 +3,9 @@
 An HTTP service, on Postgres, that passes every lap down through a race car's nested assemblies. It
 says which buried part will run out of life first, and which spares to swap in before a race.
 
-Mechanics record fittings and removals, and the pit wall logs runs. Either may do so late, and in any
-order, because a part's distance is worked out from those records each time it's asked for.
+Mechanics record fittings and removals, and the pit wall logs runs. Either may do so late, because a
+part's distance is worked out from those records each time it's asked for. Any order will do, except
+that a removal has to come after its part's fitting, and before the next one.
 
 ## Running it
 Postgres 14 or later has to be installed. This starts a development database too:
