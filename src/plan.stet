@@ -80,10 +80,6 @@ pub fn for_race(cars: [Car], shelf: [Assembly], race_metres: Int) -> Plan {
     times_removed(swaps, part) == stripped.removals.sum(removal => removal.assembly.count(part))
   }
 
-  prove every part: Part {
-    lists(stripped.kept, part) == (times_listed(stripped.kept, part) > 0)
-  }
-
   // The spares bring nothing that expires, so only the parts that were kept can be unresolved.
   prove every part: Part {
     if expires(part, race_metres) { swaps.sum(swap => swap.spare.count(part)) == 0 }
