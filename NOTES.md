@@ -16,8 +16,7 @@
   cars that often cuts it short, and the plan, which says `is_fewest: false`, can leave more parts
   unresolved than it has to. Searching longer would cost time and memory.
 - **Should a chief be able to list accounts?** There's no such route, so a chief who leaves could keep
-  an account that they made, unnoticed. They can also give the admin's account, number 1, a token.
-  Changing ADMIN_TOKEN doesn't end that one, and replacing it doesn't end ADMIN_TOKEN.
+  an account that they made, unnoticed.
 - **Did any other program write fittings before the database checked for loops?** We assume not, and
   don't recheck them, since a failed check would stop the server from starting. Asking about a part
   in such a loop times out, and fills temporary files, until one of its fittings is erased.
@@ -36,6 +35,7 @@
    shelf that would save a part, or do the work of several of its swaps.
 8. Only the team sees its records, and each person changes only those of their job.
 9. No write begins with a token that has been replaced, even if it was already on its way.
+10. Only the present ADMIN_TOKEN signs in as the admin's account, number 1.
 
 ## Other rules
 - One server belongs to one team.

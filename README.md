@@ -33,8 +33,9 @@ The plan says that B-1, within H-1, has 193,668 metres left for a race of 308,17
 
 ## Routes
 Anyone on the team may read. A `chief` may also do all that a `mechanic` and the `pit_wall` may, and
-ADMIN_TOKEN is a chief's token. A field with a `?` may be left out, and a fitting or a removal with no
-time happens now.
+ADMIN_TOKEN is the token of account 1, a chief's. That account can't be given another (409,
+`admin_account`). A field with a `?` may be left out, and a fitting or a removal with no time happens
+now.
 
 | Route | Who | What it does |
 |-|-|-|
@@ -94,6 +95,7 @@ rules below.
 - No part is inside itself, at any moment. The recursive functions and queries rely on this to end,
   and aren't proved to. Fittings that were saved before this check was added had only the handler's.
 - No two runs of a car overlap, so no lap is logged twice.
+- Account 1 has no issued token.
 
 ### Only tested
 - Reading all the records that matter, writing the replies, that a list shows a part only once, and

@@ -74,7 +74,8 @@ fn require_token(edit tx: Tx, caller: SignedIn<Person>) {
 }
 
 // The first migration adds this account, which is a chief's.
-const admin = Person { account: 1, token_hash: none }
+pub const admin_account = 1
+const admin = Person { account: admin_account, token_hash: none }
 
 data TokenOwner is Row { id: Int, role: Role }
 

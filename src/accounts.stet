@@ -1,4 +1,5 @@
 // A chief adds accounts, and hands out their tokens.
+import error
 import json { Json }
 import sql { Row }
 import server/auth
@@ -29,9 +30,17 @@ fn add_account(chief: Chief, edit tx: Tx, new: NewAccount) -> Created<Added> {
 
 // The account's last token stops working. `must_change` fails with 404 if no row matches.
 fn replace_token(chief: Chief, edit tx: Tx, id: Int) -> http.Response {
+  check_is_not_admin(id)
   token = auth.new_token()
   tx.must_change(
     "update {access.accounts_for(chief)} set token_hash = {token.hash} where id = {id}"
   )
   http.json_with_token(201, "token", token)
+}
+
+// The constraint admin_has_no_token would refuse a token too, but this says why.
+fn check_is_not_admin(account: Int) {
+  if account == access.admin_account {
+    fail error.conflict("That account's only token is ADMIN_TOKEN.", code: "admin_account")
+  }
 }

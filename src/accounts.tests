@@ -1,6 +1,11 @@
 // Giving and ending tokens, as the people who hold them see it.
+import error
 import keys { Keys }
+import server/db { Schema }
 import server/scenarios { TestClient, kill, start }
+import server/test_db
+import ./database
+import ./main
 import ./team { chief, hire, with_server, with_token }
 
 with scenarios
@@ -14,13 +19,49 @@ fn restart_with(admin_token: Str) {
 
 test "whoever knew the last ADMIN_TOKEN is shut out once it's changed" {
   with_server(() => {
-    issued = chief().post("/accounts/1/token", "")
+    refusal = chief().post("/accounts/1/token", "")
+    expect refusal.status() == 409 and refusal.text_at("code") == "admin_account"
+    expect chief().get("/cars").status() == 200
+
     restart_with("the admin's second token")
     expect with_token("admin", "the admin's second token").get("/cars").status() == 200
     expect chief().get("/cars").status() == 401
-    if issued.status() == 201 {
-      expect with_token("eve", issued.text_at("token")).get("/cars").status() == 401
-    }
+  })
+}
+
+// The migrations that had shipped while the admin's account could still be given a token.
+const old_steps = 10
+
+test "an upgrade ends a token that was issued for the admin, and keeps everyone else's" {
+  inserts: List<Sql> = [
+    "update account set token_hash = sha256('the token that eve kept') where id = 1",
+    """
+      insert into account (name, role, token_hash)
+      values ('ann', 'mechanic', sha256('the token that ann was given'))
+      """,
+  ]
+
+  test_db.run(main.main, database.Migrations.steps[..old_steps], inserts: inserts, () => {
+    expect with_token("eve", "the token that eve kept").get("/cars").status() == 401
+    expect with_token("ann", "the token that ann was given").get("/cars").status() == 200
+    expect chief().get("/cars").status() == 200
+  })
+}
+
+// Goes past the handlers, as a route that forgot its check would.
+fn store_token(account: Int) {
+  with db.Pool = db.new_pool(), db.Db = test_db.of_scene() {
+    db.transaction(tx => {
+      tx.execute("update account set token_hash = sha256('any') where id = {account}")
+    })
+  }
+}
+
+test "the database itself refuses a token for the admin" {
+  with_server(() => {
+    _ = hire("eve", "chief")
+    expect store_token(1) fails error.Error { status: 400, .. }
+    store_token(2)
   })
 }
 
@@ -53,18 +94,20 @@ fn Model.add_token(edit self, account: Account, text: Str) {
   @tokens.push(Token { account, holder: with_token(account.name, text), works: true })
 }
 
+// The status with which the sender is refused a change to the account's token, if they are.
+fn Model.refusal(self, sender: Account, account: Account) -> Int? {
+  if not @last_token(sender).works { return 401 }
+  if sender == :mechanic { return 403 }
+  if account == :admin { return 409 }
+  none
+}
+
 fn Model.act(edit self, action: Action) {
   match action {
     :give(sender, account) => {
       reply = @last_token(sender).holder.post("/accounts/{account.id()}/token", "")
-      if reply.status() != 201 { return }
-      if account == :admin {
-        // Only ADMIN_TOKEN is the admin's.
-        holder = with_token("impostor", reply.text_at("token"))
-        @tokens.insert(0, Token { account, holder, works: false })
-      } else {
-        @add_token(account, reply.text_at("token"))
-      }
+      expect reply.status() == (@refusal(sender, account) else 201)
+      if reply.status() == 201 { @add_token(account, reply.text_at("token")) }
     }
     :change_admin_token => {
       text = "the admin's token number {@tokens.size}"

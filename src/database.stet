@@ -97,5 +97,14 @@ pub Migrations is db.Schema {
     ),
     db_rules.on_insert("new_fitting_closes_no_loop", "fitting", closes_no_loop),
     db_rules.on_update("changed_fitting_closes_no_loop", "fitting", closes_no_loop),
+    // The lock keeps a copy that's still serving from issuing one before the check is in place.
+    db.step(
+      "admin_has_no_token",
+      """
+        lock table account;
+        update account set token_hash = null where id = 1;
+        alter table account add constraint admin_has_no_token check (id <> 1 or token_hash is null)
+        """,
+    ),
   ]
 }
