@@ -32,14 +32,15 @@ and set DATABASE_URL and HOSTS (the names that it answers to). Several copies ca
 The plan says that B-1, within H-1, has 193,668 metres left for a race of 308,176, and to fit B-2.
 
 ## Routes
-Anyone on the team may read. A `chief` may also do all that a `mechanic` and the `pit_wall` may, and
-ADMIN_TOKEN is the token of account 1, a chief's. That account can't be given another (409,
-`admin_account`). A field with a `?` may be left out, and a fitting or a removal with no time happens
-now.
+Anyone on the team may read everything but the accounts. A `chief` may also do all that a `mechanic`
+and the `pit_wall` may. ADMIN_TOKEN is the token of account 1, a chief's, which can't be given
+another (409, `admin_account`). A field with a `?` may be left out, and a fitting or a removal with
+no time happens now.
 
 | Route | Who | What it does |
 |-|-|-|
 | `POST /accounts` | chief | Adds a person: `name`, `role` |
+| `GET /accounts` | chief | Lists every account, lowest first: `id`, `name`, `role`, `has_token`, `token_issued_by` |
 | `POST /accounts/:id/token` | chief | Gives them a bearer token, and ends their last one |
 | `POST /cars` | chief | Adds a car: `name` |
 | `POST /parts` | chief | Adds a part: `serial`, `kind`, `life_metres` |

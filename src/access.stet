@@ -1,6 +1,6 @@
 // Who is calling, and what they may change. The server belongs to one team, whose members can all
-// read everything. A statement takes each table from one of these functions, so it can only write
-// to a table with a caller whose job that is.
+// read everything but the accounts. A statement takes each table from one of these functions, so it
+// can only write to a table with a caller whose job that is.
 
 import error
 import json { Json }
@@ -33,6 +33,8 @@ pub Chief is verbs.Caller<Person> {
     Chief { staff: by }
   }
 }
+
+pub fn Chief.account(self) -> Int { @staff.id.account }
 
 // A mechanic, or a chief standing in for one.
 pub check Mechanic {}

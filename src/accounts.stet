@@ -1,16 +1,18 @@
-// A chief adds accounts, and hands out their tokens.
+// A chief adds and lists accounts, and hands out their tokens.
 import error
 import json { Json }
 import sql { Row }
 import server/auth
-import server/db { Tx }
+import server/db { Page, Tx }
 import server/http { Created }
+import server/owned
 import server/row
 import server/verbs { Verbs }
 import ./access { Chief, Person, Role }
 
 pub fn add_routes(edit router: http.Router<Person>) {
   router.change("POST /accounts", add_account)
+  router.query("GET /accounts", list_accounts)
 
   // A token is never stored, so a retry can't be sent the same one. It gets a new one.
   router.change("POST /accounts/:id/token", replace_token, key: :ignored)
@@ -28,13 +30,25 @@ fn add_account(chief: Chief, edit tx: Tx, new: NewAccount) -> Created<Added> {
     """)))
 }
 
+data Account is Row { id: Int, name: Text, role: Role, has_token: Bool, token_issued_by: Int? }
+Account is Json { writes_null = true }
+
+fn list_accounts(chief: Chief, edit tx: Tx, paging: owned.Wanted<500>) -> Page<Account> {
+  rows: sql.Rows<Account> = """
+    select id, name, role, token_hash is not null as has_token, token_issued_by
+    from {access.accounts_for(chief)}
+    """
+  tx.page<Account>(rows, "id", paging.page())
+}
+
 // The account's last token stops working. `must_change` fails with 404 if no row matches.
 fn replace_token(chief: Chief, edit tx: Tx, id: Int) -> http.Response {
   check_is_not_admin(id)
   token = auth.new_token()
-  tx.must_change(
-    "update {access.accounts_for(chief)} set token_hash = {token.hash} where id = {id}"
-  )
+  tx.must_change("""
+    update {access.accounts_for(chief)}
+    set token_hash = {token.hash}, token_issued_by = {chief.account()} where id = {id}
+    """)
   http.json_with_token(201, "token", token)
 }
 

@@ -1,8 +1,9 @@
 // Giving and ending tokens, as the people who hold them see it.
 import error
+import json
 import keys { Keys }
 import server/db { Schema }
-import server/scenarios { TestClient, kill, start }
+import server/scenarios { Reply, TestClient, anonymous, kill, start }
 import server/test_db
 import ./database
 import ./main
@@ -15,6 +16,60 @@ fn restart_with(admin_token: Str) {
   kill()
   Keys.put("ADMIN_TOKEN", admin_token.bytes)
   start([])
+}
+
+// An account as the list shows it.
+fn item(id: Int, name: Str, role: Str, has_token: Bool = false, issuer: Int? = none) -> Text {
+  issued_by = issuer.map(account => "{account}") else "null"
+  "\{\"id\":{id},\"name\":\"{name}\",\"role\":\"{role}\",\"has_token\":{has_token},"
+    + "\"token_issued_by\":{issued_by}}"
+}
+
+fn expect_page(page: Reply, items: [Text]) {
+  expect page.json_at("items") == "[" + items.join(",") + "]"
+}
+
+fn expect_listed(items: [Text]) { expect_page(chief().get("/accounts"), items) }
+
+fn new_account(sender: TestClient, name: Str, role: Str) -> Int {
+  sender.post("/accounts", json.object().put("name", name).put("role", role).finish()).int_at("id")
+}
+
+fn give_token(sender: TestClient, account: Int) -> TestClient {
+  with_token("account {account}", sender.post("/accounts/{account}/token", "").text_at("token"))
+}
+
+test "the list shows every account, and who issued its token" {
+  with_server(() => {
+    admin = item(1, "admin", "chief")
+    expect_listed([admin])
+    expect new_account(chief(), "eve", "chief") == 2
+    expect_listed([admin, item(2, "eve", "chief")])
+
+    eve = give_token(chief(), 2)
+    _ = give_token(eve, new_account(eve, "fay", "chief"))
+    _ = give_token(eve, new_account(eve, "ann", "mechanic"))
+    all = [
+      admin,
+      item(2, "eve", "chief", true, 1),
+      item(3, "fay", "chief", true, 2),
+      item(4, "ann", "mechanic", true, 2),
+    ]
+    expect_listed(all)
+
+    first = eve.get("/accounts?limit=3")
+    expect_page(first, all[..3])
+    expect_page(eve.get("/accounts?limit=3&after={first.text_at("next")}"), all[3..])
+  })
+}
+
+test "only a chief lists accounts" {
+  with_server(() => {
+    expect anonymous().get("/accounts").status() == 401
+    for role in ["mechanic", "pit_wall"] {
+      expect hire("ann", role).get("/accounts").status() == 403
+    }
+  })
 }
 
 test "whoever knew the last ADMIN_TOKEN is shut out once it's changed" {
@@ -44,7 +99,7 @@ test "an upgrade ends a token that was issued for the admin, and keeps everyone 
   test_db.run(main.main, database.Migrations.steps[..old_steps], inserts: inserts, () => {
     expect with_token("eve", "the token that eve kept").get("/cars").status() == 401
     expect with_token("ann", "the token that ann was given").get("/cars").status() == 200
-    expect chief().get("/cars").status() == 200
+    expect_listed([item(1, "admin", "chief"), item(2, "ann", "mechanic", true)])
   })
 }
 
@@ -68,34 +123,38 @@ test "the database itself refuses a token for the admin" {
 // ## A plain model of who holds which token
 
 // In the order of their ids, which begin at 1. Eve and Fay are chiefs.
-type Account = admin | eve | fay | mechanic
+type Member = admin | eve | fay | mechanic
 
 // The first account of an action sends it, with the last token that it had, which may have ended.
-type Action = give(Account, Account) | change_admin_token
+type Action = give(Member, Member) | change_admin_token
 type Actions = List<Action> where it.size <= 12
 
-data Token { account: Account, holder: TestClient, works: Bool }
+data Token { account: Member, issuer: Member?, holder: TestClient, works: Bool = true }
 type Model { tokens: List<Token> }
 
-fn Account.id(self) -> Int { Int(self) + 1 }
+fn Member.id(self) -> Int { Int(self) + 1 }
 
-fn Model.last_token(self, account: Account) -> Token {
+fn Member.role(self) -> Str {
+  if self == :mechanic { "mechanic" } else { "chief" }
+}
+
+fn Model.last_token(self, account: Member) -> Token {
   @tokens.last_where(token => token.account == account) else panic("everyone begins with a token")
 }
 
-fn Model.end_token(edit self, account: Account) {
+fn Model.end_token(edit self, account: Member) {
   for edit token in @tokens {
     if token.account == account { token.works = false }
   }
 }
 
-fn Model.add_token(edit self, account: Account, text: Str) {
+fn Model.add_token(edit self, account: Member, issuer: Member?, text: Str) {
   @end_token(account)
-  @tokens.push(Token { account, holder: with_token(account.name, text), works: true })
+  @tokens.push(Token { account, issuer, holder: with_token(account.name, text) })
 }
 
 // The status with which the sender is refused a change to the account's token, if they are.
-fn Model.refusal(self, sender: Account, account: Account) -> Int? {
+fn Model.refusal(self, sender: Member, account: Member) -> Int? {
   if not @last_token(sender).works { return 401 }
   if sender == :mechanic { return 403 }
   if account == :admin { return 409 }
@@ -107,33 +166,42 @@ fn Model.act(edit self, action: Action) {
     :give(sender, account) => {
       reply = @last_token(sender).holder.post("/accounts/{account.id()}/token", "")
       expect reply.status() == (@refusal(sender, account) else 201)
-      if reply.status() == 201 { @add_token(account, reply.text_at("token")) }
+      if reply.status() == 201 { @add_token(account, sender, reply.text_at("token")) }
     }
     :change_admin_token => {
       text = "the admin's token number {@tokens.size}"
       restart_with(text)
-      @add_token(:admin, text)
+      @add_token(:admin, none, text)
     }
   }
 }
 
-// Tries every token that there has ever been.
+// Tries every token that there has ever been, and expects the list to show those that work.
 fn Model.compare(self) {
   for token in @tokens {
     expect token.holder.get("/cars").status() == if token.works { 200 } else { 401 }
   }
+
+  expect_page(
+    @last_token(:admin).holder.get("/accounts"),
+    Member.all.map(account => {
+      token = @last_token(account)
+      issuer = if token.works { token.issuer?.id() } else { none }
+      item(account.id(), account.name, account.role(), issuer is not none, issuer)
+    }),
+  )
 }
 
 test "a token works just while it's its account's present one" (actions: Actions) {
   set_time_limit(5m)
   with_server(() => {
-    var model = Model {
-      tokens: [
-        Token { account: :admin, holder: chief(), works: true },
-        Token { account: :eve, holder: hire("eve", "chief"), works: true },
-        Token { account: :fay, holder: hire("fay", "chief"), works: true },
-        Token { account: :mechanic, holder: hire("mechanic", "mechanic"), works: true },
-      ],
+    var model = Model { tokens: [Token { account: :admin, issuer: none, holder: chief() }] }
+    for account in Member.all[1..] {
+      model.tokens.push(Token {
+        account,
+        issuer: :admin,
+        holder: hire(account.name, account.role()),
+      })
     }
 
     for action in actions {

@@ -106,5 +106,10 @@ pub Migrations is db.Schema {
         alter table account add constraint admin_has_no_token check (id <> 1 or token_hash is null)
         """,
     ),
+    // An older build would replace a token and leave the last one's issuer, so it must not start.
+    // Accounts are never deleted, and a foreign key's lock on the issuer would deadlock two chiefs
+    // who replace each other's tokens.
+    db.step("add_token_issuer", "alter table account add column token_issued_by bigint")
+      .block_rollback(),
   ]
 }

@@ -121,7 +121,10 @@ fn set_up_team(name: Str) -> Customer {
       ([pit_wall], "select * from fitting"),
       ([mechanic, pit_wall], "select * from part"),
       ([mechanic, pit_wall], "select * from car"),
-      ([mechanic, pit_wall], "select id, name, role, token_hash::text from account"),
+      (
+        [mechanic, pit_wall],
+        "select id, name, role, token_hash::text, token_issued_by from account",
+      ),
     ],
   }
 }
