@@ -33,15 +33,16 @@ The plan says that B-1, within H-1, has 193,668 metres left for a race of 308,17
 
 ## Routes
 Anyone on the team may read everything but the accounts. A `chief` may also do all that a `mechanic`
-and the `pit_wall` may. ADMIN_TOKEN is the token of account 1, a chief's, which can't be given
-another (409, `admin_account`). A field with a `?` may be left out, and a fitting or a removal with
-no time happens now.
+and the `pit_wall` may. ADMIN_TOKEN is the token of account 1, a chief's, which no route can
+replace or end (409, `admin_account`). A field with a `?` may be left out, and a fitting or a removal
+with no time happens now.
 
 | Route | Who | What it does |
 |-|-|-|
 | `POST /accounts` | chief | Adds a person: `name`, `role` |
 | `GET /accounts` | chief | Lists every account, lowest first: `id`, `name`, `role`, `has_token`, `token_issued_by` |
 | `POST /accounts/:id/token` | chief | Gives them a bearer token, and ends their last one |
+| `DELETE /accounts/:id/token` | chief | Ends their token, if they have one, and issues none |
 | `POST /cars` | chief | Adds a car: `name` |
 | `POST /parts` | chief | Adds a part: `serial`, `kind`, `life_metres` |
 | `PATCH /parts/:serial` | chief | Changes `kind?` or `life_metres?`. A life of 0 scraps it |
@@ -110,8 +111,11 @@ rules below.
   expiring, and for the plans in test/season.py, which have over 400 expiring. A harder case can
   still be cut short, and its plan may then leave more unresolved, or use more swaps, than it has to.
 - That a plan that's cut short still leaves no spare unused that would save a part.
-- Who may do what, that a replaced token can't write, people writing at the same time, and retries
-  after a failure.
+- That the only tokens that work are the present ADMIN_TOKEN and those of the accounts listed with
+  `has_token`, and that the list names their issuers. Drawn sequences of giving and ending tokens, and
+  changing ADMIN_TOKEN, are compared with a model (src/accounts.tests).
+- Who may do what, that no write begins with a token that has been ended or replaced, people writing
+  at the same time, and retries after a failure.
 
 That the search asks for no more spares than there are is tested, and checked on every call.
 

@@ -66,8 +66,8 @@ fn require_job(caller: SignedIn<Person>, job: Role) {
   if caller.role != Int(job) and caller.role != Int(Role.chief) { fail error.forbidden() }
 }
 
-// `sign_in` runs before a request's body has arrived, and the token may be replaced in between. So
-// a write looks again, in its own transaction.
+// `sign_in` runs before a request's body has arrived, and the token may end in between. So a
+// write looks again, in its own transaction.
 fn require_token(edit tx: Tx, caller: SignedIn<Person>) {
   hash = caller.id.token_hash else return
   found =

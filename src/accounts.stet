@@ -1,4 +1,4 @@
-// A chief adds and lists accounts, and hands out their tokens.
+// A chief adds and lists accounts, and hands out and ends their tokens.
 import error
 import json { Json }
 import sql { Row }
@@ -16,6 +16,7 @@ pub fn add_routes(edit router: http.Router<Person>) {
 
   // A token is never stored, so a retry can't be sent the same one. It gets a new one.
   router.change("POST /accounts/:id/token", replace_token, key: :ignored)
+  router.change("DELETE /accounts/:id/token", end_token)
 }
 
 type Name = Text where 1 <= it.char_count() <= 100
@@ -52,7 +53,15 @@ fn replace_token(chief: Chief, edit tx: Tx, id: Int) -> http.Response {
   http.json_with_token(201, "token", token)
 }
 
-// The constraint admin_has_no_token would refuse a token too, but this says why.
+// Tokens that the account has issued go on working, so that the crew isn't locked out in mid-race.
+fn end_token(chief: Chief, edit tx: Tx, id: Int) {
+  check_is_not_admin(id)
+  tx.must_change("""
+    update {access.accounts_for(chief)} set token_hash = null, token_issued_by = null where id = {id}
+    """)
+}
+
+// ADMIN_TOKEN is a setting, so no request can replace it or end it.
 fn check_is_not_admin(account: Int) {
   if account == access.admin_account {
     fail error.conflict("That account's only token is ADMIN_TOKEN.", code: "admin_account")

@@ -2,6 +2,7 @@
 import error
 import json
 import keys { Keys }
+import tasks
 import server/db { Schema }
 import server/scenarios { Reply, TestClient, anonymous, kill, start }
 import server/test_db
@@ -63,19 +64,95 @@ test "the list shows every account, and who issued its token" {
   })
 }
 
-test "only a chief lists accounts" {
+test "only a chief lists accounts, or ends a token" {
   with_server(() => {
-    expect anonymous().get("/accounts").status() == 401
-    for role in ["mechanic", "pit_wall"] {
-      expect hire("ann", role).get("/accounts").status() == 403
+    eve = hire("eve", "chief")
+    (mechanic, pit_wall) = (hire("ann", "mechanic"), hire("bo", "pit_wall"))
+    for (sender, status) in [(anonymous(), 401), (mechanic, 403), (pit_wall, 403)] {
+      expect sender.get("/accounts").status() == status
+      for account in 1..=4 {
+        expect sender.delete("/accounts/{account}/token").status() == status
+      }
     }
+
+    expect [eve, mechanic, pit_wall].all(holder => holder.get("/cars").status() == 200)
+  })
+}
+
+test "a token ends alone, and its account can be given another" {
+  with_server(() => {
+    eve = hire("eve", "chief")
+    fay = give_token(eve, new_account(eve, "fay", "chief"))
+    ann = give_token(eve, new_account(eve, "ann", "mechanic"))
+    for _ in 0..2 { expect chief().delete("/accounts/2/token").status() == 204 }
+    expect chief().delete("/accounts/999999/token").status() == 404
+    expect [eve, fay, ann].map(holder => holder.get("/cars").status()) == [401, 200, 200]
+    expect_listed([
+      item(1, "admin", "chief"),
+      item(2, "eve", "chief"),
+      item(3, "fay", "chief", true, 2),
+      item(4, "ann", "mechanic", true, 2),
+    ])
+
+    new_ann = give_token(fay, 4)
+    expect fay.delete("/accounts/3/token").status() == 204
+    new_eve = give_token(chief(), 2)
+    expect [eve, fay, ann].all(holder => holder.get("/cars").status() == 401)
+    expect [new_eve, new_ann].all(holder => holder.get("/cars").status() == 200)
+    expect_listed([
+      item(1, "admin", "chief"),
+      item(2, "eve", "chief", true, 1),
+      item(3, "fay", "chief"),
+      item(4, "ann", "mechanic", true, 3),
+    ])
+  })
+}
+
+test "a repeat of a request to end a token leaves a later token alone" {
+  with_server(() => {
+    _ = hire("ann", "mechanic")
+    keyed = chief().with_header("idempotency-key", "end ann's first token")
+    expect keyed.delete("/accounts/2/token").status() == 204
+    ann = give_token(chief(), 2)
+    expect keyed.delete("/accounts/2/token").status() == 204 and ann.get("/cars").status() == 200
+  })
+}
+
+test "of two chiefs who end each other's token at once, just one is left" {
+  with_server(() => {
+    chiefs = [hire("eve", "chief"), hire("fay", "chief")]
+    statuses = simulate(only: [], () => {
+      tasks.map_index(2, i => chiefs[i].delete("/accounts/{3 - i}/token").status())
+    })
+
+    expect statuses.sorted() == [204, 401]
+    for i, holder in chiefs {
+      expect holder.get("/cars").status() == if statuses[i] == 204 { 200 } else { 401 }
+    }
+  })
+}
+
+test "a chief can't keep a token by replacing it just as it's ended" {
+  with_server(() => {
+    eve = hire("eve", "chief")
+    (renewal, ending) = simulate(only: [], () => {
+      tasks.all(() => eve.post("/accounts/2/token", ""), () => chief().delete("/accounts/2/token"))
+    })
+
+    expect ending.status() == 204 and renewal.status() is 201 | 401
+    last = if renewal.status() == 201 { with_token("eve", renewal.text_at("token")) } else { eve }
+    expect last.get("/cars").status() == 401
+    expect_listed([item(1, "admin", "chief"), item(2, "eve", "chief")])
   })
 }
 
 test "whoever knew the last ADMIN_TOKEN is shut out once it's changed" {
   with_server(() => {
-    refusal = chief().post("/accounts/1/token", "")
-    expect refusal.status() == 409 and refusal.text_at("code") == "admin_account"
+    for method in ["POST", "DELETE"] {
+      refusal = chief().call(method, "/accounts/1/token", "")
+      expect refusal.status() == 409 and refusal.text_at("code") == "admin_account"
+    }
+
     expect chief().get("/cars").status() == 200
 
     restart_with("the admin's second token")
@@ -126,7 +203,7 @@ test "the database itself refuses a token for the admin" {
 type Member = admin | eve | fay | mechanic
 
 // The first account of an action sends it, with the last token that it had, which may have ended.
-type Action = give(Member, Member) | change_admin_token
+type Action = give(Member, Member) | end(Member, Member) | change_admin_token
 type Actions = List<Action> where it.size <= 12
 
 data Token { account: Member, issuer: Member?, holder: TestClient, works: Bool = true }
@@ -167,6 +244,11 @@ fn Model.act(edit self, action: Action) {
       reply = @last_token(sender).holder.post("/accounts/{account.id()}/token", "")
       expect reply.status() == (@refusal(sender, account) else 201)
       if reply.status() == 201 { @add_token(account, sender, reply.text_at("token")) }
+    }
+    :end(sender, account) => {
+      reply = @last_token(sender).holder.delete("/accounts/{account.id()}/token")
+      expect reply.status() == (@refusal(sender, account) else 204)
+      if reply.status() == 204 { @end_token(account) }
     }
     :change_admin_token => {
       text = "the admin's token number {@tokens.size}"

@@ -18,10 +18,17 @@ test "only a chief hands out tokens, and a new token ends the last one" {
   })
 }
 
-// Sends a write whose body is still on its way when the token of the sender's account is replaced.
+// The two ways to end a token: by giving its account another, and outright.
+table Dismissal | method: Str | status: Int {
+  replaced      | "POST"      | 201
+  ended         | "DELETE"    | 204
+}
+
+// Sends a write whose body is still on its way when the token of the sender's account ends.
 fn send_while_dismissed(
   sender: TestClient,
   account: Int,
+  dismissal: Dismissal,
   method: Str,
   path: Str,
   body: Str,
@@ -30,7 +37,8 @@ fn send_while_dismissed(
     () => sender.with_slow_body(1s).call(method, path, body),
     () => {
       wait(500ms)
-      expect chief().post("/accounts/{account}/token", "").status() == 201
+      expect chief().call(dismissal.method, "/accounts/{account}/token", "").status()
+        == dismissal.status
     },
   )
 
@@ -38,9 +46,19 @@ fn send_while_dismissed(
 }
 
 test "a chief whose token has ended can't use it to get another" {
+  dismissal = each(Dismissal.all)
   with_server(() => {
     eve = hire("eve", "chief")
-    expect send_while_dismissed(eve, 2, "POST", "/accounts/2/token", `{}`).status() == 401
+    expect send_while_dismissed(eve, 2, dismissal, "POST", "/accounts/2/token", `{}`).status()
+      == 401
+  })
+}
+
+test "a car isn't added if its sender's token is ended before its body comes" {
+  with_server(() => {
+    eve = hire("eve", "chief")
+    expect send_while_dismissed(eve, 2, :ended, "POST", "/cars", `{"name":"late"}`).status() == 401
+    expect chief().get("/cars").json_at("items") == "[]"
   })
 }
 
@@ -67,6 +85,7 @@ fn writes() -> List<(Text, Text, Text, Text)> {
     ("chief", "PATCH", "/parts/H-1", `{"life_metres":9}`),
     ("chief", "POST", "/accounts", `{"name":"cy","role":"chief"}`),
     ("chief", "POST", "/accounts/4/token", ""),
+    ("chief", "DELETE", "/accounts/4/token", ""),
   ]
 }
 
@@ -89,13 +108,15 @@ test "each person changes only the records of their job" {
 }
 
 test "no write is done if its token ends while it's on its way" {
+  dismissal = each(Dismissal.all)
   with_server(() => {
     add_car("red")
     team.add_part("H-1", "hub")
     for (job, method, path, body) in writes() {
       leaver = hire("eve", job)
       account = test_db.rows("select id from account").size
-      expect send_while_dismissed(leaver, account, method, path, "{body}  ").status() == 401
+      expect send_while_dismissed(leaver, account, dismissal, method, path, "{body}  ").status()
+        == 401
 
       // Most of these would be refused if the leaver's had been done.
       expect hire("ann", job).with_slow_body(1s).call(method, path, "{body}  ").status() is 200
