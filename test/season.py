@@ -17,13 +17,13 @@ random.seed(1)
 local = threading.local()
 
 
-def send(method, path, body=None):
+def send(method, path, body=None, token=TOKEN):
     if not hasattr(local, "link"):
         local.link = http.client.HTTPConnection("127.0.0.1", PORTS[threading.get_native_id() % 2])
-    headers = {"authorization": f"Bearer {TOKEN}", "content-type": "application/json"}
+    headers = {"authorization": f"Bearer {token}", "content-type": "application/json"}
     local.link.request(method, path, body and json.dumps(body), headers)
     reply = local.link.getresponse()
-    return reply.status, json.loads(reply.read())
+    return reply.status, json.loads(reply.read() or "null")
 
 
 def call(method, path, body=None, status=200):
@@ -189,6 +189,44 @@ def check_clashes():
                 assert refusals == [(409, code) for code in codes], (path, replies)
 
 
+def give_token(account):
+    return call("POST", f"/accounts/{account}/token", status=201)["token"]
+
+
+def check_dismissals():
+    """A token that's ended on one copy of the server is ended on both."""
+    chiefs = [call("POST", "/accounts", {"name": name, "role": "chief"}, 201)["id"] for name in ["eve", "fay"]]
+    body = json.dumps({"name": "late"}).encode()
+    for port in PORTS:
+        late = http.client.HTTPConnection("127.0.0.1", port)
+        headers = {"content-type": "application/json", "content-length": len(body)}
+        late.request("POST", "/cars", headers={**headers, "authorization": f"Bearer {give_token(chiefs[0])}"})
+        time.sleep(0.2)
+        call("DELETE", f"/accounts/{chiefs[0]}/token", status=204)
+        late.send(body)
+        assert late.getresponse().status == 401
+    call("GET", "/cars/late", status=404)
+
+    # Two chiefs try to shut each other out at once.
+    with ThreadPoolExecutor(2) as pool:
+        for method, done in [("POST", 201), ("DELETE", 204)] * CLASHES:
+            tokens = [give_token(account) for account in chiefs]
+            replies = pool.map(lambda i: send(method, f"/accounts/{chiefs[1 - i]}/token", token=tokens[i]), range(2))
+            statuses = [status for status, _ in replies]
+            assert sorted(statuses) == [done, 401], (method, statuses)
+            assert [send("GET", "/cars", token=token)[0] for token in tokens] == [200 if s == done else 401 for s in statuses]
+
+
+def check_long_list():
+    """More accounts than a page holds, each with the longest name."""
+    before = len(call("GET", "/accounts")["items"])
+    post_all([("/accounts", {"name": "🏁" * 100, "role": "mechanic"})] * 500)
+    first = timed_get("/accounts")
+    last = call("GET", f"/accounts?after={first['next']}")
+    ids = [account["id"] for account in first["items"] + last["items"]]
+    assert ids == sorted(set(ids)) and len(ids) == before + 500 and not last.get("next")
+
+
 def wait_for(port):
     for _ in range(600):
         try:
@@ -213,6 +251,8 @@ try:
     check_season()
     check_deep_chain()
     check_clashes()
+    check_dismissals()
+    check_long_list()
 finally:
     for server in servers:
         server.terminate()
