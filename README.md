@@ -16,6 +16,8 @@ Postgres 14 or later has to be installed. This starts a development database too
 
 It listens on 127.0.0.1:8080, unless you set HOST or PORT. For real use, build with `stet release`,
 and set DATABASE_URL and HOSTS (the names that it answers to). Several copies can share a database.
+Stop any copy that has no `GET /accounts` before you upgrade, since it doesn't record who issues a
+token. It won't start again on the upgraded database.
 
     api() { path=$1; shift; curl -s "127.0.0.1:8080$path" -H "Authorization: Bearer $ADMIN_TOKEN" "$@"; echo; }
 
@@ -62,6 +64,23 @@ better plan exists, and false if there were too many to try them all.
 
 A refusal is JSON with an `error`. A write that's sent again with the same `Idempotency-Key` header
 is done once.
+
+## When a chief leaves
+Ending their token ends that one alone. They may also have added accounts, kept a copy of any token
+that they handed out, and used another chief's to issue more in that chief's name. So:
+
+1. If they may have known ADMIN_TOKEN, change it, and restart every copy of the service. Use
+   ADMIN_TOKEN for the steps below.
+2. Read every page of `GET /accounts`. End their token by `DELETE /accounts/:id/token`, and those of
+   the other chiefs, so that nobody else can issue one.
+3. List the accounts again, since a write that had already begun may have finished. Repeat step 2
+   until no chief has `has_token` true.
+4. End the token of each account that doesn't belong to someone who's still on the team.
+5. Replace each token that they may have a copy of, by `POST /accounts/:id/token`. That's any whose
+   `token_issued_by` is their account, is null, or is an account whose token they may ever have had,
+   including 1 if they knew ADMIN_TOKEN. If in doubt, replace it. A token works until it's replaced,
+   so the crew can change over one at a time.
+6. Give the remaining chiefs new tokens.
 
 ## What's proved, and what's only tested
 ### Proved
