@@ -42,7 +42,7 @@ with no time happens now.
 | Route | Who | What it does |
 |-|-|-|
 | `POST /accounts` | chief | Adds a person: `name`, `role` |
-| `GET /accounts` | chief | Lists every account, lowest first: `id`, `name`, `role`, `has_token`, `token_issued_by` |
+| `GET /accounts` | chief | Lists every account in pages, lowest id first: `id`, `name`, `role`, `has_token`, `token_issued_by` |
 | `POST /accounts/:id/token` | chief | Gives them a bearer token, and ends their last one |
 | `DELETE /accounts/:id/token` | chief | Ends their token, if they have one, and issues none |
 | `POST /cars` | chief | Adds a car: `name` |
