@@ -8,9 +8,9 @@ None.
    whatever order the fittings and the runs were typed in.
 2. No part is in two places at once, or inside itself.
 3. No lap is counted twice.
-4. Every part that won't last the race is named, however deep it's buried, and is unresolved unless
-   a swap takes it off.
-5. A proposed spare never contains anything that would expire before the finish.
+4. Every unfit part on a named car is named, however deep it's buried, and is unresolved unless a
+   swap takes it off. A part is unfit if it won't last, is quarantined, or is due for inspection.
+5. A proposed spare never contains an unfit part, at any depth.
 6. A plan can be carried out: each swap removes something that's on a named car, and none lies inside
    another. Each spare is on the shelf, is proposed once, and has all the pieces of what it replaces.
 7. A plan says `is_fewest` only if no other is better. Even one that doesn't leaves no spare on the
@@ -20,6 +20,11 @@ None.
    on any copy of the service.
 10. Only the present ADMIN_TOKEN signs in as the admin's account, number 1. Every other token that
     works belongs to an account that's listed with `has_token` true.
+11. An inspection never gives a part life back. Its metres and strikes since inspection are exactly
+    the sums over its runs that ended after the latest pass that covers it, whatever order the
+    fittings, runs and inspections were recorded or erased in.
+12. A part that has failed is quarantined until a strictly later pass names that very part, or the
+    failure is erased.
 
 ## Other rules
 - One server belongs to one team.
@@ -27,7 +32,14 @@ None.
 - Ending or replacing a token ends that one alone. Those that its holder issued go on working, and
   still name their issuer. The account stays listed, and can be given a token again.
 - `token_issued_by` is null if there's no token, or it was issued before issuers were recorded.
-- Curb strikes are counted for every part that was on the car, and shown, but they retire nothing.
+- Curb strikes are counted for every part that was on the car. They can make it due for inspection,
+  but they retire nothing.
+- A failure quarantines the named part alone. What's inside it can be taken out and used as a spare.
+- Passing an assembly with its contents restarts the counts of a quarantined part in it, which stays
+  quarantined.
+- A part that passes in the middle of a run has the whole run counted since, even if it had come off.
+- An inspection that's sent twice with no `Idempotency-Key` is listed twice, and each is erased by
+  itself.
 - A part that reaches its life exactly at the finish has lasted.
 - A part starts with no distance. For a used one, register the life that it has left.
 - A spare is a part that's fitted to nothing, with all that's inside it. It isn't stripped for its
@@ -36,8 +48,9 @@ None.
   whose own housing is worn needs a complete spare, and a bare housing isn't proposed.
 - The records don't say what a car should hold, so one with parts missing, or with none, may have
   nothing unresolved.
-- The best plan leaves the fewest parts unresolved, then has the fewest swaps, and then replaces the
-  fewest parts. Of the spares that fit, those that can go furthest are used.
+- The best plan leaves the fewest `must_replace` parts unresolved, then the fewest parts of any sort,
+  then has the fewest swaps, and then replaces the fewest parts. So a spare that's free is proposed
+  even where an inspection would do. Of the spares that fit, those with the most life left are used.
 - The search stops after a fixed effort, which often cuts it short on a pair of 5,000-part cars.
 - A plan reserves nothing. Plans that are asked for separately may propose the same spare.
 - There are no slots, so nothing stops a fifth wheel being fitted. Nor is a fitting or a run refused
