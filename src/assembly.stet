@@ -2,7 +2,15 @@
 import ./history { PartId }
 import ./logbook { Wear }
 
-pub data Part { id: PartId, serial: Text, kind: Text, life_metres: Int, wear: Wear }
+pub data Part {
+  id: PartId,
+  serial: Text,
+  kind: Text,
+  life_metres: Int,
+  inspect_every_metres: Int? = none,
+  inspect_after_strikes: Int? = none,
+  wear: Wear,
+}
 
 // This is negative for a part that has run past its life.
 pub fn Part.metres_left(self) -> Int { @life_metres - @wear.metres }

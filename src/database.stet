@@ -111,5 +111,14 @@ pub Migrations is db.Schema {
     // who replace each other's tokens.
     db.step("add_token_issuer", "alter table account add column token_issued_by bigint")
       .block_rollback(),
+    // An older build would give a clean plan for a part that's past a limit, so it must not start.
+    db.step(
+      "add_inspection_limits",
+      """
+        alter table part
+          add column inspect_every_metres bigint check (inspect_every_metres > 0),
+          add column inspect_after_strikes bigint check (inspect_after_strikes > 0)
+        """,
+    ).block_rollback(),
   ]
 }

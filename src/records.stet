@@ -131,7 +131,7 @@ fn with_contents(edit tx: Tx, outermost: [PartId]) -> List<Entry> {
       union all
       select f.part_id from inner_part join {access.fittings()} f on f.outer_id = inner_part.id
       where f.removed_at is null)
-    select p.id, p.serial, p.kind, p.life_metres
+    select p.id, p.serial, p.kind, p.life_metres, p.inspect_every_metres, p.inspect_after_strikes
     from inner_part join {access.parts()} p on p.id = inner_part.id
     order by p.id
     """)

@@ -20,6 +20,8 @@ pub data PieceView {
   car: Text?,
   within: List<Text>,
   life_metres: Int,
+  inspect_every_metres: Int?,
+  inspect_after_strikes: Int?,
   metres: Int,
   metres_left: Int,
   laps: Int,
@@ -35,6 +37,8 @@ pub fn view(piece: Piece) -> PieceView {
     car: piece.place.car,
     within: piece.place.within,
     life_metres: piece.part.life_metres,
+    inspect_every_metres: piece.part.inspect_every_metres,
+    inspect_after_strikes: piece.part.inspect_after_strikes,
     metres: piece.part.wear.metres,
     metres_left: piece.part.metres_left(),
     laps: piece.part.wear.laps,

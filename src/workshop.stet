@@ -6,7 +6,15 @@ import ./history { History, Holder, PartId, outermost_level, one_way_in, present
 import ./logbook { Logbook, Measure }
 
 // What the register says about a part.
-pub data Entry { id: PartId, serial: Text, kind: Text, life_metres: Int }
+pub data Entry {
+  id: PartId,
+  serial: Text,
+  kind: Text,
+  life_metres: Int,
+  inspect_every_metres: Int?,
+  inspect_after_strikes: Int?,
+}
+
 pub Entry is Row
 
 // Some parts, with all that it takes to work out their contents and their wear.
@@ -58,6 +66,8 @@ pub spec fn Workshop.describes(self, part: Part) -> Bool {
     and part.serial == entry.serial
     and part.kind == entry.kind
     and part.life_metres == entry.life_metres
+    and part.inspect_every_metres == entry.inspect_every_metres
+    and part.inspect_after_strikes == entry.inspect_after_strikes
     and every measure: Measure {
       part.wear.amount(measure) == @logbook.total_for(@history, part.id, measure)
     }
@@ -96,7 +106,15 @@ fn Workshop.part(self, id: PartId) -> Part {
 
   entry = @register.get(id) else panic("a workshop has the parts that it was loaded for")
   wear = @logbook.wear_of(@history, id)
-  Part { id, serial: entry.serial, kind: entry.kind, life_metres: entry.life_metres, wear }
+  Part {
+    id,
+    serial: entry.serial,
+    kind: entry.kind,
+    life_metres: entry.life_metres,
+    inspect_every_metres: entry.inspect_every_metres,
+    inspect_after_strikes: entry.inspect_after_strikes,
+    wear,
+  }
 }
 
 // Returns what's fitted straight to a car or a part now.
