@@ -147,3 +147,12 @@ Runs is tables.Shared { name = "run" }
 
 pub fn runs() -> sql.Rows<Runs> { Runs.rows().read_only() }
 pub fn runs_for(_: PitWall) -> sql.Writable<Runs, sql.Everyone> { Runs.rows() }
+
+pub type Inspections {}
+Inspections is tables.Shared { name = "inspection" }
+
+pub fn inspections() -> sql.Rows<Inspections> { Inspections.rows().read_only() }
+
+pub fn inspections_for(_: Mechanic) -> sql.Writable<Inspections, sql.Everyone> {
+  Inspections.rows()
+}

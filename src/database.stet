@@ -120,5 +120,19 @@ pub Migrations is db.Schema {
           add column inspect_after_strikes bigint check (inspect_after_strikes > 0)
         """,
     ).block_rollback(),
+    // It would also propose a quarantined part as a spare.
+    db.step(
+      "create_inspection",
+      """
+        create table inspection (
+          id bigserial primary key,
+          part_id bigint not null references part,
+          result text not null check (result in ('pass', 'fail')),
+          inspected_at timestamptz not null,
+          with_contents boolean not null,
+          constraint failure_is_of_one_part check (result = 'pass' or not with_contents));
+        create index inspection_by_part on inspection (part_id, inspected_at)
+        """,
+    ).block_rollback(),
   ]
 }

@@ -13,6 +13,7 @@ import ./accounts
 import ./cars
 import ./database
 import ./fittings
+import ./inspections
 import ./parts
 import ./races
 import ./reports
@@ -24,6 +25,7 @@ fn add_routes(edit router: http.Router<Person>) {
   parts.add_routes(edit router)
   fittings.add_routes(edit router)
   runs.add_routes(edit router)
+  inspections.add_routes(edit router)
   reports.add_routes(edit router)
   races.add_routes(edit router)
   router.health("/healthz", () => true)

@@ -78,6 +78,8 @@ fn writes() -> List<(Text, Text, Text, Text)> {
     ("mechanic", "POST", "/fittings", `{"part":"H-1","into":{"car":"red"}}`),
     ("mechanic", "POST", "/removals", `{"part":"H-1"}`),
     ("mechanic", "DELETE", "/fittings/1", ""),
+    ("mechanic", "POST", "/inspections", `{"part":"H-1","result":"pass"}`),
+    ("mechanic", "DELETE", "/inspections/1", ""),
     ("pit_wall", "POST", "/cars/red/runs", team.run_body(0, 1, 5000)),
     ("pit_wall", "DELETE", "/runs/1", ""),
     ("chief", "POST", "/cars", `{"name":"blue"}`),
@@ -133,6 +135,7 @@ fn set_up_team(name: Str) -> Customer {
   _ = mechanic.post("/fittings", "\{\"part\":\"{name}-bearing\",\"into\":\{\"car\":\"{name}\"}}")
   _ = team.fit("{name}-bearing", "{name}-hub", 0, 1)
   _ = mechanic.post("/removals", "\{\"part\":\"{name}-bearing\"}")
+  _ = mechanic.post("/inspections", "\{\"part\":\"{name}-hub\",\"result\":\"fail\"}")
   _ = pit_wall.post("/cars/{name}/runs", team.run_body(0, 1, 5000))
   _ = pit_wall.get("/race-plan?car={name}&laps=60&lap_metres=5000")
   Customer {
@@ -140,6 +143,7 @@ fn set_up_team(name: Str) -> Customer {
     never_changes: [
       ([mechanic], "select * from run"),
       ([pit_wall], "select * from fitting"),
+      ([pit_wall], "select * from inspection"),
       ([mechanic, pit_wall], "select * from part"),
       ([mechanic, pit_wall], "select * from car"),
       (

@@ -79,3 +79,15 @@ pub fn drive(
 ) -> Reply {
   chief().post("/cars/{car}/runs", run_body(from, until, lap_metres, laps, curb_strikes))
 }
+
+// Returns the inspection's id.
+pub fn inspect(part: Str, verdict: Str, at: Int, with_contents: Bool = false) -> Int {
+  body = json.object()
+    .put("part", part)
+    .put("result", verdict)
+    .put("inspected_at", minute(at))
+    .put("with_contents", with_contents)
+  reply = chief().post("/inspections", body.finish())
+  expect reply.status() == 201
+  reply.int_at("id")
+}
