@@ -10,6 +10,8 @@ pub data Part {
   inspect_every_metres: Int? = none,
   inspect_after_strikes: Int? = none,
   wear: Wear,
+  wear_since_inspection: Wear,
+  is_quarantined: Bool = false,
 }
 
 // This is negative for a part that has run past its life.

@@ -19,7 +19,7 @@ pub data Span { from: Moment, until: Moment } where from < until
 
 // The `until` of a fitting that hasn't been removed. It's later than any time that can be recorded.
 pub const end_of_time = Moment.checked_from_micros(1 << 59) else panic("the last Moment")
-const start_of_time = Moment.checked_from_micros(-(1 << 59)) else panic("the first Moment")
+pub const start_of_time = Moment.checked_from_micros(-(1 << 59)) else panic("the first Moment")
 pub const all_time = Span { from: start_of_time, until: end_of_time }
 
 // Stands for now. A fitting covers this moment only if it hasn't been removed.
@@ -62,23 +62,41 @@ pub fn History.cars(self) -> List<CarId> {
     if @is_fitted(part, :car(car), moment) { result.has(car) }
   }
 
-  var cars = Set<CarId>()
+  @holders().filter_map(holder => if holder is :car(car) { some(car) } else { none })
+}
+
+// Returns each part that any of the fittings is into. Only their inspections can cover another
+// part.
+pub fn History.outer_parts(self) -> List<PartId> {
+  claim every part: PartId, outer: PartId, moment: Moment {
+    if @is_fitted(part, :part(outer), moment) { result.has(outer) }
+  }
+
+  @holders().filter_map(holder => if holder is :part(outer) { some(outer) } else { none })
+}
+
+fn History.holders(self) -> List<Holder> {
+  claim every part: PartId, holder: Holder, moment: Moment {
+    if @is_fitted(part, holder, moment) { result.has(holder) }
+  }
+
+  var holders = Set<Holder>()
   for _, fittings in @fittings {
-    invariant every part: PartId, car: CarId, moment: Moment {
-      if not _rest.has(part) and @is_fitted(part, :car(car), moment) { cars.has(car) }
+    invariant every part: PartId, holder: Holder, moment: Moment {
+      if not _rest.has(part) and @is_fitted(part, holder, moment) { holders.has(holder) }
     }
 
-    spec before = cars
+    spec before = holders
     for done, fitting in fittings {
-      invariant every car: CarId, moment: Moment {
-        if before.has(car) or has_stay(fittings[..done], :car(car), moment) { cars.has(car) }
+      invariant every holder: Holder, moment: Moment {
+        if before.has(holder) or has_stay(fittings[..done], holder, moment) { holders.has(holder) }
       }
 
-      if fitting.holder is :car(car) { cars.add(car) }
+      holders.add(fitting.holder)
     }
   }
 
-  cars.keys()
+  holders.keys()
 }
 
 pub spec data Depth { levels: Int }

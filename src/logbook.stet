@@ -2,7 +2,7 @@
 
 part proofs/logbook
 
-import ./history { CarId, History, PartId, Span, Stay, all_time }
+import ./history { CarId, History, PartId, Span, Stay, all_time, start_of_time }
 
 // What has been done to a car or a part.
 pub data Wear { metres: Int = 0, laps: Int = 0, curb_strikes: Int = 0 }
@@ -35,12 +35,13 @@ fn Wear.minus(self, other: Wear) -> Wear {
 
 pub data Run { car: CarId, span: Span, wear: Wear }
 
-// A time that a part spent on a car.
-data Stint { car: CarId, span: Span }
+// Stands for the car's runs that ended after `from` and began before `until`. It isn't a Span,
+// since `from` may be the later, if a part came off and was inspected in the middle of a run.
+data Stint { car: CarId, from: Moment, until: Moment }
 
-// Whether the first comes wholly before the second, in order of car and then of time.
-fn precedes(car: CarId, span: Span, later_car: CarId, later: Span) -> Bool {
-  car < later_car or (car == later_car and span.until <= later.from)
+// Whether one thing has ended by the start of another, in order of car and then of time.
+fn precedes(car: CarId, end: Moment, later_car: CarId, start: Moment) -> Bool {
+  car < later_car or (car == later_car and end <= start)
 }
 
 pub spec fn total(runs: [Run], measure: Measure) -> Int {
@@ -51,7 +52,7 @@ pub spec fn total(runs: [Run], measure: Measure) -> Int {
 // runs before each position, and a stint takes two searches and a subtraction.
 pub type Logbook { pub readonly runs: List<Run> = [], totals: List<Wear> = [Wear {}] }
   claim every i in 0..@runs.size, j in i + 1..@runs.size {
-    precedes(@runs[i].car, @runs[i].span, @runs[j].car, @runs[j].span)
+    precedes(@runs[i].car, @runs[i].span.until, @runs[j].car, @runs[j].span.from)
   }
   claim @totals.size == @runs.size + 1
   claim every i in 0..=@runs.size, measure: Measure {
@@ -66,7 +67,10 @@ pub fn Logbook.new() -> Logbook {
 
 // The runs have to come in order of car and then of time, and those of one car mustn't overlap.
 pub fn Logbook.add(edit self, run: Run) {
-  require if @runs.last() is some(last) { precedes(last.car, last.span, run.car, run.span) }
+  require if @runs.last() is some(last) {
+    precedes(last.car, last.span.until, run.car, run.span.from)
+  }
+
   claim @runs == old @runs + [run]
 
   @totals.push(@totals[@runs.size].plus(run.wear))
@@ -88,26 +92,46 @@ pub spec fn Logbook.total_for(self, history: History, part: PartId, measure: Mea
 pub fn Logbook.wear_of(self, history: History, part: PartId) -> Wear {
   claim every measure: Measure { result.amount(measure) == @total_for(history, part, measure) }
 
-  @wear_during(stints_of(history, part))
+  @wear_during(stints_of(history, part, start_of_time))
 }
 
-fn stints_of(history: History, part: PartId) -> List<Stint> {
-  claim are_in_order(result)
-  claim every run: Run { meets_any(run, result) == was_aboard(history, part, run) }
+// The same, of just those of its runs that ended after `since`.
+pub fn Logbook.wear_since(self, history: History, part: PartId, since: Moment) -> Wear {
+  claim every measure: Measure {
+    result.amount(measure)
+      == @runs.sum(run => if was_aboard(history, part, run) and run.span.until > since {
+        run.wear.amount(measure)
+      } else {
+        0
+      })
+  }
 
-  stints_among(history.stays(part, all_time))
+  @wear_during(stints_of(history, part, since))
 }
 
-fn stints_among(stays: [Stay]) -> List<Stint> {
+fn stints_of(history: History, part: PartId, since: Moment) -> List<Stint> {
   claim are_in_order(result)
-  claim every run: Run { meets_any(run, result) == meets_a_stay(run, stays) }
+  claim every run: Run {
+    meets_any(run, result) == (was_aboard(history, part, run) and run.span.until > since)
+  }
+
+  stints_among(history.stays(part, all_time), since)
+}
+
+fn stints_among(stays: [Stay], since: Moment) -> List<Stint> {
+  claim are_in_order(result)
+  claim every run: Run {
+    meets_any(run, result) == (meets_a_stay(run, stays) and run.span.until > since)
+  }
 
   var stints = List<Stint>()
   for stay in stays {
-    if stay.holder is :car(car) { stints.push(Stint { car, span: stay.span }) }
+    if stay.holder is :car(car) {
+      stints.push(Stint { car, from: max(stay.span.from, since), until: stay.span.until })
+    }
   }
 
-  stints.sort_by(stint => (stint.car, stint.span.from))
+  stints.sort_by(stint => (stint.car, stint.from))
   stints
 }
 
@@ -128,9 +152,11 @@ fn Logbook.wear_during(self, stints: [Stint]) -> Wear {
       if meets(@runs[i], stints[next]) { meets_any(@runs[i], stints[..done]) }
     }
 
-    first =
-      max(counted, @runs.partition_point(run => precedes(run.car, run.span, stint.car, stint.span)))
-    end = @runs.partition_point(run => not precedes(stint.car, stint.span, run.car, run.span))
+    first = max(
+      counted,
+      @runs.partition_point(run => precedes(run.car, run.span.until, stint.car, stint.from)),
+    )
+    end = @runs.partition_point(run => not precedes(stint.car, stint.until, run.car, run.span.from))
     prove every measure: Measure {
       credit(@runs, stints[..done + 1], measure)
         == credit(@runs, stints[..done], measure)

@@ -48,3 +48,11 @@ test "a run that a part joins or leaves counts once, and in full" {
   expect bearing_wear([(:car(red), 9, 21)]).metres == 111
   expect bearing_wear([(:car(red), 14, 16), (:car(red), 11, 12), (:car(red), 19, 21)]).metres == 110
 }
+
+test "a run counts in full since any moment before its end, even if the part had come off" {
+  var history = History {}
+  history.add(hub, Stay { holder: :car(red), span: span(0, 12) })
+  expect [9, 10, 12, 19, 20].map(
+    at => four_runs().wear_since(history, hub, Moment.from_seconds(at)).metres
+  ) == [11, 10, 10, 10, 0]
+}

@@ -8,7 +8,17 @@ fn part(serial: Str, metres_left: Int, inside: List<Assembly> = []) -> Assembly 
     Int(serial[0]) * 1000 + (serial[1..].to_int() else panic("a serial ends in a number"))
   )
   wear = Wear { metres: 1000 - metres_left }
-  Assembly { part: Part { id, serial, kind: serial[..1], life_metres: 1000, wear }, inside }
+  Assembly {
+    part: Part {
+      id,
+      serial,
+      kind: serial[..1],
+      life_metres: 1000,
+      wear,
+      wear_since_inspection: wear,
+    },
+    inside,
+  }
 }
 
 fn swaps_for(fitted: List<Assembly>, shelf: List<Assembly>) -> List<Text> {

@@ -5,6 +5,7 @@ import server/db { Tx }
 import ./access
 import ./assembly { Place }
 import ./history { CarId, History, Holder, PartId, Span, Stay, end_of_time }
+import ./ledger { Inspection, Ledger }
 import ./logbook { Logbook, Run, Wear }
 import ./workshop { Entry, Workshop }
 
@@ -89,6 +90,19 @@ fn logbook_of(edit tx: Tx, cars: [CarId]) -> Logbook {
   logbook
 }
 
+// Of the inspections that name a part, only its latest pass and its latest failure matter to it.
+// But any pass of an outer part may be the last to cover something that has since been taken out.
+fn ledger_of(edit tx: Tx, parts: [PartId], outer_parts: [PartId]) -> Ledger {
+  inspections = access.inspections()
+  Ledger(tx.all<Inspection>("""
+    select part_id as part, result as finding, max(inspected_at) as at from {inspections}
+    where part_id = any({parts}) group by part_id, result
+    union all
+    select part_id, 'pass_with_contents', inspected_at from {inspections}
+    where part_id = any({outer_parts}) and with_contents
+    """))
+}
+
 // Returns the parts that are fitted straight to the car now.
 pub fn parts_on(edit tx: Tx, car: CarId) -> List<PartId> {
   tx.all<PartId>("""
@@ -138,9 +152,11 @@ fn with_contents(edit tx: Tx, outermost: [PartId]) -> List<Entry> {
 }
 
 fn workshop_with(edit tx: Tx, entries: [Entry]) -> Workshop {
-  history = history_of(edit tx, entries.map(entry => entry.id))
+  ids = entries.map(entry => entry.id)
+  history = history_of(edit tx, ids)
   logbook = logbook_of(edit tx, history.cars())
-  Workshop(entries, history, logbook)
+  ledger = ledger_of(edit tx, ids, history.outer_parts())
+  Workshop(entries, history, logbook, ledger)
 }
 
 data HolderRow is Row { car: Text?, serial: Text? }

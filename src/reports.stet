@@ -1,5 +1,5 @@
 // What's in a car or a part now, and how much life each piece has left. Nothing here is stored:
-// it's worked out from the fittings and the runs, so a late or a corrected record needs no repair.
+// it's worked out from the records each time, so a late or a corrected one needs no repair.
 import json { Json }
 import server/db
 import server/http { SignedIn }
@@ -26,6 +26,9 @@ pub data PieceView {
   metres_left: Int,
   laps: Int,
   curb_strikes: Int,
+  metres_since_inspection: Int,
+  strikes_since_inspection: Int,
+  quarantined: Bool,
 }
 
 pub PieceView is Json
@@ -43,6 +46,9 @@ pub fn view(piece: Piece) -> PieceView {
     metres_left: piece.part.metres_left(),
     laps: piece.part.wear.laps,
     curb_strikes: piece.part.wear.curb_strikes,
+    metres_since_inspection: piece.part.wear_since_inspection.metres,
+    strikes_since_inspection: piece.part.wear_since_inspection.curb_strikes,
+    quarantined: piece.part.is_quarantined,
   }
 }
 

@@ -1,6 +1,6 @@
 import keys
 import server/scenarios { kill, start }
-import ./team { chief, drive, fit, remove }
+import ./team { chief, drive, fit, inspect, remove, since }
 
 with scenarios
 with keys.Keys, KeyChecks = team.test_keys()
@@ -31,7 +31,8 @@ test "a bearing keeps its distance as it moves between hubs that move between ca
     expect ["C-1", "H-1", "H-2", "B-1"].map(serial => metres(serial))
       == [10_037, 10_007, 2130, 12_030]
     bearing = `{"serial":"B-1","kind":"bearing","car":"red","within":["C-1","H-2"],`
-      + `"life_metres":50000,"metres":12030,"metres_left":37970,"laps":4,"curb_strikes":4}`
+      + `"life_metres":50000,"metres":12030,"metres_left":37970,"laps":4,"curb_strikes":4,`
+      + `"metres_since_inspection":12030,"strikes_since_inspection":4,"quarantined":false}`
     expect chief().get("/cars/red").json_at("parts.0") == bearing
     expect chief().get("/cars/red").int_at("parts.size") == 3
     expect chief().get("/cars/blue").json_at("parts") == "[]"
@@ -57,5 +58,32 @@ test "late and erased records change the distance of all that was inside" {
     _ = chief().delete("/fittings/{fitting}")
     expect metres("B-1") == 0
     expect chief().get("/parts/Z").status() == 404 and chief().get("/cars/Z").status() == 404
+  })
+}
+
+test "a part keeps the pass that it had in a hub, and gets none from before or after its stay" {
+  with_hubs(() => {
+    for at in [20, 50] { _ = inspect("H-1", "pass", at, with_contents: true) }
+    _ = [inspect("H-2", "pass", 45, with_contents: true), inspect("H-2", "pass", 80)]
+    _ = [fit("H-1", "red"), fit("H-2", "red"), fit("B-1", "H-1", 0, 50), fit("B-1", "H-2", 50)]
+    for (from, length) in [(10, 1), (30, 20), (60, 300)] {
+      _ = drive("red", from, from + 10, length, curb_strikes: 2 * length)
+    }
+
+    expect since("B-1") == (320, 640) and metres("B-1") == 321
+    expect since("H-1") == (300, 600) and since("H-2") == (0, 0)
+  })
+}
+
+test "only a strictly later pass that names a part releases it" {
+  with_hubs(() => {
+    _ = [fit("H-1", "C-1"), fit("B-1", "H-1")]
+    _ = [inspect("H-1", "fail", 20), inspect("H-1", "fail", 5)]
+    _ = [inspect("H-1", "pass", 10), inspect("H-1", "pass", 20)]
+    _ = inspect("C-1", "pass", 30, with_contents: true)
+    expect ["C-1", "H-1", "B-1"].map(serial => team.is_quarantined(serial)) == [false, true, false]
+
+    _ = inspect("H-1", "pass", 21, with_contents: each(false, true))
+    expect not team.is_quarantined("H-1")
   })
 }

@@ -91,3 +91,13 @@ pub fn inspect(part: Str, verdict: Str, at: Int, with_contents: Bool = false) ->
   expect reply.status() == 201
   reply.int_at("id")
 }
+
+// Returns the part's metres and strikes since inspection.
+pub fn since(serial: Str) -> (Int, Int) {
+  reply = chief().get("/parts/{serial}")
+  (reply.int_at("part.metres_since_inspection"), reply.int_at("part.strikes_since_inspection"))
+}
+
+pub fn is_quarantined(serial: Str) -> Bool {
+  json.decode<Bool>(chief().get("/parts/{serial}").json_at("part.quarantined"))
+}

@@ -3,7 +3,8 @@
 import sql { Row }
 import ./assembly { Assembly, Part }
 import ./history { History, Holder, PartId, outermost_level, one_way_in, present }
-import ./logbook { Logbook, Measure }
+import ./ledger { Ledger }
+import ./logbook { Logbook, Measure, was_aboard }
 
 // What the register says about a part.
 pub data Entry {
@@ -22,6 +23,7 @@ pub type Workshop {
   pub readonly register: Map<PartId, Entry>,
   pub readonly history: History,
   pub readonly logbook: Logbook,
+  pub readonly ledger: Ledger,
   contents: Map<Holder, Set<PartId>>,
 }
   claim every holder: Holder, id: PartId {
@@ -32,8 +34,14 @@ spec fn holds(contents: Map<Holder, Set<PartId>>, holder: Holder, id: PartId) ->
   contents.get(holder) is some(ids) and ids.has(id)
 }
 
-pub fn Workshop.new(entries: [Entry], take history: History, take logbook: Logbook) -> Workshop {
+pub fn Workshop.new(
+  entries: [Entry],
+  take history: History,
+  take logbook: Logbook,
+  take ledger: Ledger,
+) -> Workshop {
   claim identical(result.history, old history) and identical(result.logbook, old logbook)
+  claim identical(result.ledger, old ledger)
   claim every entry in entries { result.register.has(entry.id) }
   claim every id, entry in result.register { entry.id == id and entries.has(entry) }
 
@@ -57,10 +65,27 @@ pub fn Workshop.new(entries: [Entry], take history: History, take logbook: Logbo
     }
   }
 
-  Workshop { register: Map.of(entries, entry => (entry.id, entry)), history, logbook, contents }
+  Workshop {
+    register: Map.of(entries, entry => (entry.id, entry)),
+    history,
+    logbook,
+    ledger,
+    contents,
+  }
 }
 
-// Whether the part is as it's registered, and its wear is the sum of the runs that it was aboard.
+spec fn Workshop.total_since_inspection(self, id: PartId, measure: Measure) -> Int {
+  @logbook.runs.sum(
+    run => if was_aboard(@history, id, run)
+        and @ledger.is_since_inspection(@history, id, run.span.until) {
+      run.wear.amount(measure)
+    } else {
+      0
+    }
+  )
+}
+
+// Whether the part is as it's registered, and as its runs and its inspections have left it.
 pub spec fn Workshop.describes(self, part: Part) -> Bool {
   @register.get(part.id) is some(entry)
     and part.serial == entry.serial
@@ -68,8 +93,10 @@ pub spec fn Workshop.describes(self, part: Part) -> Bool {
     and part.life_metres == entry.life_metres
     and part.inspect_every_metres == entry.inspect_every_metres
     and part.inspect_after_strikes == entry.inspect_after_strikes
+    and part.is_quarantined == @ledger.has_open_failure(part.id)
     and every measure: Measure {
       part.wear.amount(measure) == @logbook.total_for(@history, part.id, measure)
+        and part.wear_since_inspection.amount(measure) == @total_since_inspection(part.id, measure)
     }
 }
 
@@ -114,6 +141,8 @@ fn Workshop.part(self, id: PartId) -> Part {
     inspect_every_metres: entry.inspect_every_metres,
     inspect_after_strikes: entry.inspect_after_strikes,
     wear,
+    wear_since_inspection: @logbook.wear_since(@history, id, @ledger.last_pass(@history, id)),
+    is_quarantined: @ledger.is_quarantined(id),
   }
 }
 

@@ -3,12 +3,12 @@ part of logbook
 spec fn are_in_order(stints: [Stint]) -> Bool {
   every i in 0..stints.size, j in i + 1..stints.size {
     stints[i].car < stints[j].car
-      or (stints[i].car == stints[j].car and stints[i].span.from <= stints[j].span.from)
+      or (stints[i].car == stints[j].car and stints[i].from <= stints[j].from)
   }
 }
 
 spec fn meets(run: Run, stint: Stint) -> Bool {
-  run.car == stint.car and run.span.from < stint.span.until and stint.span.from < run.span.until
+  run.car == stint.car and run.span.from < stint.until and stint.from < run.span.until
 }
 
 spec fn meets_any(run: Run, stints: [Stint]) -> Bool {
