@@ -1,4 +1,4 @@
-// The plan for a race: which parts won't last it, and which spares to swap in.
+// The plan for a race: which parts are unfit for it, and which spares to swap in.
 import ./assembly {
   Assembly, Car, Part, Piece, Place, by_life_left, lists, pieces_of, times_listed, times_on,
 }
@@ -6,21 +6,17 @@ import ./build { Build, are_alike, build_of, is_built_as }
 import ./history { PartId }
 import ./search { Candidate }
 import ./teardown { Removal }
+import ./unfit { can_all_race, can_race, is_unfit }
 
 pub data Swap { worn: Removal, spare: Assembly }
 
-// `unresolved` has those of `expiring` that would still be on a car after the swaps. `is_fewest` is
-// false if the search was cut short, so that a better plan may exist.
+// `expiring` has every unfit part on the cars, and `unresolved` those that no swap takes off.
+// `is_fewest` is false if the search was cut short, so that a better plan may exist.
 pub data Plan { expiring: List<Piece>, swaps: List<Swap>, unresolved: List<Piece>, is_fewest: Bool }
-
-// A part that reaches its life just as it crosses the line has lasted.
-pub spec fn expires(part: Part, race_metres: Int) -> Bool {
-  part.wear.metres + race_metres > part.life_metres
-}
 
 spec fn is_sound(assembly: Assembly, race_metres: Int) -> Bool {
   every part: Part {
-    if assembly.includes(part) { not expires(part, race_metres) }
+    if assembly.includes(part) { not is_unfit(part, race_metres) }
   }
 }
 
@@ -36,13 +32,13 @@ spec fn times_on_after(cars: [Car], swaps: [Swap], part: Part) -> Int {
 // The cars are planned together, so that no spare is promised to two of them. `shelf` has the
 // assemblies that are fitted to nothing.
 pub fn for_race(cars: [Car], shelf: [Assembly], race_metres: Int) -> Plan {
-  // Exactly the parts that won't last are named.
+  // Exactly the unfit parts are named.
   claim every part: Part {
     lists(result.expiring, part)
-      == (expires(part, race_metres) and any car in cars { car.includes(part) })
+      == (is_unfit(part, race_metres) and any car in cars { car.includes(part) })
   }
 
-  // No spare contains anything that would expire.
+  // No spare contains an unfit part.
   claim every swap in result.swaps { is_sound(swap.spare, race_metres) }
 
   // Each spare is from the shelf, and is proposed no more often than it's there.
@@ -61,10 +57,10 @@ pub fn for_race(cars: [Car], shelf: [Assembly], race_metres: Int) -> Plan {
   // Each spare has the pieces of what it replaces, in the same nesting.
   claim every swap in result.swaps { are_alike(swap.worn.assembly, swap.spare) }
 
-  // Exactly the parts that won't last, and are on a car after the swaps, are unresolved.
+  // Exactly the unfit parts that are on a car after the swaps are unresolved.
   claim every part: Part {
     lists(result.unresolved, part)
-      == (expires(part, race_metres) and times_on_after(cars, result.swaps, part) > 0)
+      == (is_unfit(part, race_metres) and times_on_after(cars, result.swaps, part) > 0)
   }
 
   // An unresolved part is blamed on the car that it's on, so that car isn't taken to be fit.
@@ -80,9 +76,9 @@ pub fn for_race(cars: [Car], shelf: [Assembly], race_metres: Int) -> Plan {
     times_removed(swaps, part) == stripped.removals.sum(removal => removal.assembly.count(part))
   }
 
-  // The spares bring nothing that expires, so only the parts that were kept can be unresolved.
+  // The spares bring nothing unfit, so only the parts that were kept can be unresolved.
   prove every part: Part {
-    if expires(part, race_metres) { swaps.sum(swap => swap.spare.count(part)) == 0 }
+    if is_unfit(part, race_metres) { swaps.sum(swap => swap.spare.count(part)) == 0 }
   }
 
   Plan {
@@ -96,10 +92,10 @@ pub fn for_race(cars: [Car], shelf: [Assembly], race_metres: Int) -> Plan {
 fn expiring_among(pieces: [Piece], race_metres: Int) -> List<Piece> {
   claim every piece in result { pieces.has(piece) }
   claim every part: Part {
-    lists(result, part) == (expires(part, race_metres) and lists(pieces, part))
+    lists(result, part) == (is_unfit(part, race_metres) and lists(pieces, part))
   }
 
-  by_life_left(pieces.filter(piece => piece.part.metres_left() < race_metres))
+  by_life_left(pieces.filter(piece => not can_race(piece.part, race_metres)))
 }
 
 fn pieces_on(cars: [Car]) -> List<Piece> {
@@ -115,7 +111,7 @@ fn pieces_on(cars: [Car]) -> List<Piece> {
   pieces
 }
 
-// Returns how far the assembly can go before something in it runs out.
+// Returns how far the assembly can go before something in it runs out of life.
 pub fn range_metres(assembly: Assembly) -> Int {
   claim every part: Part {
     if assembly.includes(part) { result <= part.life_metres - part.wear.metres }
@@ -150,8 +146,8 @@ fn usable_spares(shelf: [Assembly], race_metres: Int) -> List<Spare> {
 
   var spares = List<Spare>()
   for assembly in shelf {
-    range = range_metres(assembly)
-    if range >= race_metres {
+    if can_all_race(assembly, race_metres) {
+      range = range_metres(assembly)
       spares.push(Spare { assembly, build: build_of(assembly), range_metres: range })
     }
   }
@@ -190,7 +186,7 @@ data Survey {
 fn Survey.add(edit self, assembly: Assembly) -> Size {
   position = @candidates.size
   part_count = 1 + assembly.inside.map(inner => @add(inner)).sum()
-  is_worn = assembly.part.metres_left() < @race_metres
+  is_worn = not can_race(assembly.part, @race_metres)
   inner_candidates = @candidates.size - position
   if is_worn or inner_candidates > 0 {
     number = @builds.get_or_insert(build_of(assembly), @builds.size)

@@ -48,6 +48,30 @@ test "the spare that can go furthest is chosen, whatever order its pieces are in
   expect swaps_for(fitted, shelf) == ["H1>H3"]
 }
 
+test "a spare that hides an unfit part isn't proposed" {
+  var bearing = part("B2", 900)
+  bearing.part.wear_since_inspection = Wear { metres: 50, curb_strikes: 4 }
+  bearing.part.inspect_every_metres = 350
+  bearing.part.inspect_after_strikes = 5
+  fitted: List<Assembly> = [part("C1", 900, [part("H1", 900, [part("B1", 0)])])]
+  expect swaps_for(fitted, [part("C2", 999, [part("H2", 999, [bearing])])]) == ["C1>C2"]
+
+  match each(unfit.Reason.all) {
+    :life => bearing.part.life_metres = 399
+    :quarantine => bearing.part.is_quarantined = true
+    :metres => bearing.part.inspect_every_metres = 349
+    :strikes => bearing.part.inspect_after_strikes = 4
+  }
+
+  expect swaps_for(fitted, [part("C2", 999, [part("H2", 999, [bearing])])]).is_empty()
+}
+
+test "the spare with the most life is chosen, even if it's due for inspection sooner" {
+  var due_soon = part("B3", 1000)
+  due_soon.part.inspect_every_metres = race
+  expect swaps_for([part("B1", 0)], [part("B2", 900), due_soon]) == ["B1>B3"]
+}
+
 test "a spare with the same pieces in another nesting isn't proposed" {
   (one, two) = (part("H1", 900, [part("B1", 900)]), part("H2", 900, [part("B2", 900)]))
   lopsided = part("C2", 900, [part("H3", 900, [part("B3", 900), part("B4", 900)]), part("H4", 900)])

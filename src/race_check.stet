@@ -1,4 +1,4 @@
-// From the records to the plan. The claims here are about fittings and runs alone, so they don't
+// From the records to the plan. The claims here are about the records alone, so they don't
 // depend on how the cars are put together in between.
 
 part proofs/race_check
@@ -6,7 +6,8 @@ part proofs/race_check
 import ./assembly { Assembly, Car, Part, is_within, lists, times_on }
 import ./build { are_alike }
 import ./history { CarId, PartId, on_one_car, present }
-import ./plan { Plan, Swap, expires, times_removed }
+import ./plan { Plan, Swap, times_removed }
+import ./unfit { is_unfit }
 import ./workshop { Workshop }
 
 spec fn is_aboard(workshop: Workshop, cars: [CarId], id: PartId) -> Bool {
@@ -26,11 +27,11 @@ spec fn takes_off(workshop: Workshop, swap: Swap, id: PartId) -> Bool {
 
 // `entrants` has the cars that are to race, with their names.
 pub fn plan_for(workshop: Workshop, entrants: Map<CarId, Text>, race_metres: Int) -> Plan {
-  // It names exactly the parts on these cars whose runs and this race would exceed their life.
+  // It names exactly the parts on these cars that their records make unfit for this race.
   claim every part: Part {
     lists(result.expiring, part)
       == (workshop.describes(part)
-        and expires(part, race_metres)
+        and is_unfit(part, race_metres)
         and is_aboard(workshop, entrants.keys(), part.id))
   }
 
@@ -60,11 +61,11 @@ pub fn plan_for(workshop: Workshop, entrants: Map<CarId, Text>, race_metres: Int
       and are_alike(swap.worn.assembly, swap.spare)
   }
 
-  // Nothing that the records put in a spare would expire.
+  // Nothing that the records put in a spare is unfit.
   claim every swap in result.swaps, part: Part {
     if workshop.describes(part)
         and workshop.history.is_part_of(part.id, swap.spare.part.id, present) {
-      not expires(part, race_metres)
+      not is_unfit(part, race_metres)
     }
   }
 
@@ -110,7 +111,7 @@ pub fn plan_for(workshop: Workshop, entrants: Map<CarId, Text>, race_metres: Int
   }
 
   prove every part: Part {
-    if expires(part, race_metres) { proposed.swaps.sum(swap => swap.spare.count(part)) == 0 }
+    if is_unfit(part, race_metres) { proposed.swaps.sum(swap => swap.spare.count(part)) == 0 }
   }
 
   prove every swap in proposed.swaps {

@@ -1,5 +1,6 @@
 // The check before a race. It only proposes: the mechanics record the swaps that they make.
 import error
+import format { Flat }
 import json { Json }
 import server/db
 import server/http { SignedIn }
@@ -13,6 +14,7 @@ import ./race_check
 import ./records
 import ./reports { PieceView, view }
 import ./runs { LapMetres, Laps }
+import ./unfit { Reason }
 
 pub fn add_routes(edit router: http.Router<Person>) { router.read("GET /race-plan", show_plan) }
 
@@ -21,11 +23,13 @@ data Race is http.Query { car: List<Name> = [], laps: Laps, lap_metres: LapMetre
 // `spare_metres_left` is that of the piece in the spare that will run out first.
 data SwapView { remove: PieceView, fit: Text, spare_metres_left: Int }
 
+data UnfitView { piece: Flat<PieceView>, reasons: List<Reason>, must_replace: Bool }
+
 data PlanView is Json {
   race_metres: Int,
-  expiring: List<PieceView>,
+  expiring: List<UnfitView>,
   swaps: List<SwapView>,
-  unresolved: List<PieceView>,
+  unresolved: List<UnfitView>,
   is_fewest: Bool,
 }
 
@@ -49,10 +53,18 @@ fn show_plan(_: SignedIn<Person>, request: http.Request, race: Race) -> PlanView
 fn view_plan(proposed: Plan, race_metres: Int) -> PlanView {
   PlanView {
     race_metres,
-    expiring: proposed.expiring.map(view),
+    expiring: proposed.expiring.map(piece => view_unfit(piece, race_metres)),
     swaps: proposed.swaps.map(view_swap),
-    unresolved: proposed.unresolved.map(view),
+    unresolved: proposed.unresolved.map(piece => view_unfit(piece, race_metres)),
     is_fewest: proposed.is_fewest,
+  }
+}
+
+fn view_unfit(piece: Piece, race_metres: Int) -> UnfitView {
+  UnfitView {
+    piece: Flat(view(piece)),
+    reasons: unfit.reasons(piece.part, race_metres),
+    must_replace: unfit.must_replace(piece.part, race_metres),
   }
 }
 
