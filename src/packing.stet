@@ -6,8 +6,14 @@
 import ./simplex { Limit, Tableau, Term }
 
 // Each goal is a sum to make large, and matters more than all those after it. No limit has a
-// negative number in it, so taking fewer of an item never breaks one.
-pub data Problem { available: List<Size>, limits: List<Limit>, goals: List<List<Term>> }
+// negative number in it, so taking fewer of an item never breaks one. `ranks` only guides the
+// search, which splits an item of a higher rank first.
+pub data Problem {
+  available: List<Size>,
+  limits: List<Limit>,
+  goals: List<List<Term>>,
+  ranks: List<Size>,
+}
 
 // `is_best` is false if the effort ran out, so that a better packing may exist.
 pub data Packing { counts: List<Size>, is_best: Bool }
@@ -42,7 +48,7 @@ pub fn Problem.solve(self, effort: Size) -> Packing {
     if @allows(counts) and @gains(counts) > @gains(best.counts) { best.counts = counts }
     if relaxed.ceiling <= @gains(best.counts) { continue }
 
-    if branch.item_to_split(relaxed.amounts, whole) is some(item) {
+    if branch.item_to_split(relaxed.amounts, whole, @ranks) is some(item) {
       branches.extend(branch.split(item, whole[item]))
     } else {
       best.is_best = false  // The simplex method stopped short of its best.
@@ -62,10 +68,11 @@ fn Branch.rounded_down(self, amounts: [F64]) -> List<Size> {
   )
 }
 
-// Returns the item that's nearest to one more whole.
-fn Branch.item_to_split(self, amounts: [F64], whole: [Size]) -> Size? {
+// Of the highest ranked items that aren't whole, returns the one that's nearest to one more.
+fn Branch.item_to_split(self, amounts: [F64], whole: [Size], ranks: [Size]) -> Size? {
   fractions = List.filled_by(whole.size, at => amounts[at] - F64(whole[at]))
-  item = try fractions.find_max_by(fraction => fraction)
+  keys = List.filled_by(whole.size, at => (fractions[at] > rounding, ranks[at], fractions[at]))
+  item = try keys.find_max_by(key => key)
   if fractions[item] > rounding and whole[item] < @open[item] { item } else { none }
 }
 

@@ -11,6 +11,7 @@ fn triangle(goals: [[Int; 3]]) -> Problem {
       most: 1,
     }),
     goals: goals.map(weights => sum_of(weights)),
+    ranks: [0, 0, 0],
   }
 }
 
@@ -33,11 +34,12 @@ test "a tie on any number of goals is broken by the next" {
 // ## Drawn problems, against trying every packing
 
 type Available = Int where 0 <= it <= 3
+type Rank = Int where 0 <= it <= 2
 type Weight = Int where 0 <= it <= 5
 type Room = Int where 0 <= it <= 12
 type Gain = Int where -4 <= it <= 4
 type Limits = List<([Weight; 4], Room)> where it.size <= 4
-data Drawn { available: [Available; 4], limits: Limits, goals: [[Gain; 4]; 3] }
+data Drawn { available: [Available; 4], limits: Limits, goals: [[Gain; 4]; 3], ranks: [Rank; 4] }
 
 fn Drawn.problem(self) -> Problem {
   Problem {
@@ -47,6 +49,7 @@ fn Drawn.problem(self) -> Problem {
       most,
     }),
     goals: @goals.map(gains => sum_of(gains.map(each => Int(each)))),
+    ranks: @ranks.map(rank => Size(rank)),
   }
 }
 

@@ -4,7 +4,7 @@ import ./assembly {
 }
 import ./build { Build, are_alike, build_of, is_built_as }
 import ./history { PartId }
-import ./search { Candidate }
+import ./search { Candidate, Need }
 import ./teardown { Removal }
 import ./unfit { can_all_race, can_race, is_unfit }
 
@@ -186,21 +186,21 @@ data Survey {
 fn Survey.add(edit self, assembly: Assembly) -> Size {
   position = @candidates.size
   part_count = 1 + assembly.inside.map(inner => @add(inner)).sum()
-  is_worn = not can_race(assembly.part, @race_metres)
+  need = need_of(assembly.part, @race_metres)
   inner_candidates = @candidates.size - position
-  if is_worn or inner_candidates > 0 {
+  if need is not :nothing or inner_candidates > 0 {
     number = @builds.get_or_insert(build_of(assembly), @builds.size)
-    @candidates.insert(position, Candidate {
-      build: number,
-      inner_candidates,
-      part_count,
-      expires: is_worn,
-    })
+    @candidates.insert(position, Candidate { build: number, inner_candidates, part_count, need })
 
     @ids.insert(position, assembly.part.id)
   }
 
   part_count
+}
+
+fn need_of(part: Part, race_metres: Int) -> Need {
+  if can_race(part, race_metres) { return :nothing }
+  if unfit.must_replace(part, race_metres) { :replacement } else { :inspection }
 }
 
 // Gives each removal the first spare that's left of the build that it needs.

@@ -151,6 +151,29 @@ fn look_for_a_spare() {
   expect plan_for("red", 2) == hub_swap(900_000)
 }
 
+fn share_one_spare() {
+  team.add_car("blue")
+  for upright in ["U1", "U2", "U3"] {
+    add_part(upright, "upright")
+    for stud in ["{upright}a", "{upright}b"] {
+      add_part(stud, "stud")
+      _ = fit(stud, upright, 8 * hour)
+    }
+  }
+
+  for stud in ["U1a", "U1b"] { amend(stud, `{"inspect_after_strikes":1}`) }
+  amend("U2a", `{"life_metres":5000}`)
+  _ = [fit("U1", "blue", 8 * hour), fit("U2", "blue", 8 * hour)]
+  _ = drive("blue", 10 * hour, 11 * hour, 5000, curb_strikes: 1)
+  cleared = Outline { expiring: ["replace U2a: life"], swaps: [("U2", "U3", 1_000_000)] }
+  due: List<Text> = ["inspect U1a: strikes", "inspect U1b: strikes"]
+  expect plan_for("blue", 1)
+    == Outline { ..cleared, expiring: cleared.expiring + due, unresolved: due }
+
+  _ = chief().post("/inspections", `{"part":"U1","result":"pass","with_contents":true}`)
+  expect plan_for("blue", 1) == cleared
+}
+
 test "cracked and uninspected parts are kept out of a race" {
   team.with_server(() => {
     reach_the_limits()
@@ -158,6 +181,7 @@ test "cracked and uninspected parts are kept out of a race" {
     pass_an_assembly()
     find_a_crack()
     look_for_a_spare()
+    share_one_spare()
   })
 }
 

@@ -9,13 +9,23 @@ part search/leftovers, search/pack, search/sweep
 import ./packing { Problem }
 import ./simplex { Limit, Term }
 
-// An assembly on a car that is, or holds, a part that won't last. In a list, each comes just before
+// What it would take to make a part fit for the race.
+pub type Need = nothing | inspection | replacement
+
+// An assembly on a car that is, or holds, an unfit part. In a list, each comes just before
 // the candidates that are inside it.
 pub data Candidate {
   build: Size,             // Only a spare with the same number can replace it.
   inner_candidates: Size,  // How many of those there are, at any depth.
   part_count: Size,        // Itself, and all that's inside it.
-  expires: Bool,           // Whether the outermost part itself won't last.
+  need: Need,              // That of the outermost part itself.
+}
+
+fn Candidate.is_unfit(self) -> Bool { @need is not :nothing }
+fn Candidate.must_replace(self) -> Bool { @need is :replacement }
+
+fn has_routine_inspections(candidates: [Candidate]) -> Bool {
+  candidates.any(each => each.need is :inspection)
 }
 
 // Returns the position after its contents, if it's at `position` itself.
@@ -29,8 +39,9 @@ fn with_contents(candidates: [Candidate], position: Size) -> [Candidate] {
 // `is_best` is false if the search was cut short, so that a better choice may exist.
 pub data Choice { positions: List<Size>, is_best: Bool }
 
-// The first field matters most: a plan may use any number of swaps to save one more part.
-data Cost { unresolved: Size = 0, swaps: Size = 0, parts_replaced: Size = 0 }
+// Each field matters more than all those after it. `unreplaced` counts the unresolved parts that an
+// inspection wouldn't clear.
+data Cost { unreplaced: Size = 0, unresolved: Size = 0, swaps: Size = 0, parts_replaced: Size = 0 }
 Cost is Ordered
 
 // Roughly how many numbers a sweep may handle. It takes about a tenth of a second.
@@ -52,9 +63,10 @@ fn better_of(candidates: [Candidate], take first: Choice, take second: Choice) -
 }
 
 fn Choice.cost(self, candidates: [Candidate]) -> Cost {
-  saved = @positions.sum(at => with_contents(candidates, at).count(each => each.expires))
+  saved = @positions.flat_map(at => copy with_contents(candidates, at))
   Cost {
-    unresolved: candidates.count(each => each.expires) - saved,
+    unreplaced: candidates.count(Candidate.must_replace) - saved.count(Candidate.must_replace),
+    unresolved: candidates.count(Candidate.is_unfit) - saved.count(Candidate.is_unfit),
     swaps: @positions.size,
     parts_replaced: @positions.sum(at => candidates[at].part_count),
   }

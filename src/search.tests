@@ -11,7 +11,7 @@ fn hubs_with(worn_bearings: [Size]) -> List<Candidate> {
       build: hub,
       inner_candidates: count,
       part_count: 4,
-      expires: false,
+      need: :nothing,
     })
 
     for _ in 0..count {
@@ -19,7 +19,7 @@ fn hubs_with(worn_bearings: [Size]) -> List<Candidate> {
         build: bearing,
         inner_candidates: 0,
         part_count: 1,
-        expires: true,
+        need: :replacement,
       })
     }
   }
@@ -43,6 +43,15 @@ test "with nothing worn or nothing spare, nothing is swapped" {
 
 test "a search that's cut short says so, and still keeps the hub for where it saves most" {
   expect choose(hubs_with([1, 3]), [1, 0], effort: 0) == Choice { positions: [2], is_best: false }
+}
+
+test "a scarce spare goes to a part that must be replaced, however many others it could save" {
+  effort: Size = each(0, default_effort)
+  var candidates = hubs_with([3, 1])
+  for at in 1..=3 { candidates[at].need = :inspection }
+  expect choose(candidates, [1, 0], effort).positions == [4]
+  expect choose(candidates, [0, 1], effort).positions == [5]
+  expect choose(candidates, [1, 1], effort).positions == [0, 5]
 }
 
 type WornBearings = Size where 1 <= it <= 3
@@ -76,17 +85,18 @@ fn Garage.part_count(self, build: Size) -> Size {
   1 + @designs[build].sum(inner => @part_count(inner))
 }
 
-// `worn` says, of each part in turn, whether it expires.
-fn Garage.survey(self, build: Size, edit worn: List<Bool>) -> List<Candidate> {
-  inside = @designs[build].flat_map(inner => @survey(inner, edit worn))
-  expires = worn.pop() else panic("there's one for each part")
-  if inside.is_empty() and not expires { return [] }
-  [Candidate { build, inner_candidates: inside.size, part_count: @part_count(build), expires }]
+// `needs` has that of each part in turn.
+fn Garage.survey(self, build: Size, edit needs: List<Need>) -> List<Candidate> {
+  inside = @designs[build].flat_map(inner => @survey(inner, edit needs))
+  need = needs.pop() else panic("there's one for each part")
+  if inside.is_empty() and need is :nothing { return [] }
+  [Candidate { build, inner_candidates: inside.size, part_count: @part_count(build), need }]
     + inside
 }
 
 // `levels` begins with the innermost. The cars have `fitted` assemblies of the last level in all.
-fn draw_garage(seed: u64, levels: [Level], fitted: Size, expiring: Size) -> Garage {
+// `expiring` of their parts must be replaced, and `due` others only need inspecting.
+fn draw_garage(seed: u64, levels: [Level], fitted: Size, expiring: Size, due: Size = 0) -> Garage {
   var rng = random.new(seed), garage = Garage { designs: [] }, below = List<Size>()
   for level in levels {
     designs = List.filled_by(
@@ -100,10 +110,11 @@ fn draw_garage(seed: u64, levels: [Level], fitted: Size, expiring: Size) -> Gara
     for _ in 0..level.builds { garage.spares.push(fewest + rng.below(spread)) }
   }
 
-  var worn = List.filled_by(fitted * garage.part_count(below[0]), at => at < expiring)
-  rng.shuffle(edit worn)
+  var needs = List.filled(expiring, Need.replacement) + List.filled(due, Need.inspection)
+  needs.grow_to(fitted * garage.part_count(below[0]), :nothing)
+  rng.shuffle(edit needs)
   for at in 0..fitted {
-    garage.candidates.append(garage.survey(below[at % below.size], edit worn))
+    garage.candidates.append(garage.survey(below[at % below.size], edit needs))
   }
 
   garage
@@ -119,8 +130,9 @@ fn Garage.cost_of_making(self, choice: Choice) -> Cost {
       cost.swaps += 1
       cost.parts_replaced += candidate.part_count
       next += candidate.inner_candidates
-    } else if candidate.expires {
+    } else if candidate.need is not :nothing {
       cost.unresolved += 1
+      if candidate.need is :replacement { cost.unreplaced += 1 }
     }
 
     next += 1
@@ -133,7 +145,8 @@ fn Garage.cost_of_making(self, choice: Choice) -> Cost {
 fn least_by_trying_all(candidates: [Candidate], edit spares: List<Size>) -> Cost {
   first = candidates.first() else return Cost {}
   var kept = least_by_trying_all(candidates[1..], edit spares)
-  if first.expires { kept.unresolved += 1 }
+  if first.need is :replacement { kept.unreplaced += 1 }
+  if first.need is not :nothing { kept.unresolved += 1 }
   if spares[first.build] == 0 { return kept }
 
   spares[first.build] -= 1
@@ -145,18 +158,18 @@ fn least_by_trying_all(candidates: [Candidate], edit spares: List<Size>) -> Cost
 }
 
 // 28 parts of 9 builds, three levels deep.
-fn small_garage(seed: u64) -> Garage {
+fn small_garage(seed: u64, due: Size = 0) -> Garage {
   levels = [
     Level { builds: 4, pieces: 0 },
     Level { builds: 3, pieces: 2 },
     Level { builds: 2, pieces: 2 },
   ]
-  draw_garage(seed, levels, fitted: 4, expiring: 10)
+  draw_garage(seed, levels, fitted: 4, expiring: 10 - due, due)
 }
 
 test "with any effort, a choice can be made, and is called the best only if it is" (seed: u64) {
   set_time_limit(5m)
-  garage = small_garage(seed)
+  garage = small_garage(seed, due: each(0, 3, 7, 10))
   var spares = copy garage.spares
   least = least_by_trying_all(garage.candidates, edit spares)
   for effort in [0, 2000, 4000, 16_000, default_effort] {
@@ -174,14 +187,14 @@ test "with any effort, a choice can be made, and is called the best only if it i
 }
 
 // Each car has 10 assemblies, of 4 smaller ones, of 6 parts.
-fn two_cars_of_290_parts(seed: u64) -> Garage {
+fn two_cars_of_290_parts(seed: u64, expiring: Size = 49, due: Size = 0) -> Garage {
   (small, middling, large) = [(6, 6, 3), (20, 12, 5), (12, 20, 10), (240, 40, 10)][Int(seed % 4)]
   levels = [
     Level { builds: small, pieces: 0 },
     Level { builds: middling, pieces: 6 },
     Level { builds: large, pieces: 4 },
   ]
-  draw_garage(seed, levels, fitted: 20, expiring: 49)
+  draw_garage(seed, levels, fitted: 20, expiring, due)
 }
 
 test "the search finishes for two cars of 290 parts, of which 49 expire" {
@@ -191,6 +204,34 @@ test "the search finishes for two cars of 290 parts, of which 49 expire" {
     chosen = choose(garage.candidates, garage.spares)
     expect chosen.is_best and garage.cost_of_making(chosen) == chosen.cost(garage.candidates)
   }
+}
+
+test "the search finishes for two cars of 290 parts, even if most are due for inspection" {
+  set_time_limit(5m)
+  (expiring, due) = each((0, 49), (25, 24), (49, 49), (49, 150), (49, 300))
+  for seed in 0..500 {
+    garage = two_cars_of_290_parts(u64(seed), expiring, due)
+    chosen = choose(garage.candidates, garage.spares)
+    expect chosen.is_best and garage.cost_of_making(chosen) == chosen.cost(garage.candidates)
+  }
+}
+
+// Several choices are often as good as each other. This digest was taken before there were
+// inspections, so it notices if a team that doesn't use them is given another.
+test "if no inspection would clear a part, the choice is the one that it has always been" {
+  set_time_limit(5m)
+  var digest = 0
+  for seed in 0..100 {
+    for garage in [small_garage(u64(seed)), two_cars_of_290_parts(u64(seed))] {
+      for effort in [0, 30_000, default_effort] {
+        for byte in "{choose(garage.candidates, garage.spares, effort)}".bytes {
+          digest = (digest * 257 + byte) % 1_000_000_007
+        }
+      }
+    }
+  }
+
+  expect digest == 732_300_659
 }
 
 // This isn't promised for every garage. It notices a change that makes the sweep worse, and the two
@@ -243,8 +284,9 @@ test "two cars of 4,930 parts aren't left with a worn part whose spare is on the
 
 test "however short a search is cut, no spare that's left over could improve it" {
   set_time_limit(5m)
+  due: Size = each(0, 6)
   for seed in 0..300 {
-    for garage in [small_garage(u64(seed)), two_cars_of_290_parts(u64(seed))] {
+    for garage in [small_garage(u64(seed), due), two_cars_of_290_parts(u64(seed), due: 10 * due)] {
       for effort in [0, 2000, 30_000] {
         expect garage.missed_swaps(choose(garage.candidates, garage.spares, effort)) == []
       }

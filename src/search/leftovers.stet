@@ -28,7 +28,7 @@ fn Choice.using_leftovers(self, candidates: [Candidate], spares: [Size]) -> Choi
 fn would_help(candidates: [Candidate], position: Size, fates: [Fate]) -> Bool {
   end = candidates[position].end(position)
   for at in position..end {
-    if fates[at] is :kept and candidates[at].expires { return true }
+    if fates[at] is :kept and candidates[at].is_unfit() { return true }
   }
 
   fates[position..end].count(fate => fate is :swapped) > 1

@@ -1,13 +1,13 @@
 // States the choice of swaps as a packing problem.
 //
 // Each assembly that has a spare is an item. Parts that hold nothing are most of the candidates,
-// and it makes no difference which of one build are swapped, so each such build is a single item.
+// and it makes no difference which of one build and need are swapped, so those are a single item.
 part of search
 
-type Item = assembly(position: Size) | bare_parts(build: Size)
+type Item = assembly(position: Size) | bare_parts(build: Size, need: Need)
 
 fn Candidate.item(self, position: Size) -> Item {
-  if @part_count == 1 { :bare_parts(@build) } else { :assembly(position) }
+  if @part_count == 1 { :bare_parts(@build, @need) } else { :assembly(position) }
 }
 
 fn pack(candidates: [Candidate], spares: [Size], effort: Size) -> Choice {
@@ -28,10 +28,14 @@ fn pack(candidates: [Candidate], spares: [Size], effort: Size) -> Choice {
     }),
     limits: stock_limits(candidates, positions, spares) + overlap_limits(candidates, numbers),
     goals: goals(candidates, positions),
+    ranks: ranks(candidates, positions),
   }
 
   // A bare part is swapped only if nothing around it is, and the limits leave enough of those.
-  var packed = problem.solve(effort), chosen = List<Size>(), next = 0
+  var packed = problem.solve(effort)
+
+  var chosen = List<Size>()
+  var next = 0
   while candidates.get(next) is some(candidate) {
     if numbers.get(candidate.item(next)) is some(item) and packed.counts[item] > 0 {
       packed.counts[item] -= 1
@@ -47,28 +51,40 @@ fn pack(candidates: [Candidate], spares: [Size], effort: Size) -> Choice {
 
 // These are the fields of Cost, turned so that more is better.
 fn goals(candidates: [Candidate], positions: [Size]) -> List<List<Term>> {
-  var sums = List.filled(3, List<Term>())
+  var sums = List.filled(4, List<Term>())
   for item, at in positions {
-    saved = with_contents(candidates, at).count(each => each.expires)
-    for goal, weight in [saved, -1, -candidates[at].part_count] {
+    removed = with_contents(candidates, at)
+    (replaced, saved) = (removed.count(Candidate.must_replace), removed.count(Candidate.is_unfit))
+    for goal, weight in [replaced, saved, -1, -candidates[at].part_count] {
       sums[goal].push(Term { item, weight })
     }
   }
 
+  // The first two are one goal, unless an inspection would clear some part.
+  if sums[0] == sums[1] { _ = sums.remove(0) }
   sums
+}
+
+// With parts of both needs there's a goal more, and the search is cut short several times as often
+// unless it settles the largest assemblies first. Other plans go unranked, since ranks would change
+// which of several equally good ones the team has always been given.
+fn ranks(candidates: [Candidate], positions: [Size]) -> List<Size> {
+  if not has_routine_inspections(candidates) { return List.filled(positions.size, 0) }
+  positions.map(at => candidates[at].part_count)
 }
 
 // No more assemblies of a build are swapped than it has spares.
 fn stock_limits(candidates: [Candidate], positions: [Size], spares: [Size]) -> List<Limit> {
   var limits = Map<Size, Limit>()
   for item, at in positions {
-    Candidate { build, part_count, .. } = candidates[at]
-    if part_count == 1 { continue }
+    build = candidates[at].build
     edit limit = limits.get_or_insert(build, Limit { sum: [], most: spares[build] })
     limit.sum.push(Term { item, weight: 1 })
   }
 
+  // If a build's bare parts are all one item, what's available of it is limit enough.
   limits.values()
+    .filter(limit => limit.sum.size > 1 or candidates[positions[limit.sum[0].item]].part_count > 1)
 }
 
 // Each candidate comes off at most once, by itself or in an assembly around it.

@@ -22,7 +22,11 @@ fn sweep_twice(candidates: [Candidate], spares: [Size], effort: Size) -> Choice 
 // `prices` has what a spare of each build is worth. They only decide which attempts are dropped.
 fn sweep(candidates: [Candidate], spares: [Size], prices: [F64], effort: Size) -> Choice {
   var demand = List<Size>.filled(spares.size, 0)
-  for candidate in candidates { demand[candidate.build] += 1 }
+  var last_to_replace = List<Size>.filled(spares.size, 0)
+  for position, candidate in candidates {
+    demand[candidate.build] += 1
+    if candidate.must_replace() { last_to_replace[candidate.build] = position }
+  }
 
   // A build with no spares, or enough for every candidate, needs no counting.
   var scarce = List<Size>()
@@ -31,6 +35,7 @@ fn sweep(candidates: [Candidate], spares: [Size], prices: [F64], effort: Size) -
   }
 
   scarce_prices = scarce.map(build => prices[build])
+  premium = replacement_premium(candidates)
   width = max(1, effort / ((candidates.size + 1) * (scarce.size + 30)))
   var arrivals = List.filled(candidates.size + 1, List<Attempt>())
   arrivals[0].push(Attempt { stock: scarce.map(build => spares[build]) })
@@ -40,7 +45,7 @@ fn sweep(candidates: [Candidate], spares: [Size], prices: [F64], effort: Size) -
     var attempts =
       best_for_each_stock(replace(edit arrivals[position], []), scarce.map(build => demand[build]))
     if attempts.size > width {
-      attempts.sort_by(attempt => attempt.score(scarce_prices))
+      attempts.sort_by(attempt => attempt.score(scarce_prices, premium))
       attempts.truncate(width)
       is_best = false
     }
@@ -53,8 +58,12 @@ fn sweep(candidates: [Candidate], spares: [Size], prices: [F64], effort: Size) -
         steps.push(Step { position, previous: attempt.last_step })
       }
 
-      // A spare that holds nothing can save only one part, so it gains nothing by being kept back.
-      if not has_spare or candidate.part_count > 1 {
+      // A spare that holds nothing can save only one part, so it's only worth keeping back from a
+      // part that could be inspected, for one that must be replaced.
+      is_needed_later = slot is not none
+        and not candidate.must_replace()
+        and position < last_to_replace[candidate.build]
+      if not has_spare or candidate.part_count > 1 or is_needed_later {
         arrivals[position + 1].push(attempt.keeping(candidate))
       }
     }
@@ -71,8 +80,14 @@ fn sweep(candidates: [Candidate], spares: [Size], prices: [F64], effort: Size) -
 // Scores and prices are counted in swaps, and this is what an unresolved part adds.
 const unresolved_score = 8.0
 
-fn Attempt.score(self, prices: [F64]) -> F64 {
-  var score = unresolved_score * F64(@cost.unresolved) + F64(@cost.swaps)
+// Returns what it adds besides if it must be replaced.
+fn replacement_premium(candidates: [Candidate]) -> F64 {
+  if has_routine_inspections(candidates) { 200.0 } else { 0.0 }
+}
+
+fn Attempt.score(self, prices: [F64], premium: F64) -> F64 {
+  var score =
+    premium * F64(@cost.unreplaced) + unresolved_score * F64(@cost.unresolved) + F64(@cost.swaps)
   for slot, price in prices { score -= price * F64(@stock[slot]) }
   score
 }
@@ -81,9 +96,12 @@ fn Attempt.score(self, prices: [F64]) -> F64 {
 // raising those that are oversold and lowering the rest. This is a Lagrangian relaxation.
 fn estimate_prices(candidates: [Candidate], spares: [Size]) -> List<F64> {
   var prices = List.filled(spares.size, 0.0)
+  premium = replacement_premium(candidates)
   for round in 1..=400 {
-    step = unresolved_score / F64(round).sqrt()
-    for build, bought in purchases(candidates, spares, prices) {
+    // The first steps are large enough to reach the premium, and the last fine enough to count
+    // swaps.
+    step = (unresolved_score + premium * F64(0.97).powi(round)) / F64(round).sqrt()
+    for build, bought in purchases(candidates, spares, prices, premium) {
       if spares[build] == 0 { continue }
       excess = F64(bought - spares[build]) / F64(max(bought, spares[build]))
       prices[build] = max(0.0, prices[build] + step * excess)
@@ -95,11 +113,16 @@ fn estimate_prices(candidates: [Candidate], spares: [Size]) -> List<F64> {
 
 // Returns how many of each build the best choice would use, if any that's in stock could be bought
 // without limit at these prices.
-fn purchases(candidates: [Candidate], spares: [Size], prices: [F64]) -> List<Size> {
+fn purchases(candidates: [Candidate], spares: [Size], prices: [F64], premium: F64) -> List<Size> {
   var score_from = List.filled(candidates.size + 1, 0.0)
   var swaps = List.filled(candidates.size, false)
   for position, candidate in reverse candidates {
-    kept = score_from[position + 1] + if candidate.expires { unresolved_score } else { 0.0 }
+    kept = score_from[position + 1] + match candidate.need {
+      :nothing => 0.0
+      :inspection => unresolved_score
+      :replacement => unresolved_score + premium
+    }
+
     swapped = score_from[candidate.end(position)] + 1.0 + prices[candidate.build]
     swaps[position] = spares[candidate.build] > 0 and swapped < kept
     score_from[position] = if swaps[position] { swapped } else { kept }
@@ -137,7 +160,8 @@ fn Attempt.swapping(self, candidate: Candidate, slot: Size?, step: Size) -> Atte
 
 fn Attempt.keeping(self, candidate: Candidate) -> Attempt {
   var next = self
-  if candidate.expires { next.cost.unresolved += 1 }
+  if candidate.must_replace() { next.cost.unreplaced += 1 }
+  if candidate.is_unfit() { next.cost.unresolved += 1 }
   next
 }
 
