@@ -54,7 +54,30 @@ const packing_speed = 4
 pub fn choose(candidates: [Candidate], spares: [Size], effort: Size = default_effort) -> Choice {
   packed = pack(candidates, spares, packing_speed * effort)
   if packed.is_best { return packed }
-  better_of(candidates, sweep_twice(candidates, spares, effort), packed)
+  found = better_of(candidates, sweep_twice(candidates, spares, effort), packed)
+  if found.is_best or not has_routine_inspections(candidates) { return found }
+  better_of(candidates, found, replacements_first(candidates, spares, effort))
+}
+
+// Plans for just the parts that must be replaced, and gives the others what's left. So however many
+// are due for inspection, they can't crowd those out of a search that's cut short.
+// allow(may-not-terminate): it leaves no routine inspections, so `choose` doesn't call it again.
+fn replacements_first(candidates: [Candidate], spares: [Size], effort: Size) -> Choice {
+  positions = List
+    .filled_by(candidates.size, at => Size(at))
+    .filter(at => with_contents(candidates, at).any(Candidate.must_replace))
+  var urgent = List<Candidate>()
+  for done, at in positions {
+    candidate = candidates[at]
+    urgent.push(Candidate {
+      ..candidate,
+      inner_candidates: positions[done + 1..].partition_point(inner => inner < candidate.end(at)),
+      need: if candidate.must_replace() { :replacement } else { :nothing },
+    })
+  }
+
+  chosen = choose(urgent, spares, effort).positions.map(at => positions[at])
+  Choice { positions: chosen, is_best: false }.using_leftovers(candidates, spares)
 }
 
 // A tie goes to the first.

@@ -169,7 +169,8 @@ fn small_garage(seed: u64, due: Size = 0) -> Garage {
 
 test "with any effort, a choice can be made, and is called the best only if it is" (seed: u64) {
   set_time_limit(5m)
-  garage = small_garage(seed, due: each(0, 3, 7, 10))
+  due: Size = each(0, 3, 7, 10)
+  garage = small_garage(seed, due)
   var spares = copy garage.spares
   least = least_by_trying_all(garage.candidates, edit spares)
   for effort in [0, 2000, 4000, 16_000, default_effort] {
@@ -181,8 +182,12 @@ test "with any effort, a choice can be made, and is called the best only if it i
       expect choice.is_best or effort < default_effort
     }
 
-    expect garage.cost_of_making(chosen)
-      == min(garage.cost_of_making(packed), garage.cost_of_making(swept))
+    var tried: List<Choice> = [packed, swept]
+    if due > 0 {
+      tried.push(replacements_first(garage.candidates, spares, effort))
+    }
+
+    expect garage.cost_of_making(chosen) == tried.map(choice => garage.cost_of_making(choice)).min()
   }
 }
 
@@ -251,6 +256,19 @@ test "a sweep that's cut short saves as many parts as the best plan, in as few s
   expect cut_short >= 90
 }
 
+// One seed draws the same cars and the same expiring parts, however many others are due.
+test "parts that are due for inspection never cost another its spare, however short the search" {
+  set_time_limit(5m)
+  for seed in 0..200 {
+    (plain, mixed) = (two_cars_of_290_parts(u64(seed)), two_cars_of_290_parts(u64(seed), due: 150))
+    for effort in [0, 30_000] {
+      before = plain.cost_of_making(choose(plain.candidates, plain.spares, effort))
+      after = mixed.cost_of_making(choose(mixed.candidates, mixed.spares, effort))
+      expect after.unreplaced <= before.unreplaced
+    }
+  }
+}
+
 // ## Spares that are left over
 
 // Returns the candidates for which a spare is left, and which it would be better to swap too, in
@@ -278,7 +296,7 @@ test "two cars of 4,930 parts aren't left with a worn part whose spare is on the
     Level { builds: 600, pieces: 6 },
     Level { builds: 170, pieces: 4 },
   ]
-  garage = draw_garage(6, levels, fitted: 340, expiring: 1500)
+  garage = draw_garage(6, levels, fitted: 340, expiring: 1500, due: each(0, 5000))
   expect garage.missed_swaps(choose(garage.candidates, garage.spares)) == []
 }
 
