@@ -1,4 +1,5 @@
 // Compares the server with a plain model, which looks at each minute in turn.
+import format { Flat }
 import json { Json }
 import keys
 import server/scenarios
@@ -15,6 +16,8 @@ type Minute = Int where 0 <= it <= 5
 type Length = Int where 1 <= it <= 3
 type Entrants = only(Car) | both
 type MetresLeft = Int where 0 <= it <= 7
+type Limit = Int where 1 <= it <= 12
+type Finding = fail | pass | pass_with_contents
 
 data Race { entrants: Entrants, laps: Length }
 
@@ -31,21 +34,26 @@ type Action =
   | erase_fitting(u8)
   | drive(Car, Minute, Length)
   | erase_run(u8)
+  | inspect(Part, Finding, Minute)
+  | erase_inspection(u8)
+  | set_limits(Part, Limit?, Limit?)
   | set_life(Part, MetresLeft)
   | set_kind(Part, Kind)
   | plan(Race)
 
-type Actions = List<Action> where it.size <= 16
+type Actions = List<Action> where it.size <= 22
 
 data Fitting { id: Int, part: Part, holder: Holder, from: Int, until: Int? }
 data Run { id: Int, car: Car, from: Int, until: Int, metres: Int, laps: Int, curb_strikes: Int }
-data Rating { kind: Kind, life_metres: Int }
+data Inspection { id: Int, part: Part, finding: Finding, minute: Int }
+data Rating { kind: Kind, life_metres: Int, metres_limit: Int? = none, strikes_limit: Int? = none }
 
 data Model {
   ratings: Map<Part, Rating> = Map(),
   fittings: List<Fitting> = [],
   runs: List<Run> = [],
   runs_tried: Int = 0,
+  inspections: List<Inspection> = [],
 }
 
 // The replies, as a client reads them.
@@ -59,17 +67,25 @@ data Piece {
   metres_left: Int,
   laps: Int,
   curb_strikes: Int,
+  inspect_every_metres: Int?,
+  inspect_after_strikes: Int?,
+  metres_since_inspection: Int,
+  strikes_since_inspection: Int,
+  quarantined: Bool,
 }
 
+data Unfit { piece: Flat<Piece>, reasons: List<Text>, must_replace: Bool }
+data Listed { id: Int, part: Part }
+data InspectionsReply is Json { items: List<Listed> }
 data PartReply is Json { part: Piece, contents: List<Piece> }
 data CarReply is Json { parts: List<Piece> }
 data Swap { remove: Piece, fit: Part, spare_metres_left: Int }
 
 data PlanReply is Json {
   race_metres: Int,
-  expiring: List<Piece>,
+  expiring: List<Unfit>,
   swaps: List<Swap>,
-  unresolved: List<Piece>,
+  unresolved: List<Unfit>,
   is_fewest: Bool,
 }
 
@@ -105,12 +121,32 @@ fn Model.is_possible(self) -> Bool {
   })
 }
 
+fn Model.covering(self, part: Part) -> List<Inspection> {
+  @inspections.filter(
+    each => each.part == part
+      or (each.finding is :pass_with_contents
+        and @enclosing(part, each.minute).has(:part(each.part)))
+  )
+}
+
+fn Model.is_quarantined(self, part: Part) -> Bool {
+  var is_held = false
+  for minute in 0..=last_minute {
+    made = @inspections.filter(each => each.part == part and each.minute == minute)
+    if not made.is_empty() { is_held = made.any(each => each.finding is :fail) }
+  }
+
+  is_held
+}
+
 fn Model.piece(self, part: Part) -> Piece {
   runs = @runs.filter(
     run => minutes(run.from, run.until).any(minute => @enclosing(part, minute).has(:car(run.car)))
   )
   around = @enclosing(part, last_minute).reversed()
-  Rating { kind, life_metres } = @ratings[part]
+  passes = @covering(part).filter(each => each.finding is not :fail)
+  runs_since = runs.filter(run => passes.all(pass => run.until > pass.minute))
+  Rating { kind, life_metres, metres_limit, strikes_limit } = @ratings[part]
   metres = runs.sum(run => run.metres)
   Piece {
     serial: part,
@@ -122,6 +158,11 @@ fn Model.piece(self, part: Part) -> Piece {
     metres_left: life_metres - metres,
     laps: runs.sum(run => run.laps),
     curb_strikes: runs.sum(run => run.curb_strikes),
+    inspect_every_metres: metres_limit,
+    inspect_after_strikes: strikes_limit,
+    metres_since_inspection: runs_since.sum(run => run.metres),
+    strikes_since_inspection: runs_since.sum(run => run.curb_strikes),
+    quarantined: @is_quarantined(part),
   }
 }
 
@@ -181,6 +222,22 @@ fn Model.act(edit self, action: Action) {
       erased = @runs.remove(pick % @runs.size)
       expect chief().delete("/runs/{erased.id}").status() == 204
     }
+    :inspect(part, finding, minute) => {
+      verdict = if finding is :fail { "fail" } else { "pass" }
+      id = team.inspect(part.name, verdict, minute, finding is :pass_with_contents)
+      @inspections.push(Inspection { id, part, finding, minute })
+    }
+    :erase_inspection(pick) => if not @inspections.is_empty() {
+      erased = @inspections.remove(pick % @inspections.size)
+      expect chief().delete("/inspections/{erased.id}").status() == 204
+    }
+    :set_limits(part, metres, strikes) => {
+      @ratings[part].metres_limit = metres
+      @ratings[part].strikes_limit = strikes
+      limits =
+        json.object().put("inspect_every_metres", metres).put("inspect_after_strikes", strikes)
+      amend(part, limits.finish())
+    }
     :set_life(part, metres_left) => {
       life_metres = @piece(part).metres + metres_left
       @ratings[part].life_metres = life_metres
@@ -210,6 +267,10 @@ fn Model.compare(self) {
     reply = json.decode<PartReply>(chief().get("/parts/{part.name}").body)
     expect reply.part == @piece(part)
     expect_listed(reply.contents, @contents(:part(part)))
+
+    listed = json.decode<InspectionsReply>(chief().get("/parts/{part.name}/inspections").body)
+    covering = @covering(part).sorted_by(each => (each.minute, each.id))
+    expect listed.items == covering.map(each => Listed { id: each.id, part: each.part })
   }
 
   for car in Car.all {
@@ -226,28 +287,64 @@ fn Race.cars(self) -> List<Car> {
   Car.all.filter(car => @entrants is :both or @entrants == :only(car))
 }
 
+fn Race.reasons(self, piece: Piece) -> List<Text> {
+  var reasons = List<Text>()
+  if piece.metres_left < @metres() { reasons.push("life") }
+  if piece.quarantined { reasons.push("quarantine") }
+  if piece.inspect_every_metres is some(limit)
+      and piece.metres_since_inspection + @metres() > limit {
+    reasons.push("metres")
+  }
+
+  if piece.inspect_after_strikes is some(limit) and piece.strikes_since_inspection >= limit {
+    reasons.push("strikes")
+  }
+
+  reasons
+}
+
+fn Race.rules_out(self, piece: Piece) -> Bool { not @reasons(piece).is_empty() }
+
+// Whether it would still be unfit after a routine inspection.
+fn Race.must_replace(self, piece: Piece) -> Bool {
+  @rules_out(Piece { ..piece, metres_since_inspection: 0, strikes_since_inspection: 0 })
+}
+
+fn Race.expect_unfit(self, listed: [Unfit], pieces: [Piece]) {
+  expect_listed(listed.map(each => copy each.piece.value), pieces)
+  for each in listed {
+    expect each.reasons == @reasons(each.piece.value)
+    expect each.must_replace == @must_replace(each.piece.value)
+  }
+}
+
 fn Model.shape(self, part: Part) -> Text {
   inside = Part.all.filter(inner => @holders(inner, last_minute).has(:part(part)))
   "{@ratings[part].kind}({inside.map(inner => @shape(inner)).sorted().join(",")})"
 }
 
-// The parts that are on the shelf, with nothing in them that would expire.
+// The parts that are on the shelf, with nothing unfit in them.
 fn Model.spares(self, race: Race) -> List<Part> {
   Part.all.filter(
     part => @holders(part, last_minute).is_empty()
-      and @with_contents(part).all(piece => piece.metres_left >= race.metres())
+      and @with_contents(part).all(piece => not race.rules_out(piece))
   )
 }
 
-// Returns (minus the parts saved, swaps, parts replaced), so that less is better, or none if these
-// parts can't all be swapped.
-fn Model.cost(self, race: Race, swapped: [Part]) -> (Int, Int, Int)? {
+// Returns (minus the parts saved that must be replaced, minus all those saved, swaps, parts
+// replaced), so that less is better, or none if these parts can't all be swapped.
+fn Model.cost(self, race: Race, swapped: [Part]) -> (Int, Int, Int, Int)? {
   var shapes = @spares(race).map(spare => @shape(spare))
   for part in swapped { shapes.remove(try shapes.find(@shape(part))) }
 
   replaced = swapped.flat_map(part => @with_contents(part))
   if Set.of(replaced.map(piece => piece.serial)).size < replaced.size { return none }
-  (-replaced.count(piece => piece.metres_left < race.metres()), swapped.size, replaced.size)
+  (
+    -replaced.count(piece => race.must_replace(piece)),
+    -replaced.count(piece => race.rules_out(piece)),
+    swapped.size,
+    replaced.size,
+  )
 }
 
 fn subsets(parts: [Part]) -> List<List<Part>> {
@@ -262,11 +359,11 @@ fn Model.checked_plan(self, race: Race) -> PlanReply {
   plan = json.decode<PlanReply>(reply.body)
 
   aboard = race.cars().flat_map(car => @contents(:car(car)))
-  expiring = aboard.filter(piece => piece.metres_left < race.metres())
+  expiring = aboard.filter(piece => race.rules_out(piece))
   replaced = plan.swaps.flat_map(swap => @with_contents(swap.remove.serial))
   expect plan.race_metres == race.metres()
-  expect_listed(plan.expiring, expiring)
-  expect_listed(plan.unresolved, expiring.filter(piece => not replaced.has(piece)))
+  race.expect_unfit(plan.expiring, expiring)
+  race.expect_unfit(plan.unresolved, expiring.filter(piece => not replaced.has(piece)))
 
   for swap in plan.swaps {
     expect aboard.has(swap.remove) and @spares(race).has(swap.fit)
@@ -288,7 +385,10 @@ fn Model.carry_out_plan(edit self, race: Race) {
     expect @remove(swap.remove.serial, last_minute) and @fit(swap.fit, holder, last_minute, none)
   }
 
-  expect_listed(@checked_plan(race).expiring, plan.unresolved)
+  race.expect_unfit(
+    @checked_plan(race).expiring,
+    plan.unresolved.map(each => copy each.piece.value),
+  )
 }
 
 // ## Drawn histories
@@ -346,4 +446,22 @@ test "the server agrees with the model as every part is scrapped in turn" {
   race = Race { entrants: :both, laps: 1 }
   scrapping = Part.all.flat_map(part => [Action.set_life(part, 0), Action.plan(race)])
   play([Action.fit(:bearing, :car(:red), 5, none)] + scrapping, race)
+}
+
+// Random actions seldom inspect a part that has run, or the same part twice.
+type Opened = Part where it is :corner | :hub | :bearing | :seal | :spare_seal
+type Inspections = List<(Opened, Finding, Minute)> where it.size <= 8
+
+test "the server agrees with the model however inspections fall among the fittings and runs" (
+  inspections: Inspections,
+  limits: [(Limit?, Limit?); 3],
+  race: Race,
+) {
+  set_time_limit(5m)
+  var actions = inspections.map(((part, finding, minute)) => Action.inspect(part, finding, minute))
+  for at, part in [Part.corner, Part.bearing, Part.spare_seal] {
+    actions.push(:set_limits(part, limits[at].0, limits[at].1))
+  }
+
+  play(actions + [Action.fit(:bearing, :part(:corner), 5, none), Action.drive(:red, 1, 1)], race)
 }
