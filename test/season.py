@@ -3,13 +3,15 @@
 
 Two cars share 2,000 parts and log 4,000 laps, or more if SCALE is set. Two copies of the server
 share the database, and the laps are logged by several clients at once, after the parts have moved.
+The season's inspections are recorded last.
 """
-import http.client, json, os, random, subprocess, threading, time
+import http.client, json, math, os, random, subprocess, threading, time
+from collections import Counter
 from concurrent.futures import ThreadPoolExecutor
 from datetime import datetime, timedelta, timezone
 
 SCALE = int(os.environ.get("SCALE", 1))
-SESSIONS, LAPS, LAP_METRES, DEPTH, CLASHES = 40 * SCALE, 50, 5000, 300, 50
+SESSIONS, LAPS, LAP_METRES, LAP_STRIKES, DEPTH, CLASHES = 40 * SCALE, 50, 5000, 2, 300, 50
 CARS, CORNERS, HUBS, BEARINGS = ["red", "blue"], 14 * SCALE, 10, 12
 TOKEN = "a token that only this test uses"
 PORTS = [int(os.environ["PORT"]), int(os.environ["PORT"]) + 1]
@@ -54,6 +56,8 @@ class Team:
     def __init__(self):
         self.parts, self.metres, self.open, self.fittings, self.runs = {}, {}, {}, [], []
         self.inside = {car: [] for car in CARS}
+        self.inspections, self.laps_since, self.cracked = [], Counter(), set()
+        self.has_sent_inspections = False
 
     def add(self, serial, kind, life, into=None):
         self.parts[serial] = {"serial": serial, "kind": kind, "life_metres": life}
@@ -79,9 +83,27 @@ class Team:
     def left(self, serial):
         return self.parts[serial]["life_metres"] - self.metres[serial]
 
+    def inspect(self, serial, result, minute, with_contents=False):
+        self.inspections.append({"part": serial, "result": result, "inspected_at": at(minute), "with_contents": with_contents})
+        if result == "fail":
+            return self.cracked.add(serial)
+        self.cracked.discard(serial)
+        for each in [serial] + (self.all_in(serial) if with_contents else []):
+            self.laps_since[each] = 0
+
+    def reasons(self, serial, race):
+        part, laps = self.parts[serial], self.laps_since[serial]
+        applies = {
+            "life": self.left(serial) < race,
+            "quarantine": self.has_sent_inspections and serial in self.cracked,
+            "metres": laps * LAP_METRES + race > part.get("inspect_every_metres", math.inf),
+            "strikes": laps * LAP_STRIKES >= part.get("inspect_after_strikes", math.inf),
+        }
+        return [reason for reason in applies if applies[reason]]
+
 
 def play_season():
-    team = Team()
+    team, inspector = Team(), random.Random(2)
     for c in range(CORNERS):
         team.add(f"C{c}", "corner", 10**9)
         for h in range(HUBS):
@@ -112,22 +134,28 @@ def play_season():
             team.fit(f"C{c}", CARS[i % 2], start)
         for car in CARS:
             for minute in range(start, start + LAPS):
-                lap = {"started_at": at(minute), "ended_at": at(minute + 1), "laps": 1}
+                lap = {"started_at": at(minute), "ended_at": at(minute + 1), "laps": 1, "curb_strikes": LAP_STRIKES}
                 team.runs.append((f"/cars/{car}/runs", {**lap, "lap_metres": LAP_METRES}))
             for serial in team.all_in(car):
                 team.metres[serial] += LAPS * LAP_METRES
+                team.laps_since[serial] += LAPS
+            team.inspect(team.inside[car][0], "pass", start + LAPS, with_contents=True)
+            for serial in inspector.sample(team.all_in(car), 30):
+                team.inspect(serial, "pass", start + LAPS, with_contents=inspector.random() < 0.5)
+            team.inspect(inspector.choice(team.all_in(car)), "fail", start + LAPS)
     return team
 
 
 def check_plan(team, laps):
     race = laps * LAP_METRES
     plan = timed_get(f"/race-plan?car=red&car=blue&laps={laps}&lap_metres={LAP_METRES}")
-    expiring = {each for car in CARS for each in team.all_in(car) if team.left(each) < race}
+    expiring = {each for car in CARS for each in team.all_in(car) if team.reasons(each, race)}
     assert {part["serial"] for part in plan["expiring"]} == expiring
+    assert all(part["reasons"] == team.reasons(part["serial"], race) for part in plan["expiring"])
     assert len({swap["fit"] for swap in plan["swaps"]}) == len(plan["swaps"])
     for swap in plan["swaps"]:
         worn, spare = ([top] + team.all_in(top) for top in (swap["remove"]["serial"], swap["fit"]))
-        assert swap["fit"] not in team.open and all(team.left(each) >= race for each in spare)
+        assert swap["fit"] not in team.open and not any(team.reasons(each, race) for each in spare)
         assert sorted(team.parts[p]["kind"] for p in worn) == sorted(team.parts[p]["kind"] for p in spare)
         expiring -= set(worn)
     assert {part["serial"] for part in plan["unresolved"]} == expiring
@@ -151,6 +179,25 @@ def check_season():
     assert timed_get("/parts/B0-0-0")["part"]["metres"] == team.metres["B0-0-0"]
     for laps in [60, 600, 1900]:
         check_plan(team, laps)
+    check_inspections(team)
+
+
+def check_inspections(team):
+    random.shuffle(team.inspections)
+    post_all([("/inspections", inspection) for inspection in team.inspections])
+    team.has_sent_inspections = True
+    for serial in random.sample(list(team.parts), len(team.parts) // 4):
+        limits = {"inspect_every_metres": random.randrange(500_000, 9_000_000), "inspect_after_strikes": random.randrange(100, 2000)}
+        team.parts[serial] = call("PATCH", f"/parts/{serial}", limits)
+
+    for car in CARS:
+        for part in timed_get(f"/cars/{car}")["parts"]:
+            laps = team.laps_since[part["serial"]]
+            assert part["metres_since_inspection"] == laps * LAP_METRES
+            assert part["strikes_since_inspection"] == laps * LAP_STRIKES
+            assert part["quarantined"] == (part["serial"] in team.cracked)
+    for laps in [60, 600, 1900]:
+        check_plan(team, laps)
 
 
 def check_deep_chain():
@@ -163,6 +210,18 @@ def check_deep_chain():
     call("POST", "/cars/deep/runs", {"started_at": at(1), "ended_at": at(2), **longest}, 201)
     assert timed_get(f"/parts/D{DEPTH - 1}")["part"]["metres"] == 10**12
     assert len(timed_get("/race-plan?car=deep&laps=100000&lap_metres=10000000")["unresolved"]) == DEPTH
+
+    # More inspections than a page holds cover the innermost part, and all within a millisecond.
+    whole = {"result": "pass", "with_contents": True}
+    post_all([
+        ("/inspections", {"part": f"D{level}", "inspected_at": f"2020-01-01T00:02:00.00000{micro}Z", **whole})
+        for level in range(DEPTH) for micro in [2, 1]
+    ])
+    assert timed_get(f"/parts/D{DEPTH - 1}")["part"]["metres_since_inspection"] == 0
+    first = timed_get(f"/parts/D{DEPTH - 1}/inspections")
+    last = call("GET", f"/parts/D{DEPTH - 1}/inspections?after={first['next']}")
+    keys = [(item["inspected_at"], item["id"]) for item in first["items"] + last["items"]]
+    assert keys == sorted(set(keys)) and len(keys) == 2 * DEPTH and not last.get("next")
 
 
 def check_clashes():
