@@ -1,6 +1,6 @@
 // The inspections that have been made, and what they say about a part.
 import sql { Row }
-import ./history { History, PartId, Span, all_time, end_of_time, start_of_time }
+import ./history { History, PartId, Span, Stay, all_time, end_of_time, start_of_time }
 
 pub type Finding = fail | pass | pass_with_contents
 pub Finding is Row
@@ -70,8 +70,31 @@ pub fn Ledger.last_pass(self, history: History, part: PartId) -> Moment {
     }
   }
 
-  var last = @last_pass_naming(part)
-  for stay in history.stays(part, all_time) {
+  max(@last_pass_naming(part), @last_pass_during(history.stays(part, all_time)))
+}
+
+spec fn Inspection.covers_stay(self, stay: Stay) -> Bool {
+  @finding is :pass_with_contents and stay.holder == :part(@part) and stay.span.covers(@at)
+}
+
+fn Ledger.last_pass_during(self, stays: [Stay]) -> Moment {
+  claim every each in @inspections, stay in stays {
+    if each.covers_stay(stay) { each.at <= result }
+  }
+
+  claim result == start_of_time
+    or any each in @inspections, stay in stays { each.covers_stay(stay) and each.at == result }
+
+  var last = start_of_time
+  for done, stay in stays {
+    invariant every each in @inspections, earlier in stays[..done] {
+      if each.covers_stay(earlier) { each.at <= last }
+    }
+
+    invariant last == start_of_time or any each in @inspections, earlier in stays {
+      each.covers_stay(earlier) and each.at == last
+    }
+
     if stay.holder is :part(outer) and @latest(outer, :pass_with_contents, stay.span) is some(at) {
       last = max(last, at)
     }

@@ -32,6 +32,7 @@ fn Reason.applies_to(self, part: Part, race_metres: Int) -> Bool {
 
 pub fn reasons(part: Part, race_metres: Int) -> List<Reason> {
   claim every reason: Reason { result.has(reason) == is_unfit_by(part, reason, race_metres) }
+  claim every i in 1..result.size { Int(result[i - 1]) < Int(result[i]) }
 
   Reason.all.filter(reason => reason.applies_to(part, race_metres))
 }
