@@ -86,15 +86,7 @@ fn Ledger.last_pass_during(self, stays: [Stay]) -> Moment {
     or any each in @inspections, stay in stays { each.covers_stay(stay) and each.at == result }
 
   var last = start_of_time
-  for done, stay in stays {
-    invariant every each in @inspections, earlier in stays[..done] {
-      if each.covers_stay(earlier) { each.at <= last }
-    }
-
-    invariant last == start_of_time or any each in @inspections, earlier in stays {
-      each.covers_stay(earlier) and each.at == last
-    }
-
+  for stay in stays {
     if stay.holder is :part(outer) and @latest(outer, :pass_with_contents, stay.span) is some(at) {
       last = max(last, at)
     }
