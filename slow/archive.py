@@ -75,6 +75,20 @@ def check_reports():
     assert len(get_at_once("/parts?limit=500")["items"]) == 500
 
 
+def check_inspections():
+    """Every bolt was inspected at each fitting, and the one on the car very many times."""
+    load(f"""
+        insert into inspection (part_id, result, inspected_at, with_contents)
+        select part_id, 'pass', fitted_at, true from fitting
+        union all
+        select id, 'pass', {at('n')}, true from part, generate_series(1, {RETIRED}) n where serial = 'old1';
+        analyze inspection""")
+    check_plan()
+    assert get_at_once("/parts/old1")["part"]["metres_since_inspection"] == 0
+    assert len(get_at_once("/parts/old1/inspections?limit=500")["items"]) == 500
+    assert len(get_at_once("/parts/old2/inspections")["items"]) == FITTINGS_EACH
+
+
 def wait_for_server():
     for _ in range(600):
         try:
@@ -90,6 +104,7 @@ try:
     check_retired_parts()
     check_obsolete_parts()
     check_reports()
+    check_inspections()
 finally:
     server.terminate()
     server.wait()
