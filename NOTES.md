@@ -1,7 +1,10 @@
 # Notes
 
 ## Open questions
-None.
+- Should a pass that's dated ahead of the clock release a failure that's recorded after it? A time may
+  be up to a minute ahead. So if a laptop with a fast clock passes a part, and someone fails it
+  seconds later, giving no time, the pass is the later and the part isn't quarantined. That follows
+  the ticket, where only `inspected_at` counts.
 
 ## Rules that must always hold
 1. A part's distance is exactly the sum of the runs during which it was on a car, at any depth,

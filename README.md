@@ -1,11 +1,12 @@
 # Race Car Part Life
 
 An HTTP service, on Postgres, that passes every lap down through a race car's nested assemblies. It
-says which buried part will run out of life first, and which spares to swap in before a race.
+says which buried part will run out of life first, which are cracked or due for inspection, and which
+spares to swap in before a race.
 
-Mechanics record fittings and removals, and the pit wall logs runs. Either may do so late, because a
-part's distance is worked out from those records each time it's asked for. Any order will do, except
-that a removal has to come after its part's fitting, and before the next one.
+Mechanics record fittings, removals and inspections, and the pit wall logs runs. Either may do so late,
+because a part's state is worked out from those records each time it's asked for. Any order will do,
+except that a removal has to come after its part's fitting, and before the next one.
 
 ## Running it
 Postgres 14 or later has to be installed. This starts a development database too:
@@ -16,8 +17,8 @@ Postgres 14 or later has to be installed. This starts a development database too
 
 It listens on 127.0.0.1:8080, unless you set HOST or PORT. For real use, build with `stet release`,
 and set DATABASE_URL and HOSTS (the names that it answers to). Several copies can share a database.
-Stop any copy that has no `GET /accounts` before you upgrade, since it doesn't record who issues a
-token. It won't start again on the upgraded database.
+Stop any copy that has no `POST /inspections` before you upgrade, since it would call a quarantined
+part fit to race. It won't start again on the upgraded database.
 
     api() { path=$1; shift; curl -s "127.0.0.1:8080$path" -H "Authorization: Bearer $ADMIN_TOKEN" "$@"; echo; }
 
@@ -36,8 +37,8 @@ The plan says that B-1, within H-1, has 193,668 metres left for a race of 308,17
 ## Routes
 Anyone on the team may read everything but the accounts. A `chief` may also do all that a `mechanic`
 and the `pit_wall` may. ADMIN_TOKEN is the token of account 1, a chief's, which no route can
-replace or end (409, `admin_account`). A field with a `?` may be left out, and a fitting or a removal
-with no time happens now.
+replace or end (409, `admin_account`). A field with a `?` may be left out, and a fitting, a removal
+or an inspection with no time happens now.
 
 | Route | Who | What it does |
 |-|-|-|
@@ -46,24 +47,53 @@ with no time happens now.
 | `POST /accounts/:id/token` | chief | Gives them a bearer token, and ends their last one |
 | `DELETE /accounts/:id/token` | chief | Ends their token, if they have one, and issues none |
 | `POST /cars` | chief | Adds a car: `name` |
-| `POST /parts` | chief | Adds a part: `serial`, `kind`, `life_metres` |
-| `PATCH /parts/:serial` | chief | Changes `kind?` or `life_metres?`. A life of 0 scraps it |
+| `POST /parts` | chief | Adds a part: `serial`, `kind`, `life_metres`, and the limits `inspect_every_metres?` and `inspect_after_strikes?` |
+| `PATCH /parts/:serial` | chief | Changes `kind?`, `life_metres?` or a limit. A life of 0 scraps it, and null removes a limit |
 | `POST /fittings` | mechanic | Fits a `part` `into` a car or a part: `fitted_at?`, `removed_at?` |
 | `POST /removals` | mechanic | Takes a `part` off, with all that's inside it: `removed_at?` |
 | `POST /cars/:name/runs` | pit_wall | Logs one lap or several: `started_at`, `ended_at`, `laps`, `lap_metres`, `curb_strikes?` |
+| `POST /inspections` | mechanic | Records that a `part` had the `result` `pass` or `fail`: `inspected_at?`, `with_contents?` |
 | `DELETE /fittings/:id` | mechanic | Erases a fitting that was a mistake |
 | `DELETE /runs/:id` | pit_wall | Erases a run that was a mistake |
+| `DELETE /inspections/:id` | mechanic | Erases an inspection that was a mistake |
 | `GET /cars/:name` | | Every part on the car, beginning with the one that will run out first |
 | `GET /parts/:serial` | | A part's place, distance, laps and curb strikes, and those of its contents |
+| `GET /parts/:serial/inspections` | | Those that cover the part, in pages, earliest first and then by id |
 | `GET /race-plan?car=&laps=&lap_metres=` | | The plan for a race. Repeat `car`, so that two cars aren't promised one spare |
 | `GET /cars`, `/parts?kind=`, `/parts/:serial/fittings`, `/cars/:name/runs` | | Lists. Pass a page's `next` as `after` |
 
-A plan has the parts that are `expiring`, the `swaps`, and the parts that are still `unresolved` after
-them. **A car is only fit to race if none of its parts is unresolved.** `is_fewest` is true if no
-better plan exists, and false if there were too many to try them all.
-
 A refusal is JSON with an `error`. A write that's sent again with the same `Idempotency-Key` header
 is done once.
+
+## Inspections
+An inspection covers the part that it names. A pass `with_contents` also covers whatever was inside
+that part at that moment, at any depth. A failure can't have contents. Beside a part's `metres` are:
+
+- `metres_since_inspection` and `strikes_since_inspection`, summed over its runs that ended after the
+  latest pass that covers it, or over all its runs if none does.
+- `quarantined`, which is true from a failure until a strictly later pass that names that very part.
+  Its fittings and runs are still accepted.
+
+`inspect_every_metres` is 1 to 1,000,000,000, and `inspect_after_strikes` is 1 to 1,000,000. Each is
+shown only if it's set.
+
+## Plans
+A plan has every unfit part on the cars as `expiring`, the `swaps`, and the parts that are still
+`unresolved` after them. **A car is only fit to race if none of its parts is unresolved.** Each of
+those parts has its `reasons`, in this order. `must_replace` is false if a routine inspection would
+clear them all.
+
+| Reason | The part | `must_replace` |
+|-|-|-|
+| `life` | won't last the race | Yes |
+| `quarantine` | is quarantined | Yes |
+| `metres` | would go past its `inspect_every_metres` by the finish | If the race alone is longer |
+| `strikes` | has reached its `inspect_after_strikes` | No |
+
+The best plan leaves the fewest `must_replace` parts unresolved, and then has the fewest unresolved,
+the fewest swaps and the fewest parts replaced. `is_fewest` is true if no better plan exists, and false
+if there were too many to try them all. `metres_left`, `spare_metres_left`, the order of the parts and
+the choice among usable spares go by life alone.
 
 ## When a chief leaves
 Ending their token ends that one alone. They may also have added accounts, kept a copy of any token
@@ -84,27 +114,30 @@ that they handed out, and used another chief's to issue more in that chief's nam
 
 ## What's proved, and what's only tested
 ### Proved
-The proofs begin at the parts, fittings and runs that have been read from the database, and end at
-the values that a reply is written from. They cover the calls that return, so they don't rule out a
-request that fails.
+The proofs begin at the parts, fittings, runs and inspections that have been read from the database,
+and end at the values that a reply is written from. They cover the calls that return, so they don't
+rule out a request that fails.
 
 - A part's distance, laps and curb strikes are exactly the sums over the runs during which it was on
-  the car, at any depth (src/history.stet, src/logbook.stet).
+  the car, at any depth (src/history.stet, src/logbook.stet). So no inspection gives it life back.
+- Its metres and strikes since inspection, and whether it's quarantined, are exactly as "Inspections"
+  says (src/ledger.stet, src/workshop.stet).
+- A part's reasons are exactly those in the table, in that order. `must_replace` is true exactly if
+  it would still be unfit with no metres or strikes since inspection (src/unfit.stet).
 - A car or an assembly is put together from exactly the parts that are in it now, each in its place
-  and with its own life and distance. The shelf has exactly those of the parts read that are fitted
-  to nothing (src/workshop.stet).
+  and with its own life, limits and wear. The shelf has exactly those of the parts read that are
+  fitted to nothing (src/workshop.stet).
 - Listing an assembly's parts leaves none out, and sorting them puts the one that will run out first
   at the top (src/assembly.stet).
 - The check on a new fitting objects exactly when it would put a part inside itself at some moment.
 
 Of a plan, in terms of those records (src/race_check.stet):
-- It names exactly those of the cars' parts that won't last.
+- It names exactly those of the cars' parts that are unfit.
 - `unresolved` has exactly those of them that no swap takes off, each with the car that it's on. So
-  once the swaps are made, nothing on a car with no unresolved part would expire.
+  once the swaps are made, nothing on a car with no unresolved part is unfit.
 - Each swap removes something that's on the car that it names, which is one of those asked about. No
   swap is repeated, or lies inside another.
-- Each spare is fitted to nothing, is proposed once, and contains nothing that would expire before
-  the finish.
+- Each spare is fitted to nothing, is proposed once, and contains no unfit part, at any depth.
 - Each spare has the same kinds in the same nesting as what it replaces, so a swap leaves a car with
   as many of each kind as it had (src/build.stet).
 
@@ -116,20 +149,25 @@ rules below.
 - No part is inside itself, at any moment. The recursive functions and queries rely on this to end,
   and aren't proved to. Fittings that were saved before this check was added had only the handler's.
 - No two runs of a car overlap, so no lap is logged twice.
+- No failure has contents.
 - Account 1 has no issued token.
 
 ### Only tested
 - Reading all the records that matter, writing the replies, that a list shows a part only once, and
-  the `car` and `within` that are shown for it, except as above. On drawn histories, with changes of
-  life and kind, reports and plans are compared with a model that looks at each minute in turn, and a
-  plan is then carried out (src/model.tests).
-- That a plan proposes any swaps at all, that they're the fewest when `is_fewest` says so, and that
-  the spares that can go furthest are used. A plan that left every worn part unresolved would meet
+  the `car` and `within` that are shown for it, except as above. So are picking out a part's latest
+  pass and failure as they're read, and its list of inspections. On drawn histories, with erasures
+  and changes of life, kind and limits, the reports, lists and plans are compared with a model that
+  looks at each minute in turn, and a plan is then carried out (src/model.tests).
+- That a plan proposes any swaps at all, that it's the best when `is_fewest` says so, and that
+  the spares that can go furthest are used. A plan that left every unfit part unresolved would meet
   the proofs. Small searches, finished or cut short, are compared with trying every set of swaps.
 - That the search finishes. It does for all of 500 drawn pairs of cars with 290 parts each and 49
-  expiring, and for the plans in test/season.py, which have over 400 expiring. A harder case can
-  still be cut short, and its plan may then leave more unresolved, or use more swaps, than it has to.
-- That a plan that's cut short still leaves no spare unused that would save a part.
+  to replace, alone or with 49, 150 or 300 more due for inspection. It does for the plans in
+  test/season.py too, which have over 400 unfit. A harder case can still be cut short, as 5 of 5,000
+  such pairs were with 300 due. Its plan may then leave more unresolved, or use more swaps, than it
+  has to.
+- That a plan that's cut short still leaves no spare unused that would save a part. Nor does it leave
+  more `must_replace` parts than it would with the same spares, if nothing on the cars were due.
 - That the only tokens that work are the present ADMIN_TOKEN and those of the accounts listed with
   `has_token`, and that the list names their issuers. Drawn sequences of giving and ending tokens, and
   changing ADMIN_TOKEN, are compared with a model (src/accounts.tests).
@@ -139,8 +177,10 @@ rules below.
 That the search asks for no more spares than there are is tested, and checked on every call.
 
 test/season.py runs a season through the built server. At ten times that size, with 18,000 parts,
-30,000 fittings and 40,000 runs, a plan for two cars took under half a second.
+30,000 fittings, 40,000 runs and 25,000 inspections, a plan for two cars took under half a second.
 
 Scrap the parts that you retire. A plan reads the history of every other loose part of a kind that's
 on the cars, and begins to fail at about 800,000 of their fittings. slow/archive.py, which is run by
-hand, checks that 130,000 scrapped or obsolete parts don't hold it up.
+hand, checks that 130,000 scrapped or obsolete parts don't hold it up, and nor do their inspections.
+A plan also reads every pass with contents of each assembly that its parts have been in. It took half
+a second with a million of those, and failed with two million.
