@@ -191,7 +191,6 @@ fn Survey.add(edit self, assembly: Assembly) -> Size {
   if need is not :nothing or inner_candidates > 0 {
     number = @builds.get_or_insert(build_of(assembly), @builds.size)
     @candidates.insert(position, Candidate { build: number, inner_candidates, part_count, need })
-
     @ids.insert(position, assembly.part.id)
   }
 

@@ -32,10 +32,7 @@ fn pack(candidates: [Candidate], spares: [Size], effort: Size) -> Choice {
   }
 
   // A bare part is swapped only if nothing around it is, and the limits leave enough of those.
-  var packed = problem.solve(effort)
-
-  var chosen = List<Size>()
-  var next = 0
+  var packed = problem.solve(effort), chosen = List<Size>(), next = 0
   while candidates.get(next) is some(candidate) {
     if numbers.get(candidate.item(next)) is some(item) and packed.counts[item] > 0 {
       packed.counts[item] -= 1
