@@ -1,10 +1,9 @@
 # Notes
 
 ## Open questions
-- Should a pass that's dated ahead of the clock release a failure that's recorded after it? A time may
-  be up to a minute ahead. So if a laptop with a fast clock passes a part, and someone fails it
-  seconds later, giving no time, the pass is the later and the part isn't quarantined. That follows
-  the ticket, where only `inspected_at` counts.
+- Is it right that a named spare is passed over if anything in it is unfit? The ticket puts your choice
+  first "however much less life it has", but SPEC.md and rule 5 forbid such a spare. They win, so it's
+  listed in `not_used`, with no reason given.
 
 ## Rules that must always hold
 1. A part's distance is exactly the sum of the runs during which it was on a car, at any depth,
@@ -28,6 +27,10 @@
     fittings, runs and inspections were recorded or erased in.
 12. A part that has failed is quarantined until a strictly later pass names that very part, or the
     failure is erased.
+13. A part that has just been failed, with no time given, is quarantined.
+14. Naming spares changes only which ones go on. The same parts come off, and `expiring`, `unresolved`
+    and `is_fewest` are the same.
+15. With no `prefer`, spares are chosen by life alone, and `not_used` is empty.
 
 ## Other rules
 - One server belongs to one team.
@@ -38,6 +41,9 @@
 - Curb strikes are counted for every part that was on the car. They can make it due for inspection,
   but they retire nothing.
 - A failure quarantines the named part alone. What's inside it can be taken out and used as a spare.
+- A failure with no time is dated at the later of now and the latest recorded pass that names that very
+  part. It keeps that time if the pass is erased. While that time is ahead of the clock, a pass with no
+  time is the earlier of the two, and releases nothing.
 - Passing an assembly with its contents restarts the counts of a quarantined part in it, which stays
   quarantined.
 - A part that passes in the middle of a run has the whole run counted since, even if it had come off.
@@ -53,7 +59,11 @@
   nothing unresolved.
 - The best plan leaves the fewest `must_replace` parts unresolved, then the fewest parts of any sort,
   then has the fewest swaps, and then replaces the fewest parts. So a spare that's free is proposed
-  even where an inspection would do. Of the spares that fit, those with the most life left are used.
+  even where an inspection would do.
+- Each swap in turn gets the first-named spare that fits and is still free, or else the one with the
+  most life left.
+- Naming a part that's on a car, or inside another, doesn't make it a spare or name the assembly around
+  it. It's listed in `not_used`, as is a scrapped part.
 - The search stops after a fixed effort, which often cuts it short on a pair of 5,000-part cars.
 - A plan reserves nothing. Plans that are asked for separately may propose the same spare.
 - There are no slots, so nothing stops a fifth wheel being fitted. Nor is a fitting or a run refused
