@@ -32,13 +32,18 @@ data Recorded is Json, Row { id: Int }
 
 fn add_inspection(mechanic: Mechanic, edit tx: Tx, new: NewInspection) -> Created<Recorded> {
   now = Clock.now()
-  inspected_at = new.inspected_at else now
-  times.check_has_passed("inspected_at", inspected_at, now)
+  if new.inspected_at is some(given) { times.check_has_passed("inspected_at", given, now) }
   if new.result is :fail and new.with_contents {
     fail error.with_field(error.bad_request("A failure is of one part alone."), "with_contents")
   }
 
   part = records.part_id(edit tx, new.part)
+  inspected_at = match (new.inspected_at, new.result) {
+    (some(given), _) => given
+    (none, :pass) => now
+    (none, :fail) => records.ledger_of(edit tx, [part], outer_parts: []).failure_time(part, now)
+  }
+
   Created(row.required(tx.execute_one<Recorded>("""
     insert into {access.inspections_for(mechanic)} (part_id, result, inspected_at, with_contents)
     values ({part}, {new.result}, {inspected_at}, {new.with_contents}) returning id

@@ -104,3 +104,73 @@ test "a retry records an inspection exactly once, whatever failed" {
     expect reply.status() == 201 and ids_covering("H") == [reply.int_at("id")]
   })
 }
+
+// ## A failure that gives no time
+
+// Returns the inspection's id.
+fn record(part: Str, verdict: Verdict, at: Moment? = none, with_contents: Bool = false) -> Int {
+  new = NewInspection { part, result: verdict, inspected_at: at, with_contents }
+  reply = chief().post("/inspections", json.encode(new))
+  expect reply.status() == 201
+  reply.int_at("id")
+}
+
+fn verdicts_on(serial: Str) -> List<(Verdict, Moment)> {
+  listed = json.decode<Listed>(chief().get("/parts/{serial}/inspections").body)
+  listed.items.map(item => (item.result, item.inspected_at))
+}
+
+// The scene begins just after 2027-03-01T09:00:00Z.
+const start = Moment.from_seconds(1_803_891_600)
+const ahead = start + 50s
+
+test "a failure with no time quarantines a part whose pass is dated ahead of the clock" {
+  with_parts(() => {
+    _ = record("H", :pass, ahead, with_contents: each(false, true))
+    failure = record("H", :fail)
+    expect team.is_quarantined("H") and verdicts_on("H") == [(:pass, ahead), (:fail, ahead)]
+
+    expect chief().delete("/inspections/{failure}").status() == 204
+    given = each(json.decode<Moment>(`"2026-07-04T09:00:00Z"`), ahead - 1ms)
+    _ = record("H", :fail, given)
+    expect not team.is_quarantined("H") and verdicts_on("H") == [(:fail, given), (:pass, ahead)]
+  })
+}
+
+test "it takes the latest pass's time to the microsecond, and only a later pass releases it" {
+  with_parts(() => {
+    for at in [start - 1h, ahead + 1us, ahead] { _ = record("H", :pass, at) }
+    _ = [record("H", :fail), record("H", :pass), record("H", :pass, ahead + 1us)]
+    expect team.is_quarantined("H") and verdicts_on("H")[1].1 < start + 1s
+    _ = record("H", :pass, ahead + 2us)
+    expect not team.is_quarantined("H")
+  })
+}
+
+test "it's dated now despite an earlier pass, a later failure, or a pass of another part" {
+  with_parts(() => {
+    _ = [fit("B", "H"), fit("H", "C")]
+    _ = [record("C", :pass, ahead, with_contents: true), record("B", :pass, ahead)]
+    _ = [record("H", :pass, start - 1h), record("H", :fail, ahead), record("H", :fail)]
+    (verdict, at) = verdicts_on("H")[1]
+    expect verdict is :fail and start <= at < start + 1s
+  })
+}
+
+test "it isn't refused if the clock has gone back since the pass" {
+  with_parts(() => {
+    _ = record("H", :pass, ahead)
+    scenarios.move_clock(-10m)
+    _ = record("H", :fail)
+    expect team.is_quarantined("H") and verdicts_on("H") == [(:pass, ahead), (:fail, ahead)]
+  })
+}
+
+test "failures that are recorded at once all take the pass's time, and keep it if that's erased" {
+  with_parts(() => {
+    pass = record("H", :pass, ahead)
+    _ = tasks.map_index(3, _ => record("H", :fail))
+    expect chief().delete("/inspections/{pass}").status() == 204
+    expect verdicts_on("H") == [(:fail, ahead), (:fail, ahead), (:fail, ahead)]
+  })
+}

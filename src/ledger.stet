@@ -116,3 +116,8 @@ pub fn Ledger.is_quarantined(self, part: PartId) -> Bool {
 
   @latest(part, :fail, all_time) is some(failed_at) and failed_at >= @last_pass_naming(part)
 }
+
+// Returns the time for a failure that gives none. A pass may be dated ahead of the clock.
+pub fn Ledger.failure_time(self, part: PartId, now: Moment) -> Moment {
+  max(now, @last_pass_naming(part))
+}

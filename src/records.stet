@@ -92,7 +92,7 @@ fn logbook_of(edit tx: Tx, cars: [CarId]) -> Logbook {
 
 // Of the inspections that name a part, only its latest pass and its latest failure matter to it.
 // But any pass of an outer part may be the last to cover something that has since been taken out.
-fn ledger_of(edit tx: Tx, parts: [PartId], outer_parts: [PartId]) -> Ledger {
+pub fn ledger_of(edit tx: Tx, parts: [PartId], outer_parts: [PartId]) -> Ledger {
   inspections = access.inspections()
   Ledger(tx.all<Inspection>("""
     select part_id as part, result as finding, max(inspected_at) as at from {inspections}

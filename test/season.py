@@ -248,6 +248,21 @@ def check_clashes():
                 assert refusals == [(409, code) for code in codes], (path, replies)
 
 
+def check_cracks():
+    """Eight mechanics at once each fail a part that a laptop with a fast clock has just passed."""
+
+    def crack(serial):
+        ahead = (datetime.now(timezone.utc) + timedelta(seconds=50)).isoformat()
+        call("POST", "/inspections", {"part": serial, "result": "pass", "inspected_at": ahead}, 201)
+        call("POST", "/inspections", {"part": serial, "result": "fail"}, 201)
+        assert call("GET", f"/parts/{serial}")["part"]["quarantined"]
+
+    serials = [f"W{number}" for number in range(8 * CLASHES)]
+    post_all([("/parts", {"serial": serial, "kind": "wheel", "life_metres": 1}) for serial in serials])
+    with ThreadPoolExecutor(8) as pool:
+        list(pool.map(crack, serials))
+
+
 def give_token(account):
     return call("POST", f"/accounts/{account}/token", status=201)["token"]
 
@@ -310,6 +325,7 @@ try:
     check_season()
     check_deep_chain()
     check_clashes()
+    check_cracks()
     check_dismissals()
     check_long_list()
 finally:
