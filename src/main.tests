@@ -137,7 +137,7 @@ fn set_up_team(name: Str) -> Customer {
   _ = mechanic.post("/removals", "\{\"part\":\"{name}-bearing\"}")
   _ = mechanic.post("/inspections", "\{\"part\":\"{name}-hub\",\"result\":\"fail\"}")
   _ = pit_wall.post("/cars/{name}/runs", team.run_body(0, 1, 5000))
-  _ = pit_wall.get("/race-plan?car={name}&laps=60&lap_metres=5000")
+  _ = pit_wall.get("/race-plan?car={name}&laps=60&lap_metres=5000&prefer={name}-bearing")
   Customer {
     people: [chief(), mechanic, pit_wall],
     never_changes: [

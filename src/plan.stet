@@ -30,8 +30,8 @@ spec fn times_on_after(cars: [Car], swaps: [Swap], part: Part) -> Int {
 }
 
 // The cars are planned together, so that no spare is promised to two of them. `shelf` has the
-// assemblies that are fitted to nothing.
-pub fn for_race(cars: [Car], shelf: [Assembly], race_metres: Int) -> Plan {
+// assemblies that are fitted to nothing, and `preferred` the serials of those to use up first.
+pub fn for_race(cars: [Car], shelf: [Assembly], race_metres: Int, preferred: Set<Text>) -> Plan {
   // Exactly the unfit parts are named.
   claim every part: Part {
     lists(result.expiring, part)
@@ -71,7 +71,7 @@ pub fn for_race(cars: [Car], shelf: [Assembly], race_metres: Int) -> Plan {
   spares = usable_spares(shelf, race_metres)
   (chosen, is_fewest) = choose_removals(cars, spares, race_metres)
   stripped = teardown.of(cars, chosen)
-  swaps = assign(stripped.removals, spares)
+  swaps = assign(stripped.removals, preferred_first(spares, preferred))
   prove every part: Part {
     times_removed(swaps, part) == stripped.removals.sum(removal => removal.assembly.count(part))
   }
@@ -87,6 +87,12 @@ pub fn for_race(cars: [Car], shelf: [Assembly], race_metres: Int) -> Plan {
     unresolved: expiring_among(stripped.kept, race_metres),
     is_fewest,
   }
+}
+
+// Returns those of the serials that no swap fits, in their order.
+pub fn Plan.not_used(self, serials: Set<Text>) -> List<Text> {
+  used = Set.of(@swaps.map(swap => copy swap.spare.part.serial))
+  serials.keys().filter(serial => not used.has(serial))
 }
 
 fn expiring_among(pieces: [Piece], race_metres: Int) -> List<Piece> {
@@ -153,6 +159,12 @@ fn usable_spares(shelf: [Assembly], race_metres: Int) -> List<Spare> {
   }
 
   spares.sort_by(spare => -spare.range_metres)
+  spares
+}
+
+// The sort is stable, so the spares that aren't named keep their order.
+fn preferred_first(take spares: List<Spare>, preferred: Set<Text>) -> List<Spare> {
+  spares.sort_by(spare => preferred.position(spare.assembly.part.serial) else preferred.size)
   spares
 }
 

@@ -22,7 +22,7 @@ fn part(serial: Str, metres_left: Int, inside: List<Assembly> = []) -> Assembly 
 }
 
 fn swaps_for(fitted: List<Assembly>, shelf: List<Assembly>) -> List<Text> {
-  plan = for_race([Car { name: "red", fitted }], shelf, race)
+  plan = for_race([Car { name: "red", fitted }], shelf, race, Set())
   plan.swaps.map(swap => "{swap.worn.assembly.part.serial}>{swap.spare.part.serial}")
 }
 
@@ -175,7 +175,7 @@ test "a plan can be carried out, and no other is better" (
     for twin in twins.first_items(4) { shelf.push(renewed(on_cars[twin % on_cars.size])) }
   }
 
-  plan = for_race(cars, shelf, race)
+  plan = for_race(cars, shelf, race, Set())
   rebuilt = fitted.map(assembly => after_swaps(assembly, plan.swaps))
   expect rebuilt.map(assembly => shape(assembly)) == fitted.map(assembly => shape(assembly))
   expect plan.unresolved.map(piece => copy piece.part.serial)

@@ -26,7 +26,12 @@ spec fn takes_off(workshop: Workshop, swap: Swap, id: PartId) -> Bool {
 }
 
 // `entrants` has the cars that are to race, with their names.
-pub fn plan_for(workshop: Workshop, entrants: Map<CarId, Text>, race_metres: Int) -> Plan {
+pub fn plan_for(
+  workshop: Workshop,
+  entrants: Map<CarId, Text>,
+  race_metres: Int,
+  preferred: Set<Text>,
+) -> Plan {
   // It names exactly the parts on these cars that their records make unfit for this race.
   claim every part: Part {
     lists(result.expiring, part)
@@ -81,7 +86,7 @@ pub fn plan_for(workshop: Workshop, entrants: Map<CarId, Text>, race_metres: Int
   }
 
   (cars, shelf) = (cars_of(workshop, entrants), workshop.shelf())
-  proposed = plan.for_race(cars, shelf, race_metres)
+  proposed = plan.for_race(cars, shelf, race_metres, preferred)
 
   prove every swap in proposed.swaps { shelf.has(swap.spare) } by {
     prove proposed.swaps.count(other => other.spare == swap.spare) > 0

@@ -18,7 +18,12 @@ import ./unfit { Reason }
 
 pub fn add_routes(edit router: http.Router<Person>) { router.read("GET /race-plan", show_plan) }
 
-data Race is http.Query { car: List<Name> = [], laps: Laps, lap_metres: LapMetres }
+data Race is http.Query {
+  car: List<Name> = [],
+  laps: Laps,
+  lap_metres: LapMetres,
+  prefer: List<Name> = [],
+}
 
 // `spare_metres_left` is that of the piece in the spare that will run out first.
 data SwapView { remove: PieceView, fit: Text, spare_metres_left: Int }
@@ -31,6 +36,7 @@ data PlanView is Json {
   swaps: List<SwapView>,
   unresolved: List<UnfitView>,
   is_fewest: Bool,
+  not_used: List<Text>,
 }
 
 fn show_plan(_: SignedIn<Person>, request: http.Request, race: Race) -> PlanView {
@@ -39,24 +45,28 @@ fn show_plan(_: SignedIn<Person>, request: http.Request, race: Race) -> PlanView
   }
 
   race_metres = race.laps * race.lap_metres
+  preferred = Set<Text>.of(race.prefer)
   (entrants, workshop) = db.snapshot(tx => {
     var names = Map<CarId, Text>()
     for name in Set.of(race.car) { names[records.car_id(edit tx, name)] = name }
+    records.require_parts(edit tx, preferred)
     (names, records.workshop_for_race(edit tx, names.keys(), race_metres))
   })
 
-  request.compute(
-    () => view_plan(race_check.plan_for(workshop, entrants, race_metres), race_metres)
-  )
+  request.compute(() => {
+    proposed = race_check.plan_for(workshop, entrants, race_metres, preferred)
+    view_plan(proposed, race_metres, preferred)
+  })
 }
 
-fn view_plan(proposed: Plan, race_metres: Int) -> PlanView {
+fn view_plan(proposed: Plan, race_metres: Int, preferred: Set<Text>) -> PlanView {
   PlanView {
     race_metres,
     expiring: proposed.expiring.map(piece => view_unfit(piece, race_metres)),
     swaps: proposed.swaps.map(view_swap),
     unresolved: proposed.unresolved.map(piece => view_unfit(piece, race_metres)),
     is_fewest: proposed.is_fewest,
+    not_used: proposed.not_used(preferred),
   }
 }
 

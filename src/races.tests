@@ -1,5 +1,5 @@
 import keys
-import server/scenarios { Reply }
+import server/scenarios { Reply, TestClient }
 import ./team { add_part, chief, drive, fit, remove }
 
 with scenarios
@@ -36,7 +36,8 @@ test "a plan names the buried parts, and once it's carried out there are none" {
     add_hub(2)
     for serial in ["B-8", "B-9"] { add_part(serial, "bearing") }
     expect plan_for("car=red", laps: 40).body
-      == `{"race_metres":200000,"expiring":[],"swaps":[],"unresolved":[],"is_fewest":true}`
+      == `{"race_metres":200000,"expiring":[],"swaps":[],"unresolved":[],"is_fewest":true,`
+        + `"not_used":[]}`
 
     reply = plan_for("car=red")
     expect reply.int_at("expiring.size") == 2 and reply.text_at("expiring.0.serial") == "B-0a"
@@ -95,5 +96,108 @@ test "a plan needs a car and a distance" {
     expect plan_for("car=red", laps: 0).status() == 400
     expect chief().get("/race-plan?car=red").status() == 400
     expect plan_for("car=red&car=green").status() == 404
+  })
+}
+
+// ## Naming the spares to use up first
+
+data Removed { serial: Text }
+data Swapped { remove: Removed, fit: Text, spare_metres_left: Int }
+data Choices is Json { swaps: List<Swapped>, not_used: List<Text> }
+
+// Returns the swaps for a race of 100 km, and the serials that weren't used.
+fn choices(query: Str, caller: TestClient = chief()) -> (List<Text>, List<Text>) {
+  reply = caller.get("/race-plan?{query}&laps=20&lap_metres=5000")
+  expect reply.json_at("unresolved") == "[]" and reply.json_at("is_fewest") == "true"
+  Choices { swaps, not_used } = json.decode<Choices>(reply.body)
+  (swaps.map(swap => "{swap.remove.serial}>{swap.fit} {swap.spare_metres_left}"), not_used)
+}
+
+fn add_small_hub(number: Int, bearing_life: Int = 1_000_000) {
+  add_part("H{number}", "hub")
+  add_part("B{number}", "bearing", bearing_life)
+  _ = fit("B{number}", "H{number}")
+}
+
+// Each car has a bearing that won't last, and three are on the shelf.
+fn with_loose_bearings(scene: fn()) {
+  team.with_server(() => {
+    for (number, car) in [(1, "red"), (2, "blue")] {
+      team.add_car(car)
+      add_small_hub(number, 10_000)
+      _ = fit("H{number}", car)
+    }
+
+    for (serial, life_metres) in [("S1", 900_000), ("S2", 600_000), ("S3", 300_000)] {
+      add_part(serial, "bearing", life_metres)
+    }
+
+    scene()
+  })
+}
+
+test "each swap in turn gets the first-named spare that's left, and nothing is reserved" {
+  with_loose_bearings(() => {
+    expect choices("car=red") == (["B1>S1 900000"], [])
+    expect choices("car=red&prefer=S3") == (["B1>S3 300000"], [])
+    expect choices("car=red") == (["B1>S1 900000"], [])
+
+    expect choices("car=red&prefer=S2&prefer=S3&prefer=S1") == (["B1>S2 600000"], ["S3", "S1"])
+    expect choices("car=red&prefer=S3&prefer=S2&prefer=S3&prefer=S2") == (["B1>S3 300000"], ["S2"])
+
+    expect choices("car=red&car=blue&prefer=S3") == (["B1>S3 300000", "B2>S1 900000"], [])
+    expect choices("car=blue&car=red&prefer=S3") == (["B2>S3 300000", "B1>S1 900000"], [])
+    expect choices("car=red&car=blue&prefer=S3&prefer=S2") == (["B1>S3 300000", "B2>S2 600000"], [])
+  })
+}
+
+test "a named spare only replaces its like, and doesn't change what comes off" {
+  with_loose_bearings(() => {
+    add_small_hub(3)
+    add_part("W1", "wheel")
+    expect choices("car=red&prefer=W1&prefer=H3") == (["B1>S1 900000"], ["W1", "H3"])
+
+    add_small_hub(4, 200_000)
+    _ = chief().patch("/parts/H1", `{"life_metres":10000}`)
+    for caller in [chief(), team.hire("bo", "pit_wall"), team.hire("ann", "mechanic")] {
+      expect choices("car=red&car=blue", caller) == (["H1>H3 1000000", "B2>S1 900000"], [])
+      expect choices("car=red&car=blue&prefer=S2&prefer=H4", caller)
+        == (["H1>H4 200000", "B2>S2 600000"], [])
+    }
+
+    // A part that's fitted isn't a spare, and doesn't stand for the assembly around it.
+    expect choices("car=red&car=blue&prefer=B4&prefer=H2&prefer=B1")
+      == (["H1>H3 1000000", "B2>S1 900000"], ["B4", "H2", "B1"])
+  })
+}
+
+test "a named spare isn't used if anything in it is unfit" {
+  with_loose_bearings(() => {
+    for (serial, life_metres) in [("S4", 0), ("S5", 99_999), ("S6", 100_000)] {
+      add_part(serial, "bearing", life_metres)
+    }
+
+    _ = team.inspect("S2", "fail", 10)
+    _ = chief().patch("/parts/S3", `{"inspect_every_metres":99999}`)
+    expect choices("car=red&prefer=S2&prefer=S3&prefer=S4&prefer=S5&prefer=S6")
+      == (["B1>S6 100000"], ["S2", "S3", "S4", "S5"])
+
+    add_small_hub(3)
+    add_small_hub(4, 99_999)
+    _ = chief().patch("/parts/H1", `{"life_metres":0}`)
+    expect choices("car=red&prefer=H4") == (["H1>H3 1000000"], ["H4"])
+  })
+}
+
+test "a named serial has to be well formed, and a part's" {
+  with_loose_bearings(() => {
+    add_small_hub(4)
+    for named in ["prefer=H4&prefer=nope", "prefer=h4", "prefer=NULL"] {
+      expect plan_for("car=red&{named}").status() == 404
+    }
+
+    for named in ["prefer=", "prefer", "prefer=.x", "prefer=H4&prefer=", "prefer=S1,S2"] {
+      expect plan_for("car=red&{named}").status() == 400
+    }
   })
 }

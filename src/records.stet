@@ -19,6 +19,12 @@ pub fn part_id(edit tx: Tx, serial: Str) -> PartId {
     else fail error.not_found("There's no part with that serial.")
 }
 
+pub fn require_parts(edit tx: Tx, serials: Set<Text>) {
+  if serials.is_empty() { return }
+  found = tx.all<PartId>("select id from {access.parts()} where serial = any({serials})")
+  if found.size < serials.size { fail error.not_found("There's no part with that serial.") }
+}
+
 data FittingRow is Row {
   part_id: PartId,
   car_id: CarId?,
