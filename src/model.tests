@@ -18,8 +18,9 @@ type Entrants = only(Car) | both
 type MetresLeft = Int where 0 <= it <= 7
 type Limit = Int where 1 <= it <= 12
 type Finding = fail | pass | pass_with_contents
+type Named = List<Part> where it.size <= 5
 
-data Race { entrants: Entrants, laps: Length }
+data Race { entrants: Entrants, laps: Length, prefer: Named = [] }
 
 // So a race is 2, 4 or 6 metres, and a drawn life often ends just at the finish or just short of
 // it.
@@ -87,6 +88,7 @@ data PlanReply is Json {
   swaps: List<Swap>,
   unresolved: List<Unfit>,
   is_fewest: Bool,
+  not_used: List<Part>,
 }
 
 fn Model.holders(self, part: Part, minute: Int) -> List<Holder> {
@@ -352,11 +354,40 @@ fn subsets(parts: [Part]) -> List<List<Part>> {
   subsets(parts[1..]).flat_map(rest => [copy rest, rest + [first]])
 }
 
+fn Race.ask(self) -> PlanReply {
+  names = @cars().map(car => "car={car.name}") + @prefer.map(part => "prefer={part.name}")
+  reply = chief().get("/race-plan?{names.join("&")}&laps={@laps}&lap_metres={race_lap_metres}")
+  json.decode<PlanReply>(reply.body)
+}
+
+fn Model.check_choice_of_spares(self, race: Race, plan: PlanReply) {
+  var free = @spares(race), not_used = List<Part>()
+  for part in race.prefer { _ = not_used.push_unique(part) }
+  for swap in plan.swaps {
+    alike = free.filter(spare => @shape(spare) == @shape(swap.remove.serial))
+    if race.prefer.first_where(part => alike.has(part)) is some(named) {
+      expect swap.fit == named
+    } else {
+      expect alike.all(
+        spare => @with_contents(spare).any(piece => piece.metres_left <= swap.spare_metres_left)
+      )
+    }
+
+    free.retain(part => part != swap.fit)
+    not_used.retain(part => part != swap.fit)
+  }
+
+  expect plan.not_used == not_used
+
+  unnamed = Race { ..race, prefer: [] }.ask()
+  expect plan.swaps.map(swap => copy swap.remove) == unnamed.swaps.map(swap => copy swap.remove)
+  expect PlanReply { ..plan, swaps: unnamed.swaps, not_used: [] } == unnamed
+}
+
 // Any of several plans may be as good, so this judges the server's and doesn't make its own.
 fn Model.checked_plan(self, race: Race) -> PlanReply {
-  cars = race.cars().map(car => "car={car.name}").join("&")
-  reply = chief().get("/race-plan?{cars}&laps={race.laps}&lap_metres={race_lap_metres}")
-  plan = json.decode<PlanReply>(reply.body)
+  plan = race.ask()
+  @check_choice_of_spares(race, plan)
 
   aboard = race.cars().flat_map(car => @contents(:car(car)))
   expiring = aboard.filter(piece => race.rules_out(piece))
@@ -446,6 +477,20 @@ test "the server agrees with the model as every part is scrapped in turn" {
   race = Race { entrants: :both, laps: 1 }
   scrapping = Part.all.flat_map(part => [Action.set_life(part, 0), Action.plan(race)])
   play([Action.fit(:bearing, :car(:red), 5, none)] + scrapping, race)
+}
+
+test "the server agrees with the model whichever two parts are named, for one swap or for two" {
+  var races = List<Race>()
+  for first in Part.all {
+    for second in Part.all {
+      races.push(Race { entrants: :both, laps: 2, prefer: [first, second] })
+    }
+  }
+
+  plans = races.map(race => Action.plan(race))
+  free_a_seal: List<Action> = [:erase_fitting(5), :set_life(:spare_seal, 4)]
+  fit_a_bearing: List<Action> = [:fit(:bearing, :car(:red), 5, none), :set_life(:bearing, 3)]
+  play(free_a_seal + plans + fit_a_bearing + plans, races[0])
 }
 
 // Random actions seldom inspect a part that has run, or the same part twice.

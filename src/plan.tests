@@ -78,6 +78,33 @@ test "a spare with the same pieces in another nesting isn't proposed" {
   expect swaps_for([part("C1", 0, [one, two])], [lopsided]).is_empty()
 }
 
+// With so few lives, many spares tie. The least of them won't last.
+type Life = Int where race - 1 <= it <= race + 2
+type Number = Int where 0 <= it < 40
+
+test "named spares go first, and the others as they would have, ties included" (
+  lives: [Life; 40],
+  named: List<Number>,
+  worn_count: Number,
+) {
+  shelf = List.filled_by(lives.size, at => part("B{at}", lives[at]))
+  cars = [Car { name: "red", fitted: List.filled_by(worn_count, at => part("B{100 + at}", 0)) }]
+  plan = for_race(cars, shelf, race, Set.of(named.map(at => "B{at}")))
+
+  var expected = List<Text>()
+  for at in named {
+    if lives[at] >= race { _ = expected.push_unique("B{at}") }
+  }
+
+  for life in reverse race..=race + 2 {
+    for at in 0..lives.size {
+      if lives[at] == life { _ = expected.push_unique("B{at}") }
+    }
+  }
+
+  expect plan.swaps.map(swap => copy swap.spare.part.serial) == expected.first_items(worn_count)
+}
+
 // ## Generated workshops, against trying every set of swaps
 
 // With so few kinds, spares often fit, and are often scarce.
