@@ -12,20 +12,25 @@ PORT = int(os.environ.get("PORT", 8080))
 PLAN = "/race-plan?car=red&laps=60&lap_metres=5000"
 
 
-def get(path):
+def call(method, path, body=None, status=200):
     link = http.client.HTTPConnection("127.0.0.1", PORT)
-    link.request("GET", path, headers={"authorization": f"Bearer {TOKEN}"})
+    headers = {"authorization": f"Bearer {TOKEN}", "content-type": "application/json"}
+    link.request(method, path, body and json.dumps(body), headers)
     reply = link.getresponse()
     text = reply.read()
-    assert reply.status == 200, (path, reply.status, text)
+    assert reply.status == status, (path, reply.status, text)
     return json.loads(text)
+
+
+def get(path):
+    return call("GET", path)
 
 
 def get_at_once(path):
     began = time.time()
     with ThreadPoolExecutor(READERS) as pool:
         first, *rest = pool.map(get, [path] * READERS)
-    print(f"{time.time() - began:.2f} s  {READERS} x GET {path}")
+    print(f"{time.time() - began:.2f} s  {READERS} x GET {path[:100]}")
     assert all(reply == first for reply in rest)
     return first
 
@@ -41,6 +46,9 @@ def at(minute):
 def check_plan():
     swaps = get_at_once(PLAN)["swaps"]
     assert [(swap["remove"]["serial"], swap["fit"]) for swap in swaps] == [("old1", "new")]
+    named = [f"old{number}" for number in range(1, 2001)]
+    plan = get_at_once(PLAN + "".join(f"&prefer={serial}" for serial in named))
+    assert plan["swaps"] == swaps and plan["not_used"] == named
 
 
 def check_retired_parts():
@@ -89,6 +97,15 @@ def check_inspections():
     assert len(get_at_once("/parts/old2/inspections")["items"]) == FITTINGS_EACH
 
 
+def check_failures():
+    """Several people at once fail the bolt that has all those passes, giving no time."""
+    began = time.time()
+    with ThreadPoolExecutor(READERS) as pool:
+        list(pool.map(lambda _: call("POST", "/inspections", {"part": "old1", "result": "fail"}, 201), range(READERS)))
+    print(f"{time.time() - began:.2f} s  {READERS} x POST /inspections")
+    assert get("/parts/old1")["part"]["quarantined"]
+
+
 def wait_for_server():
     for _ in range(600):
         try:
@@ -105,6 +122,7 @@ try:
     check_obsolete_parts()
     check_reports()
     check_inspections()
+    check_failures()
 finally:
     server.terminate()
     server.wait()

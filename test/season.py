@@ -13,6 +13,7 @@ from datetime import datetime, timedelta, timezone
 SCALE = int(os.environ.get("SCALE", 1))
 SESSIONS, LAPS, LAP_METRES, LAP_STRIKES, DEPTH, CLASHES = 40 * SCALE, 50, 5000, 2, 300, 50
 CARS, CORNERS, HUBS, BEARINGS = ["red", "blue"], 14 * SCALE, 10, 12
+NAMED = 1800
 TOKEN = "a token that only this test uses"
 PORTS = [int(os.environ["PORT"]), int(os.environ["PORT"]) + 1]
 random.seed(1)
@@ -37,7 +38,7 @@ def call(method, path, body=None, status=200):
 def timed_get(path):
     began = time.time()
     reply = call("GET", path)
-    print(f"{time.time() - began:.2f} s  GET {path}")
+    print(f"{time.time() - began:.2f} s  GET {path[:100]}")
     return reply
 
 
@@ -79,6 +80,9 @@ class Team:
 
     def all_in(self, holder):
         return [each for inner in self.inside[holder] for each in [inner] + self.all_in(inner)]
+
+    def shape(self, serial):
+        return self.parts[serial]["kind"], sorted(map(self.shape, self.inside[serial]))
 
     def left(self, serial):
         return self.parts[serial]["life_metres"] - self.metres[serial]
@@ -148,7 +152,8 @@ def play_season():
 
 def check_plan(team, laps):
     race = laps * LAP_METRES
-    plan = timed_get(f"/race-plan?car=red&car=blue&laps={laps}&lap_metres={LAP_METRES}")
+    path = f"/race-plan?car=red&car=blue&laps={laps}&lap_metres={LAP_METRES}"
+    plan = timed_get(path)
     expiring = {each for car in CARS for each in team.all_in(car) if team.reasons(each, race)}
     assert {part["serial"] for part in plan["expiring"]} == expiring
     assert all(part["reasons"] == team.reasons(part["serial"], race) for part in plan["expiring"])
@@ -161,6 +166,26 @@ def check_plan(team, laps):
     assert {part["serial"] for part in plan["unresolved"]} == expiring
     assert plan["is_fewest"]
     print({key: len(value) if isinstance(value, list) else value for key, value in plan.items()})
+    check_named_spares(team, path, plan)
+
+
+def check_named_spares(team, path, unnamed):
+    """Names about as many parts as a request has room for, whether or not they're usable spares."""
+    named = random.Random(3).sample(list(team.parts), NAMED)
+    plan = timed_get(path + "".join(f"&prefer={serial}" for serial in named))
+    assert all(plan[key] == unnamed[key] for key in ["expiring", "unresolved", "is_fewest"])
+    assert [swap["remove"] for swap in plan["swaps"]] == [swap["remove"] for swap in unnamed["swaps"]]
+
+    race = plan["race_metres"]
+    loose = [top for top in named if top not in team.open]
+    free = [top for top in loose if not any(team.reasons(each, race) for each in [top] + team.all_in(top))]
+    free += [swap["fit"] for swap in unnamed["swaps"] if swap["fit"] not in free]
+    for swap in plan["swaps"]:
+        assert swap["fit"] == next(top for top in free if team.shape(top) == team.shape(swap["remove"]["serial"]))
+        assert swap["spare_metres_left"] == min(map(team.left, [swap["fit"]] + team.all_in(swap["fit"])))
+        free.remove(swap["fit"])
+    used = {swap["fit"] for swap in plan["swaps"]}
+    assert plan["not_used"] == [serial for serial in named if serial not in used] and unnamed["not_used"] == []
 
 
 def check_season():
