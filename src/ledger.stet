@@ -119,5 +119,20 @@ pub fn Ledger.is_quarantined(self, part: PartId) -> Bool {
 
 // Returns the time for a failure that gives none. A pass may be dated ahead of the clock.
 pub fn Ledger.failure_time(self, part: PartId, now: Moment) -> Moment {
+  claim result >= now and every each in @inspections {
+    if each.part == part and each.finding is not :fail { each.at <= result }
+  }
+
+  claim result == now or any each in @inspections {
+    each.part == part and each.finding is not :fail and each.at == result
+  }
+
   max(now, @last_pass_naming(part))
+}
+
+// The harm that `failure_time` has to rule out: a cracked part that an existing pass lets race.
+pub proof fn failing_quarantines(before: Ledger, after: Ledger, failure: Inspection, now: Moment) {
+  require failure.finding is :fail and failure.at == before.failure_time(failure.part, now)
+  require is_permutation(after.inspections, before.inspections + [failure])
+  claim after.is_quarantined(failure.part)
 }

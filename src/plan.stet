@@ -29,6 +29,19 @@ spec fn times_on_after(cars: [Car], swaps: [Swap], part: Part) -> Int {
   times_on(cars, part) - times_removed(swaps, part) + swaps.sum(swap => swap.spare.count(part))
 }
 
+// Whether `one` is named, and `other` is named after it or not at all.
+spec fn is_named_before(one: Assembly, other: Assembly, preferred: Set<Text>) -> Bool {
+  serials = preferred.keys()
+  any at in 0..serials.size {
+    serials[at] == one.part.serial
+      and every sooner in 0..=at { serials[sooner] != other.part.serial }
+  }
+}
+
+spec fn passes_over(swap: Swap, other: Assembly, preferred: Set<Text>) -> Bool {
+  build_of(other) == build_of(swap.worn.assembly) and is_named_before(other, swap.spare, preferred)
+}
+
 // The cars are planned together, so that no spare is promised to two of them. `shelf` has the
 // assemblies that are fitted to nothing, and `preferred` the serials of those to use up first.
 pub fn for_race(cars: [Car], shelf: [Assembly], race_metres: Int, preferred: Set<Text>) -> Plan {
@@ -68,10 +81,17 @@ pub fn for_race(cars: [Car], shelf: [Assembly], race_metres: Int, preferred: Set
     any car in cars { piece.is_on(car) }
   }
 
+  // A swap passes over a sound spare that was named sooner only if an earlier swap got it.
+  claim every at, swap in result.swaps, other in shelf {
+    if is_sound(other, race_metres) and passes_over(swap, other, preferred) {
+      any earlier in result.swaps[..at] { earlier.spare == other }
+    }
+  }
+
   spares = usable_spares(shelf, race_metres)
   (chosen, is_fewest) = choose_removals(cars, spares, race_metres)
   stripped = teardown.of(cars, chosen)
-  swaps = assign(stripped.removals, preferred_first(spares, preferred))
+  swaps = assign(stripped.removals, spares, preferred)
   prove every part: Part {
     times_removed(swaps, part) == stripped.removals.sum(removal => removal.assembly.count(part))
   }
@@ -89,8 +109,32 @@ pub fn for_race(cars: [Car], shelf: [Assembly], race_metres: Int, preferred: Set
   }
 }
 
+// Nothing calls this. It's here for its claim, which compares two plans.
+pub fn naming_changes_only_the_spares(
+  cars: [Car],
+  shelf: [Assembly],
+  race_metres: Int,
+  preferred: Set<Text>,
+) -> ProofOnly<Bool> {
+  claim result
+
+  named = for_race(cars, shelf, race_metres, preferred)
+  unnamed = for_race(cars, shelf, race_metres, Set())
+  proof_only(
+    named.swaps.map(swap => swap.worn) == unnamed.swaps.map(swap => swap.worn)
+      and named.expiring == unnamed.expiring
+      and named.unresolved == unnamed.unresolved
+      and named.is_fewest == unnamed.is_fewest
+  )
+}
+
 // Returns those of the serials that no swap fits, in their order.
 pub fn Plan.not_used(self, serials: Set<Text>) -> List<Text> {
+  claim every serial: Text {
+    result.has(serial)
+      == (serials.has(serial) and not any swap in @swaps { swap.spare.part.serial == serial })
+  }
+
   used = Set.of(@swaps.map(swap => copy swap.spare.part.serial))
   serials.keys().filter(serial => not used.has(serial))
 }
@@ -138,6 +182,7 @@ data Spare { assembly: Assembly, build: Build, range_metres: Int }
 fn usable_spares(shelf: [Assembly], race_metres: Int) -> List<Spare> {
   claim every spare in result { is_sound(spare.assembly, race_metres) }
   claim every spare in result { is_built_as(spare.assembly, spare.build) }
+  claim every spare in result { spare.build == build_of(spare.assembly) }
 
   // No sound spare is overlooked.
   claim every assembly in shelf {
@@ -159,12 +204,6 @@ fn usable_spares(shelf: [Assembly], race_metres: Int) -> List<Spare> {
   }
 
   spares.sort_by(spare => -spare.range_metres)
-  spares
-}
-
-// The sort is stable, so the spares that aren't named keep their order.
-fn preferred_first(take spares: List<Spare>, preferred: Set<Text>) -> List<Spare> {
-  spares.sort_by(spare => preferred.position(spare.assembly.part.serial) else preferred.size)
   spares
 }
 
@@ -214,8 +253,9 @@ fn need_of(part: Part, race_metres: Int) -> Need {
   if unfit.must_replace(part, race_metres) { :replacement } else { :inspection }
 }
 
-// Gives each removal the first spare that's left of the build that it needs.
-fn assign(removals: [Removal], spares: [Spare]) -> List<Swap> {
+// Gives each removal the first spare that's left of the build that it needs. The named ones come
+// first, and the sort is stable, so the others keep their order.
+fn assign(removals: [Removal], spares: [Spare], preferred: Set<Text>) -> List<Swap> {
   proved require every spare in spares { is_built_as(spare.assembly, spare.build) }
   claim result.map(swap => swap.worn) == removals
   claim every swap in result { are_alike(swap.worn.assembly, swap.spare) }
@@ -228,12 +268,31 @@ fn assign(removals: [Removal], spares: [Spare]) -> List<Swap> {
       <= spares.count(spare => spare.assembly == assembly)
   }
 
+  claim every at, swap in result, other in spares {
+    if other.build == build_of(swap.worn.assembly)
+        and is_named_before(other.assembly, swap.spare, preferred) {
+      any earlier in result[..at] { earlier.spare == other.assembly }
+    }
+  }
+
   var swaps = List<Swap>(), left = copy spares
+  left.sort_by(spare => preferred.position(spare.assembly.part.serial) else preferred.size)
   for worn in removals {
     invariant every assembly: Assembly {
       swaps.count(swap => swap.spare == assembly) + left.count(spare => spare.assembly == assembly)
         == spares.count(spare => spare.assembly == assembly)
     }
+
+    invariant every i in 0..left.size, j in i..left.size {
+      not is_named_before(left[j].assembly, left[i].assembly, preferred)
+    }
+
+    invariant every spare in spares {
+      left.has(spare) or any swap in swaps { swap.spare == spare.assembly }
+    }
+
+    invariant every spare in left { spares.has(spare) }
+    invariant every swap in swaps { are_alike(swap.worn.assembly, swap.spare) }
 
     needed = build_of(worn.assembly)
     at = left.find_where(spare => spare.build == needed) else panic("the search keeps to the stock")
