@@ -38,7 +38,7 @@ The plan says that B-1, within H-1, has 193,668 metres left for a race of 308,17
 Anyone on the team may read everything but the accounts. A `chief` may also do all that a `mechanic`
 and the `pit_wall` may. ADMIN_TOKEN is the token of account 1, a chief's, which no route can
 replace or end (409, `admin_account`). A field with a `?` may be left out, and a fitting, a removal
-or an inspection with no time happens now.
+or an inspection with no time happens now, except as "Inspections" says.
 
 | Route | Who | What it does |
 |-|-|-|
@@ -59,7 +59,7 @@ or an inspection with no time happens now.
 | `GET /cars/:name` | | Every part on the car, beginning with the one that will run out first |
 | `GET /parts/:serial` | | A part's place, distance, laps and curb strikes, and those of its contents |
 | `GET /parts/:serial/inspections` | | Those that cover the part, in pages, earliest first and then by id |
-| `GET /race-plan?car=&laps=&lap_metres=` | | The plan for a race. Repeat `car`, so that two cars aren't promised one spare |
+| `GET /race-plan?car=&laps=&lap_metres=` | | The plan for a race. Repeat `car`, so that two cars aren't promised one spare. Add `prefer=` for each spare to use up first |
 | `GET /cars`, `/parts?kind=`, `/parts/:serial/fittings`, `/cars/:name/runs` | | Lists. Pass a page's `next` as `after` |
 
 A refusal is JSON with an `error`. A write that's sent again with the same `Idempotency-Key` header
@@ -73,6 +73,9 @@ that part at that moment, at any depth. A failure can't have contents. Beside a 
   latest pass that covers it, or over all its runs if none does.
 - `quarantined`, which is true from a failure until a strictly later pass that names that very part.
   Its fittings and runs are still accepted.
+
+A pass may be dated up to a minute ahead of the clock. So a failure with no time is dated at the later
+of now and the latest recorded pass that names that very part, which quarantines the part at once.
 
 `inspect_every_metres` is 1 to 1,000,000,000, and `inspect_after_strikes` is 1 to 1,000,000. Each is
 shown only if it's set.
@@ -93,7 +96,14 @@ clear them all.
 The best plan leaves the fewest `must_replace` parts unresolved, and then has the fewest unresolved,
 the fewest swaps and the fewest parts replaced. `is_fewest` is true if no better plan exists, and false
 if there were too many to try them all. `metres_left`, `spare_metres_left`, the order of the parts and
-the choice among usable spares go by life alone.
+the choice among usable spares that you haven't named go by life alone.
+
+To use up a spare first, name its outermost part, as in `&prefer=B-2&prefer=H-7`. Each swap, in the
+order listed, gets the first-named spare that fits and that no earlier swap got. If there's none, it
+gets the one with the most life left. That changes only which spares go on, and reserves nothing.
+**A named spare is still passed over if anything in it is unfit.** `not_used` has the named serials
+that are no swap's `fit`, in the order named. One that's repeated counts at its first place. An unknown
+one gets 404, and an empty or malformed one 400.
 
 ## When a chief leaves
 Ending their token ends that one alone. They may also have added accounts, kept a copy of any token
@@ -122,7 +132,9 @@ rule out a request that fails.
   the car, at any depth (src/history.stet, src/logbook.stet). So no inspection gives it life back.
 - Its metres and strikes since inspection, and whether it's quarantined, are exactly as "Inspections"
   says (src/ledger.stet, src/workshop.stet).
-- A part's reasons are exactly those in the table, in that order. `must_replace` is true exactly if
+- The time that's worked out for a failure with none is as "Inspections" says, and adding a failure at
+  that time quarantines the part (src/ledger.stet). That it's the time that's saved is only tested.
+ those in the table, in that order. `must_replace` is true exactly if
   it would still be unfit with no metres or strikes since inspection (src/unfit.stet).
 - A car or an assembly is put together from exactly the parts that are in it now, each in its place
   and with its own life, limits and wear. The shelf has exactly those of the parts read that are
@@ -144,6 +156,14 @@ Of a plan, in terms of those records (src/race_check.stet):
 That `unresolved` is exact, and that no swap is repeated or lies inside another, assume the first two
 rules below.
 
+Of named spares, in terms of the cars and the shelf as they've been put together (src/plan.stet):
+- Naming them doesn't change which parts come off or in what order, `expiring`, `unresolved` or
+  `is_fewest`.
+- A swap passes over a named spare, for one that's named later or not at all, only if an earlier swap
+  got it, it holds an unfit part, or it isn't found to match what comes off. That every match is found
+  is only tested.
+- `not_used` has exactly the named serials that are no swap's `fit`. Their order is only tested.
+
 ### Checked by the database on every write, from any route or program
 - No part is in two places at once.
 - No part is inside itself, at any moment. The recursive functions and queries rely on this to end,
@@ -159,8 +179,9 @@ rules below.
   and changes of life, kind and limits, the reports, lists and plans are compared with a model that
   looks at each minute in turn, and a plan is then carried out (src/model.tests).
 - That a plan proposes any swaps at all, that it's the best when `is_fewest` says so, and that
-  the spares that can go furthest are used. A plan that left every unfit part unresolved would meet
-  the proofs. Small searches, finished or cut short, are compared with trying every set of swaps.
+  the spares that can go furthest are used after any that are named. A plan that left every unfit part
+  unresolved would meet the proofs. Small searches, finished or cut short, are compared with trying
+  every set of swaps.
 - That the search finishes. It does for all of 500 drawn pairs of cars with 290 parts each and 49
   to replace, alone or with 49, 150 or 300 more due for inspection. It does for the plans in
   test/season.py too, which have over 400 unfit. A harder case can still be cut short, as 5 of 5,000
@@ -177,7 +198,8 @@ rules below.
 That the search asks for no more spares than there are is tested, and checked on every call.
 
 test/season.py runs a season through the built server. At ten times that size, with 18,000 parts,
-30,000 fittings, 40,000 runs and 25,000 inspections, a plan for two cars took under half a second.
+30,000 fittings, 40,000 runs and 25,000 inspections, a plan for two cars took about half a second,
+with no `prefer` or with 1,800. A request has room for 32 KB of them, and a longer one gets 414.
 
 Scrap the parts that you retire. A plan reads the history of every other loose part of a kind that's
 on the cars, and begins to fail at about 800,000 of their fittings. slow/archive.py, which is run by
