@@ -124,27 +124,31 @@ that they handed out, and used another chief's to issue more in that chief's nam
 
 ## What's proved, and what's only tested
 ### Proved
-The proofs begin at the parts, fittings, runs and inspections that have been read from the database,
-and end at the values that a reply is written from. They cover the calls that return, so they don't
-rule out a request that fails.
+The proofs take the parts, fittings, runs and inspections as they've been read from the database.
+Reading the request and the records, saving, and writing the reply are only tested. The proofs also
+don't rule out a request that fails.
 
+Of parts:
 - A part's distance, laps and curb strikes are exactly the sums over the runs during which it was on
-  the car, at any depth (src/history.stet, src/logbook.stet). So no inspection gives it life back.
+  the car, at any depth. A run counts in full if the part was there for any of it, and no inspection
+  gives life back (src/history.stet, src/logbook.stet).
 - Its metres and strikes since inspection, and whether it's quarantined, are exactly as "Inspections"
   says (src/ledger.stet, src/workshop.stet).
-- The time that's worked out for a failure with none is as "Inspections" says, and adding a failure at
-  that time quarantines the part (src/ledger.stet). That it's the time that's saved is only tested.
- those in the table, in that order. `must_replace` is true exactly if
-  it would still be unfit with no metres or strikes since inspection (src/unfit.stet).
-- A car or an assembly is put together from exactly the parts that are in it now, each in its place
-  and with its own life, limits and wear. The shelf has exactly those of the parts read that are
+- A failure that gives no time is dated as "Inspections" says, and a failure at that time quarantines
+  the part (src/ledger.stet). That this is the time that's saved is only tested.
+- A part's `reasons` are exactly those that apply in the table under "Plans", in that order.
+  `must_replace` is true exactly if it would still be unfit with no metres or strikes since inspection
+  (src/unfit.stet).
+- A car or an assembly holds exactly the parts that are in it now, nested as they were fitted, each
+  with its own life, limits and wear. Spares are chosen from exactly those of the parts read that are
   fitted to nothing (src/workshop.stet).
 - Listing an assembly's parts leaves none out, and sorting them puts the one that will run out first
   at the top (src/assembly.stet).
-- The check on a new fitting objects exactly when it would put a part inside itself at some moment.
+- The check on a new fitting objects exactly when it would put a part inside itself at some moment
+  (src/history.stet).
 
-Of a plan, in terms of those records (src/race_check.stet):
-- It names exactly those of the cars' parts that are unfit.
+Of a plan, given that the database lets no part be in two places or inside itself (src/race_check.stet):
+- `expiring` has exactly those of the cars' parts that are unfit.
 - `unresolved` has exactly those of them that no swap takes off, each with the car that it's on. So
   once the swaps are made, nothing on a car with no unresolved part is unfit.
 - Each swap removes something that's on the car that it names, which is one of those asked about. No
@@ -153,31 +157,35 @@ Of a plan, in terms of those records (src/race_check.stet):
 - Each spare has the same kinds in the same nesting as what it replaces, so a swap leaves a car with
   as many of each kind as it had (src/build.stet).
 
-That `unresolved` is exact, and that no swap is repeated or lies inside another, assume the first two
-rules below.
+**That a plan has the fewest swaps, or proposes any at all, is only tested.**
 
-Of named spares, in terms of the cars and the shelf as they've been put together (src/plan.stet):
+Of spares that are named by `prefer` (src/plan.stet):
 - Naming them doesn't change which parts come off or in what order, `expiring`, `unresolved` or
   `is_fewest`.
-- A swap passes over a named spare, for one that's named later or not at all, only if an earlier swap
-  got it, it holds an unfit part, or it isn't found to match what comes off. That every match is found
-  is only tested.
-- `not_used` has exactly the named serials that are no swap's `fit`. Their order is only tested.
+- A swap gets the first-named spare that's found to match, holds nothing unfit, and went to no earlier
+  swap, if there is one. That every matching spare is found is only tested.
+- `not_used` has exactly the named serials that are no swap's `fit`.
+
+That the serials are taken in the request's order, with a repeat at its first place, is only tested.
+So is the order of `not_used`.
 
 ### Checked by the database on every write, from any route or program
 - No part is in two places at once.
 - No part is inside itself, at any moment. The recursive functions and queries rely on this to end,
   and aren't proved to. Fittings that were saved before this check was added had only the handler's.
-- No two runs of a car overlap, so no lap is logged twice.
+- No two runs of a car overlap, so a run that's sent twice counts once. If it's sent again with other
+  times that don't overlap, as in the wrong time zone, it counts again.
 - No failure has contents.
 - Account 1 has no issued token.
 
 ### Only tested
-- Reading all the records that matter, writing the replies, that a list shows a part only once, and
-  the `car` and `within` that are shown for it, except as above. So are picking out a part's latest
-  pass and failure as they're read, and its list of inspections. On drawn histories, with erasures
-  and changes of life, kind and limits, the reports, lists and plans are compared with a model that
-  looks at each minute in turn, and a plan is then carried out (src/model.tests).
+- That every record that matters is read, including a part's latest pass and failure, and that a run
+  or a race is its laps times `lap_metres`.
+- That replies show what was worked out, with each part listed once, under the right `car` and
+  `within`, and with all its inspections. Of these, only the place of a swap and the car of an
+  unresolved part are proved. On drawn histories, with erasures and changes of life, kind and limits,
+  the reports, lists and plans are compared with a model that looks at each minute in turn, and a plan
+  is then carried out (src/model.tests).
 - That a plan proposes any swaps at all, that it's the best when `is_fewest` says so, and that
   the spares that can go furthest are used after any that are named. A plan that left every unfit part
   unresolved would meet the proofs. Small searches, finished or cut short, are compared with trying
