@@ -3,7 +3,7 @@ import tasks
 import server/access_test { Customer }
 import server/scenarios { Reply, TestClient, anonymous, wait }
 import server/test_db
-import ./team { add_car, chief, hire, with_server }
+import ./team { add_car, chief, hire, with_server, writes }
 
 with scenarios
 with Keys, KeyChecks = team.test_keys()
@@ -69,26 +69,6 @@ test "a car has a name of its own" {
     expect chief().post("/cars", `{"name":"a/b"}`).status() == 400
     expect chief().get("/cars").json_at("items") == `[{"id":1,"name":"red"}]`
   })
-}
-
-// Returns the job, method, path and body of each kind of write. They succeed in this order, given
-// the car red, the part H-1 and three accounts.
-fn writes() -> List<(Text, Text, Text, Text)> {
-  [
-    ("mechanic", "POST", "/fittings", `{"part":"H-1","into":{"car":"red"}}`),
-    ("mechanic", "POST", "/removals", `{"part":"H-1"}`),
-    ("mechanic", "DELETE", "/fittings/1", ""),
-    ("mechanic", "POST", "/inspections", `{"part":"H-1","result":"pass"}`),
-    ("mechanic", "DELETE", "/inspections/1", ""),
-    ("pit_wall", "POST", "/cars/red/runs", team.run_body(0, 1, 5000)),
-    ("pit_wall", "DELETE", "/runs/1", ""),
-    ("chief", "POST", "/cars", `{"name":"blue"}`),
-    ("chief", "POST", "/parts", `{"serial":"H-2","kind":"hub","life_metres":9}`),
-    ("chief", "PATCH", "/parts/H-1", `{"life_metres":9}`),
-    ("chief", "POST", "/accounts", `{"name":"cy","role":"chief"}`),
-    ("chief", "POST", "/accounts/4/token", ""),
-    ("chief", "DELETE", "/accounts/4/token", ""),
-  ]
 }
 
 test "each person changes only the records of their job" {

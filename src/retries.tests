@@ -1,8 +1,10 @@
 // Writes that are sent again under their Idempotency-Key.
 import json
 import keys
-import server/scenarios { Reply, TestClient, day, kill, start, wait }
-import ./team { add_car, add_part, chief, fit, hire, with_server }
+import tasks
+import server/scenarios { Call, Reply, TestClient, day, kill, start, wait }
+import server/test_db
+import ./team { add_car, add_part, chief, fit, hire, with_server, writes }
 
 with scenarios
 with keys.Keys, KeyChecks = team.test_keys()
@@ -90,5 +92,126 @@ test "a key is one account's, outlasts its record, and needs a working token" {
 
     token = chief().post("/accounts/2/token", "").text_at("token")
     expect_repeated(inspect(keyed("a", team.with_token("ann", token)), "K2", "pass"), first)
+  })
+}
+
+// ## Every write
+
+fn fits(pattern: Str, path: Str) -> Bool {
+  (wanted, given) = (pattern.split('/').list(), path.split('/').list())
+  if wanted.size != given.size { return false }
+  for at, segment in wanted {
+    if not segment.starts_with(":") and segment != given[at] { return false }
+  }
+
+  true
+}
+
+test "the list of writes has every route that isn't a GET, so a new one is tried below" {
+  with_server(() => {
+    routes = scenarios.served_routes().filter(((method, _)) => method != "GET")
+    expect routes.size == writes().size
+    for (method, pattern) in routes {
+      expect writes().any(write => write.1 == method and fits(pattern, write.2))
+    }
+  })
+}
+
+fn all_rows() -> List<List<Text?>> {
+  test_db.rows("""
+    select account::text from account union all select car::text from car
+    union all select part::text from part union all select fitting::text from fitting
+    union all select run::text from run union all select inspection::text from inspection
+    order by 1
+    """)
+}
+
+// Gives the scene each write that honours a key, with a key of its own.
+fn with_keyed_writes(scene: fn(List<Call>)) {
+  with_server(() => {
+    add_car("red")
+    add_part("H-1", "hub")
+    _ = [hire("ann", "mechanic"), hire("bo", "pit_wall")]
+    scene(
+      writes()
+        .filter(((_, method, path, _)) => not (method == "POST" and path.ends_with("/token")))
+        .map(((_, method, path, body)) => keyed("{method} {path}").new_request(method, path, body))
+    )
+  })
+}
+
+test "a repeat of any write gets the first reply and changes nothing, however late it comes" {
+  set_time_limit(2m)
+  with_keyed_writes(calls => {
+    firsts = calls.map(call => call.send())
+    expect firsts.all(first => first.status() is 200 | 201 | 204)
+
+    // Without these, doing the amendment or ending the token again would change nothing.
+    expect chief().patch("/parts/H-1", `{"life_metres":0}`).status() == 200
+    expect chief().post("/accounts/4/token", "").status() == 201
+    before = all_rows()
+
+    for delay in [1s, 25h, day * 400, day * 40_000] {
+      wait(delay)
+      for at, call in calls {
+        expect_repeated(call.send(), firsts[at])
+        expect all_rows() == before
+      }
+
+      kill()
+      start([])
+    }
+  })
+}
+
+test "any write that's sent three times at once is done once" {
+  with_keyed_writes(calls => {
+    for call in calls {
+      replies = tasks.map_index(3, _ => call.send())
+      expect replies[0].status() is 200 | 201 | 204
+      for reply in replies { expect_repeated(reply, replies[0]) }
+    }
+  })
+}
+
+test "a used key is refused for a request that differs in any way, however late it comes" {
+  with_car(() => {
+    body = `{"life_metres":5}`
+    expect keyed("a").patch("/parts/K3", body).status() == 200
+    wait(each(1s, day * 400))
+    before = all_rows()
+    for (method, path, other_body) in [
+      ("PATCH", "/parts/K2", body),
+      ("PATCH", "/parts/K3?again", body),
+      ("PATCH", "/parts/K3", `{"life_metres":6}`),
+      ("PATCH", "/parts/K3", `{"life_metres": 5}`),
+      ("PATCH", "/parts/K3", "not JSON"),
+      ("POST", "/cars", `{"name":"blue"}`),
+      ("DELETE", "/fittings/1", ""),
+    ] {
+      reply = keyed("a").call(method, path, other_body)
+      expect reply.status() == 409 and reply.text_at("code") == "key_reused"
+    }
+
+    expect all_rows() == before
+  })
+}
+
+test "a refusal doesn't use up a key, and a blank key is refused" {
+  with_car(() => {
+    expect keyed("a").post("/removals", `{"part":"K3"}`).text_at("code") == "not_fitted"
+    expect keyed("a").post("/removals", `{}`).status() == 400
+    expect keyed("a").delete("/runs/1").status() == 404
+    expect keyed("a").post("/accounts/1/token", "").text_at("code") == "admin_account"
+    expect keyed("a").post("/removals", `{"part":"K2"}`).status() == 200
+    expect keyed(" ").post("/removals", `{"part":"K1"}`).text_at("code") == "odd_key"
+  })
+}
+
+test "issuing a token ignores the key, so a repeat issues another and ends the first" {
+  with_server(() => {
+    _ = hire("ann", "mechanic")
+    tokens = List.filled_by(2, _ => keyed("a").post("/accounts/2/token", "").text_at("token"))
+    expect tokens.map(token => team.with_token("ann", token).get("/cars").status()) == [401, 200]
   })
 }

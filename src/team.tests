@@ -101,3 +101,23 @@ pub fn since(serial: Str) -> (Int, Int) {
 pub fn is_quarantined(serial: Str) -> Bool {
   json.decode<Bool>(chief().get("/parts/{serial}").json_at("part.quarantined"))
 }
+
+// Returns the job, method, path and body of each kind of write. They succeed in this order, given
+// the car red, the part H-1 and three accounts.
+pub fn writes() -> List<(Text, Text, Text, Text)> {
+  [
+    ("mechanic", "POST", "/fittings", `{"part":"H-1","into":{"car":"red"}}`),
+    ("mechanic", "POST", "/removals", `{"part":"H-1"}`),
+    ("mechanic", "DELETE", "/fittings/1", ""),
+    ("mechanic", "POST", "/inspections", `{"part":"H-1","result":"pass"}`),
+    ("mechanic", "DELETE", "/inspections/1", ""),
+    ("pit_wall", "POST", "/cars/red/runs", run_body(0, 1, 5000)),
+    ("pit_wall", "DELETE", "/runs/1", ""),
+    ("chief", "POST", "/cars", `{"name":"blue"}`),
+    ("chief", "POST", "/parts", `{"serial":"H-2","kind":"hub","life_metres":9}`),
+    ("chief", "PATCH", "/parts/H-1", `{"life_metres":9}`),
+    ("chief", "POST", "/accounts", `{"name":"cy","role":"chief"}`),
+    ("chief", "POST", "/accounts/4/token", ""),
+    ("chief", "DELETE", "/accounts/4/token", ""),
+  ]
+}
