@@ -31,6 +31,8 @@
 14. Naming spares changes only which ones go on. The same parts come off, and `expiring`, `unresolved`
     and `is_fewest` are the same.
 15. With no `prefer`, spares are chosen by life alone, and `not_used` is empty.
+16. Repeating an accepted write under its key changes nothing, however late it comes. Issuing a token
+    is the one exception.
 
 ## Other rules
 - One server belongs to one team.

@@ -62,8 +62,19 @@ or an inspection with no time happens now, except as "Inspections" says.
 | `GET /race-plan?car=&laps=&lap_metres=` | | The plan for a race. Repeat `car`, so that two cars aren't promised one spare. Add `prefer=` for each spare to use up first |
 | `GET /cars`, `/parts?kind=`, `/parts/:serial/fittings`, `/cars/:name/runs` | | Lists. Pass a page's `next` as `after` |
 
-A refusal is JSON with an `error`. A write that's sent again with the same `Idempotency-Key` header
-is done once.
+A refusal is JSON with an `error`.
+
+## Retries
+A write that's sent again with the same `Idempotency-Key` header is done once, however late it comes.
+The repeat gets the first reply, even if its record has been erased. Under a used key, a request with
+another method, path, query or body gets 409 `key_reused`. So never use a key for a second write, even
+in another season. A key belongs to one account, needs a working token, and isn't used up by a refusal.
+
+**`POST /accounts/:id/token` ignores the key.** A repeat issues another token, and ends the first.
+
+**Keys from before the upgrade to lasting keys are forgotten,** even those of the last day, so a write
+that an older build saved is done again if it's retried. Let every tablet finish its retries before
+you upgrade, and stop all the older copies, since old and new don't know each other's keys.
 
 ## Inspections
 An inspection covers the part that it names. A pass `with_contents` also covers whatever was inside
@@ -202,6 +213,8 @@ So is the order of `not_used`.
   changing ADMIN_TOKEN, are compared with a model (src/accounts.tests).
 - Who may do what, that no write begins with a token that has been ended or replaced, people writing
   at the same time, and retries after a failure.
+- That a repeat under a key gets the first reply and changes nothing. Every write is repeated up to a
+  century later, across restarts, and three times at once (src/retries.tests).
 
 That the search asks for no more spares than there are is tested, and checked on every call.
 

@@ -8,3 +8,7 @@ limits src/main.stet
   // One file says which rows a statement can reach. Plain SQL can reach any.
   only src/access may use server/tables
   nobody may use db.unchecked
+
+  // The library's change forgets a key after a day, so writes use retries.change. Only the route
+  // that issues a token doesn't, since it ignores keys.
+  only src/accounts may use verbs.Verbs.change

@@ -62,6 +62,21 @@ pub PitWall is verbs.Caller<Person> {
   }
 }
 
+// A caller who changes something. An Idempotency-Key belongs to their account, and not their token.
+pub trait Writer: verbs.Caller<Person> { account_of(by: Self.By) -> Int }
+
+pub Chief is Writer {
+  fn account_of(by: Staff<Person>) -> Int { by.id.account }
+}
+
+pub Mechanic is Writer {
+  fn account_of(by: SignedIn<Person>) -> Int { by.id.account }
+}
+
+pub PitWall is Writer {
+  fn account_of(by: SignedIn<Person>) -> Int { by.id.account }
+}
+
 fn require_job(caller: SignedIn<Person>, job: Role) {
   if caller.role != Int(job) and caller.role != Int(Role.chief) { fail error.forbidden() }
 }

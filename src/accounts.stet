@@ -9,14 +9,15 @@ import server/owned
 import server/row
 import server/verbs { Verbs }
 import ./access { Chief, Person, Role }
+import ./retries
 
 pub fn add_routes(edit router: http.Router<Person>) {
-  router.change("POST /accounts", add_account)
+  retries.change(edit router, "POST /accounts", add_account)
   router.query("GET /accounts", list_accounts)
 
   // A token is never stored, so a retry can't be sent the same one. It gets a new one.
   router.change("POST /accounts/:id/token", replace_token, key: :ignored)
-  router.change("DELETE /accounts/:id/token", end_token)
+  retries.change(edit router, "DELETE /accounts/:id/token", end_token)
 }
 
 type Name = Text where 1 <= it.char_count() <= 100

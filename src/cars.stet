@@ -9,9 +9,10 @@ import server/row_ids { Id }
 import server/verbs { Verbs }
 import ./access { Cars, Chief, Person }
 import ./names { Name }
+import ./retries
 
 pub fn add_routes(edit router: http.Router<Person>) {
-  router.change("POST /cars", add_car)
+  retries.change(edit router, "POST /cars", add_car)
   router.read("GET /cars", list_cars)
 }
 

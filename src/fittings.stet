@@ -11,12 +11,13 @@ import ./access { Mechanic, Person }
 import ./history { CarId, Holder, PartId, Span, Stay, end_of_time }
 import ./names { Name }
 import ./records
+import ./retries
 import ./times
 
 pub fn add_routes(edit router: http.Router<Person>) {
-  router.change("POST /fittings", add_fitting)
-  router.change("POST /removals", add_removal)
-  router.change("DELETE /fittings/:id", erase_fitting)
+  retries.change(edit router, "POST /fittings", add_fitting)
+  retries.change(edit router, "POST /removals", add_removal)
+  retries.change(edit router, "DELETE /fittings/:id", erase_fitting)
   router.query("GET /parts/:serial/fittings", list_fittings)
 }
 

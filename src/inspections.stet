@@ -10,11 +10,12 @@ import server/verbs { Verbs }
 import ./access { Mechanic, Person }
 import ./names { Name }
 import ./records
+import ./retries
 import ./times
 
 pub fn add_routes(edit router: http.Router<Person>) {
-  router.change("POST /inspections", add_inspection)
-  router.change("DELETE /inspections/:id", erase_inspection)
+  retries.change(edit router, "POST /inspections", add_inspection)
+  retries.change(edit router, "DELETE /inspections/:id", erase_inspection)
   router.query("GET /parts/:serial/inspections", list_inspections)
 }
 

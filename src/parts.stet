@@ -10,11 +10,12 @@ import server/row_ids { Id }
 import server/verbs { Verbs }
 import ./access { Chief, Parts, Person }
 import ./names { Name }
+import ./retries
 
 pub fn add_routes(edit router: http.Router<Person>) {
-  router.change("POST /parts", add_part)
+  retries.change(edit router, "POST /parts", add_part)
   router.read("GET /parts", list_parts)
-  router.change("PATCH /parts/:serial", amend_part)
+  retries.change(edit router, "PATCH /parts/:serial", amend_part)
 }
 
 // Up to a million kilometres.

@@ -197,6 +197,16 @@ test "a used key is refused for a request that differs in any way, however late 
   })
 }
 
+test "in every job, different people may use the same key" {
+  with_server(() => {
+    add_car("red")
+    add_part("H-1", "hub")
+    for (job, method, path, body) in writes() {
+      expect keyed("a", hire("ann", job)).call(method, path, body).status() is 200 | 201 | 204
+    }
+  })
+}
+
 test "a refusal doesn't use up a key, and a blank key is refused" {
   with_car(() => {
     expect keyed("a").post("/removals", `{"part":"K3"}`).text_at("code") == "not_fitted"

@@ -11,12 +11,13 @@ import ./access { Person, PitWall }
 import ./history { CarId, Span }
 import ./names { Name }
 import ./records
+import ./retries
 import ./times
 
 pub fn add_routes(edit router: http.Router<Person>) {
-  router.change("POST /cars/:car/runs", add_run)
+  retries.change(edit router, "POST /cars/:car/runs", add_run)
   router.query("GET /cars/:car/runs", list_runs)
-  router.change("DELETE /runs/:id", erase_run)
+  retries.change(edit router, "DELETE /runs/:id", erase_run)
 }
 
 pub type Laps = Int where 1 <= it <= 100_000
