@@ -99,6 +99,44 @@ test "a plan needs a car and a distance" {
   })
 }
 
+// ## The names in a query
+
+// Blue's bearing won't last a race of 100 km, and there's no spare.
+fn with_worn_blue(scene: fn()) {
+  team.with_server(() => {
+    for car in ["red", "blue"] { team.add_car(car) }
+    add_part("R1", "hub")
+    add_part("B1", "bearing", 10_000)
+    _ = [fit("R1", "red"), fit("B1", "blue")]
+    scene()
+  })
+}
+
+fn expect_unknown(reply: Reply, name: Str) {
+  expect reply.status() == 400 and reply.text_at("code") == "unknown_name"
+  expect reply.text_at("field") == name
+}
+
+test "a mistyped name is refused, and doesn't leave a car out of the plan" {
+  with_worn_blue(() => {
+    for cars in ["car=red&car=blue", "car=red&%63ar=blue", "car=red&&car=blue"] {
+      expect plan_for(cars, laps: 20).text_at("unresolved.0.serial") == "B1"
+    }
+
+    for (cars, name) in [
+      ("car=red&cars=blue", "cars"),
+      ("car=red&Car=blue", "Car"),
+      ("car=red&blue", "blue"),
+      ("car=red&prefers=R1", "prefers"),
+      ("car=nope&y=1&x=2", "y"),
+    ] {
+      expect_unknown(plan_for(cars, laps: 20), name)
+    }
+
+    expect chief().get("/parts?kinds=hub").status() == 200
+  })
+}
+
 // ## Naming the spares to use up first
 
 data Removed { serial: Text }
