@@ -137,6 +137,63 @@ test "a mistyped name is refused, and doesn't leave a car out of the plan" {
   })
 }
 
+// Returns every way to drop, add, change or capitalize one character, and to add a space.
+fn slips_of(name: Str) -> List<Text> {
+  var slips: List<Text> = [name + "s", name + " ", " " + name]
+  for at in 0..name.size {
+    (before, letter, after) = (name[..at], name[at..at + 1], name[at + 1..])
+    for typed in ["", letter.repeat(2), letter.upper_ascii(), "-", "é"] {
+      if typed != letter { slips.push(before + typed + after) }
+    }
+  }
+
+  slips
+}
+
+// Returns the name with each of its characters in turn percent-encoded.
+fn spellings_of(name: Str) -> List<Text> {
+  List.filled_by(name.size, at => "{name[..at]}%{name[at].hex(2)}{name[at + 1..]}")
+}
+
+test "a plan answers to every name in its query, or else gives the first that it doesn't know" {
+  with_worn_blue(() => {
+    query = "car=red&laps=20&lap_metres=5000&car=blue&prefer=R1"
+    whole = chief().get("/race-plan?{query}")
+    expect whole.text_at("unresolved.0.serial") == "B1" and whole.text_at("not_used.0") == "R1"
+
+    for term in query.split('&') {
+      (name, _) = term.cut('=')
+      for spelling in spellings_of(name) {
+        respelled = query.replace(term, "&{spelling}{term[name.size..]}&")
+        expect chief().get("/race-plan?{respelled}").body == whole.body
+      }
+
+      for slip in slips_of(name) {
+        sent = slip.percent_encode()
+        for mistyped in ["{query}&{sent}=blue", "{sent}&{query}", "car=nope&{sent}=&{query}&x"] {
+          expect_unknown(chief().get("/race-plan?{mistyped}"), slip)
+        }
+      }
+    }
+  })
+}
+
+test "a name that's empty, badly encoded or encoded twice is unknown too" {
+  with_worn_blue(() => {
+    for (term, name) in [
+      ("=blue", ""),
+      ("?car=blue", "?car"),
+      ("car[]=blue", "car[]"),
+      ("car%3Dblue", "car=blue"),
+      ("%2563ar=blue", "%63ar"),
+      ("c%zzar=blue", "c%zzar"),
+      ("%ff=blue", "\u{fffd}"),
+    ] {
+      expect_unknown(plan_for("{term}&car=red"), name)
+    }
+  })
+}
+
 // ## Naming the spares to use up first
 
 data Removed { serial: Text }
