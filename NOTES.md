@@ -33,6 +33,7 @@
 15. With no `prefer`, spares are chosen by life alone, and `not_used` is empty.
 16. Repeating an accepted write under its key changes nothing, however late it comes. Issuing a token
     is the one exception.
+17. A plan is given only if every name in its query was understood.
 
 ## Other rules
 - One server belongs to one team.

@@ -92,6 +92,10 @@ of now and the latest recorded pass that names that very part, which quarantines
 shown only if it's set.
 
 ## Plans
+A plan's query may name only `car`, `laps`, `lap_metres` and `prefer`, in lower case, after
+percent-decoding. Any other name gets 400 `unknown_name`, with the first such name as `field`, unless
+another fault gets its 400 first. Other routes ignore a name in the query that they don't know.
+
 A plan has every unfit part on the cars as `expiring`, the `swaps`, and the parts that are still
 `unresolved` after them. **A car is only fit to race if none of its parts is unresolved.** Each of
 those parts has its `reasons`, in this order. `must_replace` is false if a routine inspection would
@@ -215,6 +219,7 @@ So is the order of `not_used`.
   at the same time, and retries after a failure.
 - That a repeat under a key gets the first reply and changes nothing. Every write is repeated up to a
   century later, across restarts, and three times at once (src/retries.tests).
+- That a plan refuses a name that it doesn't know (src/races.tests).
 
 That the search asks for no more spares than there are is tested, and checked on every call.
 

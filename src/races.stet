@@ -2,6 +2,7 @@
 import error
 import format { Flat }
 import json { Json }
+import url
 import server/db
 import server/http { SignedIn }
 import server/verbs { Verbs }
@@ -16,13 +17,39 @@ import ./reports { PieceView, view }
 import ./runs { LapMetres, Laps }
 import ./unfit { Reason }
 
-pub fn add_routes(edit router: http.Router<Person>) { router.read("GET /race-plan", show_plan) }
+pub fn add_routes(edit router: http.Router<Person>) {
+  router.with_errors(show_refusal, group => group.read("GET /race-plan", show_plan))
+}
 
 data Race is http.Query {
   car: List<Name> = [],
   laps: Laps,
   lap_metres: LapMetres,
   prefer: List<Name> = [],
+}
+
+// The library ignores a name that isn't one of Race's, so `cars=blue` would leave out a car.
+fn check_names(request: http.Request) {
+  (_, query) = request.target().cut('?')
+  for param in url.parse_query(query else "") {
+    if param.name is not "car" | "laps" | "lap_metres" | "prefer" {
+      refusal = error.bad_request(
+        "A plan takes only car, laps, lap_metres and prefer.",
+        code: "unknown_name",
+      )
+      fail error.with_field(refusal, param.name)
+    }
+  }
+}
+
+// `json_errors` leaves out a `field` that's empty, as the name in `&=blue` is.
+fn show_refusal(_: http.Request, e: error.Error) -> http.Response {
+  if e.client_code() != "unknown_name" { fail e }
+  body = json.object()
+    .put("error", e.public_message())
+    .put("code", e.client_code())
+    .put("field", error.field_of(e))
+  http.json(e.status, body.finish())
 }
 
 // `spare_metres_left` is that of the piece in the spare that will run out first.
@@ -40,6 +67,7 @@ data PlanView is Json {
 }
 
 fn show_plan(_: SignedIn<Person>, request: http.Request, race: Race) -> PlanView {
+  check_names(request)
   if race.car.is_empty() {
     fail error.with_field(error.bad_request("Name at least one car."), "car")
   }
