@@ -1,6 +1,6 @@
 import keys
 import tasks
-import server/scenarios { wait }
+import server/scenarios { Reply, wait }
 import server/test_db
 import ./team { chief, fit }
 
@@ -155,5 +155,76 @@ test "the database itself refuses a loop that's written in one statement, or by 
     )
     refused = tasks.map_index(3, i => is_refused_as_a_loop(insertion(i + 1, (i + 1) % 3 + 1, 0)))
     expect refused.sorted() == [false, false, true]
+  })
+}
+
+// ## Fittings and removals that give no time
+
+fn fit_at(part: Str, car: Str, at: Moment?, until: Moment? = none) -> Reply {
+  new = NewFitting { part: Name(part), into: :car(Name(car)), fitted_at: at, removed_at: until }
+  chief().post("/fittings", json.encode(new))
+}
+
+fn remove_at(part: Str, at: Moment?) -> Reply {
+  removal = Removal { part: Name(part), removed_at: at }
+  chief().post("/removals", json.encode(removal))
+}
+
+data Listed is Json { items: List<Fitting> }
+
+fn fittings_of(part: Str) -> List<Fitting> {
+  json.decode<Listed>(chief().get("/parts/{part}/fittings").body).items
+}
+
+fn plan_for(car: Str) -> Reply { chief().get("/race-plan?car={car}&laps=20&lap_metres=5000") }
+
+fn expect_swap(car: Str, worn: Str, spare: Str) {
+  plan = plan_for(car)
+  expect plan.text_at("swaps.0.remove.serial") == worn and plan.text_at("swaps.0.fit") == spare
+}
+
+test "a plan's spare can be fitted at once, though its removal is dated ahead of the clock" {
+  with_parts(() => {
+    team.add_part("B1", "bearing", 10_000)
+    team.add_part("G1", "bearing")
+    _ = [fit("B1", "blue"), fit("G1", "red")]
+    began = Clock.now()
+    expect remove_at("G1", began + 50s).status() == 200
+    expect_swap("blue", "B1", "G1")
+
+    expect remove_at("B1", none).status() == 200 and fit_at("G1", "blue", none).status() == 201
+    expect fittings_of("B1")[0].removed_at is some(end) and began <= end <= Clock.now()
+    expect fittings_of("G1")[1].fitted_at == began + 50s
+    expect plan_for("blue").int_at("expiring.size") == 0
+
+    // Until then it gets red's laps, and not blue's.
+    for (car, from, lap_metres) in [("red", 40s, 1), ("blue", 40s, 20), ("blue", 50s, 300)] {
+      run = json.object()
+        .put("started_at", began + from)
+        .put("ended_at", began + from + 10s)
+        .put("laps", 1)
+        .put("lap_metres", lap_metres)
+      expect chief().post("/cars/{car}/runs", run.finish()).status() == 201
+    }
+
+    expect chief().get("/parts/G1").int_at("part.metres") == 301
+  })
+}
+
+test "a plan's worn part can be removed at once, though its fitting is dated ahead of the clock" {
+  with_parts(() => {
+    team.add_part("F1", "clutch", 10_000)
+    team.add_part("F2", "clutch")
+    began = Clock.now()
+    expect fit("A", "red").status() == 201 and fit_at("F1", "red", began + 50s).status() == 201
+    expect_swap("red", "F1", "F2")
+
+    expect remove_at("F1", none).status() == 200 and fit_at("F2", "red", none).status() == 201
+    expect fittings_of("F1")[0].removed_at == began + 50s + 1ms
+    expect began <= fittings_of("F2")[0].fitted_at <= Clock.now()
+
+    expect fit_at("F1", "blue", Clock.now()).text_at("code") == "already_fitted"
+    expect fit_at("A", "blue", none).text_at("code") == "already_fitted"
+    expect remove_at("F1", none).text_at("code") == "not_fitted"
   })
 }
