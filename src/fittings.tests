@@ -228,3 +228,90 @@ test "a plan's worn part can be removed at once, though its fitting is dated ahe
     expect remove_at("F1", none).text_at("code") == "not_fitted"
   })
 }
+
+// How far ahead of the server's clock a time is, up to the most that's allowed.
+table Lead | length: Duration {
+  behind   | -30s
+  slight   | 500us
+  ahead    | 50s
+  most     | 1m
+}
+
+type Step =
+  | fit(Lead?)
+  | remove(Lead?)
+  | fit_between(Lead, Lead)
+  | erase_latest
+  | pause
+  | set_clock_back
+
+// `clock_error` is how far the server's clock is from the test's.
+type Mechanics { part: Text, clock_error: Duration = 0s }
+
+fn Mechanics.now(self) -> Moment { Clock.now() + @clock_error }
+
+fn Mechanics.fit_with_no_time(self) {
+  (before, began) = (fittings_of(@part), @now())
+  reply = fit_at(@part, "red", none)
+  if before.any(each => each.removed_at is none) {
+    expect reply.text_at("code") == "already_fitted" and fittings_of(@part) == before
+    return
+  }
+
+  expect reply.status() == 201
+  after = fittings_of(@part)
+  expect after[..before.size] == before
+  free_from = before.filter_map(each => each.removed_at).max() else began
+  expect max(began, free_from) <= after[before.size].fitted_at <= max(@now(), free_from)
+}
+
+fn Mechanics.remove_with_no_time(self) {
+  (before, began) = (fittings_of(@part), @now())
+  reply = remove_at(@part, none)
+  open = before.find_where(each => each.removed_at is none) else {
+    expect reply.text_at("code") == "not_fitted" and fittings_of(@part) == before
+    return
+  }
+
+  expect reply.status() == 200
+  earliest = before[open].fitted_at + 1ms
+  expect fittings_of(@part)[open].removed_at is some(end)
+    and max(began, earliest) <= end <= max(@now(), earliest)
+}
+
+// A step that gives a time may be refused. src/model.tests says when.
+fn Mechanics.take_step(edit self, step: Step) {
+  now = @now()
+  match step {
+    :fit(none) => @fit_with_no_time()
+    :remove(none) => @remove_with_no_time()
+    :fit(some(lead)) => _ = fit_at(@part, "blue", now + lead.length)
+    :remove(some(lead)) => _ = remove_at(@part, now + lead.length)
+    :fit_between(from, until) => _ = fit_at(@part, "blue", now + from.length, now + until.length)
+    :erase_latest => if fittings_of(@part).last() is some(latest) {
+      expect chief().delete("/fittings/{latest.id}").status() == 204
+    }
+    :pause => wait(20s)
+    :set_clock_back => {
+      scenarios.move_clock(-10m)
+      @clock_error -= 10m
+    }
+  }
+}
+
+test "after any history, a fitted part can be removed and a loose one fitted, with no times" (
+  histories: [[Step; 4]; 8],
+) {
+  set_time_limit(5m)
+  with_parts(() => {
+    var mechanics = Mechanics { part: "" }
+    for number, history in histories {
+      mechanics.part = "P{number}"
+      team.add_part(mechanics.part, "hub")
+      for step in history { mechanics.take_step(step) }
+      mechanics.fit_with_no_time()
+      mechanics.remove_with_no_time()
+      mechanics.fit_with_no_time()
+    }
+  })
+}
