@@ -34,6 +34,8 @@
 16. Repeating an accepted write under its key changes nothing, however late it comes. Issuing a token
     is the one exception.
 17. A plan is given only if every name in its query was understood.
+18. With no times given, a fitted part can always be removed, and a loose one is never refused as
+    already fitted.
 
 ## Other rules
 - One server belongs to one team.
@@ -78,7 +80,10 @@
   part's next fitting is refused until the removal is.
 - A fitting that's recorded after a later one of the same part needs its `removed_at`. To correct a
   fitting, a removal or a run, erase the fitting or the run and record it again.
-- A time can't be before 1900, or more than a minute ahead of the server's clock.
+- A fitting that gives only its `removed_at` gets 400 unless that's after the start that it's given,
+  which may be a removal that's ahead of the clock.
+- A time that's given can't be before 1900, or more than a minute ahead of the server's clock. One
+  that's worked out may be further ahead.
 - A name, a serial or a kind is 1 to 64 ASCII letters, digits, dots, dashes or underscores, and
   doesn't begin with a dot. Case matters. Cars and parts can't be renamed or deleted.
 - A life is at most 1,000,000 km. A run or a race has at most 100,000 laps of at most 10,000 km, and

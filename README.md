@@ -38,7 +38,7 @@ The plan says that B-1, within H-1, has 193,668 metres left for a race of 308,17
 Anyone on the team may read everything but the accounts. A `chief` may also do all that a `mechanic`
 and the `pit_wall` may. ADMIN_TOKEN is the token of account 1, a chief's, which no route can
 replace or end (409, `admin_account`). A field with a `?` may be left out, and a fitting, a removal
-or an inspection with no time happens now, except as "Inspections" says.
+or an inspection with no time happens now, except as "Fittings and removals" and "Inspections" say.
 
 | Route | Who | What it does |
 |-|-|-|
@@ -75,6 +75,17 @@ in another season. A key belongs to one account, needs a working token, and isn'
 **Keys from before the upgrade to lasting keys are forgotten,** even those of the last day, so a write
 that an older build saved is done again if it's retried. Let every tablet finish its retries before
 you upgrade, and stop all the older copies, since old and new don't know each other's keys.
+
+## Fittings and removals
+A time may be up to a minute ahead of the clock, and reports and plans take the record as done. So:
+
+- A fitting with no `fitted_at` is dated at the later of now and that part's latest recorded removal.
+- A removal with no time is dated at the later of now and one millisecond after the start of the
+  fitting that it ends.
+
+They're listed with those times, and runs are credited by them. **A fitting can still get 409
+`inside_itself` until a removal that's dated ahead has passed,** as when a part goes into one that has
+just been taken out of it.
 
 ## Inspections
 An inspection covers the part that it names. A pass `with_contents` also covers whatever was inside
@@ -220,6 +231,8 @@ So is the order of `not_used`.
 - That a repeat under a key gets the first reply and changes nothing. Every write is repeated up to a
   century later, across restarts, and three times at once (src/retries.tests).
 - That a plan refuses a name that it doesn't know (src/races.tests).
+- That with no times given, a fitted part can be removed and a loose one isn't refused as already
+  fitted, and the times that they get. It's tried after drawn histories (src/fittings.tests).
 
 That the search asks for no more spares than there are is tested, and checked on every call.
 

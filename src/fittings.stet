@@ -34,11 +34,16 @@ data NewFitting is Json {
 data Recorded is Json, Row { id: Int }
 
 fn add_fitting(mechanic: Mechanic, edit tx: Tx, new: NewFitting) -> Created<Recorded> {
-  span = new.span(Clock.now())
+  var span = new.span(Clock.now())
   part = records.part_id(edit tx, new.part)
   holder: Holder = match new.into {
     :car(name) => :car(records.car_id(edit tx, name))
     :part(serial) => :part(records.part_id(edit tx, serial))
+  }
+
+  // A removal may be dated ahead of the clock, and the part is a spare as soon as it's recorded.
+  if new.fitted_at is none and latest_removal(edit tx, part) is some(removed_at) {
+    span = times.span(max(span.from, removed_at), span.until, "removed_at")
   }
 
   check_is_free(edit tx, part, span)
@@ -68,6 +73,14 @@ fn NewFitting.span(self, now: Moment) -> Span {
   times.span(fitted_at, @removed_at else end_of_time, "removed_at")
 }
 
+// A part's fittings don't overlap, so they end in the order that they begin.
+fn latest_removal(edit tx: Tx, part: PartId) -> Moment? {
+  tx.one<Moment>("""
+    select removed_at from {access.fittings()} where part_id = {part} and removed_at is not null
+    order by fitted_at desc limit 1
+    """)
+}
+
 // The constraint one_place_at_a_time would refuse the row too, but this says what's in the way.
 fn check_is_free(edit tx: Tx, part: PartId, span: Span) {
   clash = tx.one<Int>("""
@@ -91,8 +104,7 @@ data OpenFitting is Row { id: Int, fitted_at: Moment }
 // Whatever is inside the part stays inside it. The reply names the fitting that has ended.
 fn add_removal(mechanic: Mechanic, edit tx: Tx, removal: Removal) -> Recorded {
   now = Clock.now()
-  removed_at = removal.removed_at else now
-  times.check_has_passed("removed_at", removed_at, now)
+  if removal.removed_at is some(given) { times.check_has_passed("removed_at", given, now) }
 
   fittings = access.fittings_for(mechanic)
   part = records.part_id(edit tx, removal.part)
@@ -100,6 +112,8 @@ fn add_removal(mechanic: Mechanic, edit tx: Tx, removal: Removal) -> Recorded {
     "select * from {fittings} where part_id = {part} and removed_at is null"
   ) else fail error.conflict("The part isn't fitted to anything.", code: "not_fitted")
 
+  // The fitting may be dated ahead of the clock.
+  removed_at = removal.removed_at else max(now, open.fitted_at + 1ms)
   if removed_at <= open.fitted_at {
     fail error.conflict("The part wasn't fitted until {open.fitted_at}.", code: "not_fitted")
   }

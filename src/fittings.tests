@@ -229,6 +229,40 @@ test "a plan's worn part can be removed at once, though its fitting is dated ahe
   })
 }
 
+test "a time that's given is refused as ever, even beside one that's worked out" {
+  with_parts(() => {
+    ahead = Clock.now() + 50s
+    expect fit_at("A", "red", ahead).status() == 201
+    expect remove_at("A", each(Clock.now(), ahead)).text_at("code") == "not_fitted"
+    expect remove_at("A", ahead + 1s).status() == 200
+
+    expect fit_at("A", "blue", none, until: ahead + 1s).text_at("field") == "removed_at"
+    expect fit_at("A", "blue", none, until: ahead + 1m).text_at("code") == "future"
+    expect fit_at("A", "blue", none, until: ahead + 2s).status() == 201
+    expect fittings_of("A")[1].fitted_at == ahead + 1s
+  })
+}
+
+test "of several mechanics who remove a part, or fit it, at once and with no time, one does" {
+  with_parts(() => {
+    ahead = Clock.now() + 50s
+    expect fit_at("A", "red", ahead).status() == 201
+    expect tasks.map_index(3, _ => remove_at("A", none).status()).sorted() == [200, 409, 409]
+    expect tasks.map_index(3, _ => fit_at("A", "blue", none).status()).sorted() == [201, 409, 409]
+    expect fittings_of("A").map(each => each.fitted_at) == [ahead, ahead + 1ms]
+  })
+}
+
+test "two parts can't trade places as inner and outer until a removal that's ahead has passed" {
+  with_parts(() => {
+    expect fit("A", "B").status() == 201 and remove_at("A", Clock.now() + 50s).status() == 200
+    body = `{"part":"B","into":{"part":"A"}}`
+    expect chief().post("/fittings", body).text_at("code") == "inside_itself"
+    wait(50s)
+    expect chief().post("/fittings", body).status() == 201
+  })
+}
+
 // How far ahead of the server's clock a time is, up to the most that's allowed.
 table Lead | length: Duration {
   behind   | -30s
@@ -245,57 +279,49 @@ type Step =
   | pause
   | set_clock_back
 
-// `clock_error` is how far the server's clock is from the test's.
-type Mechanics { part: Text, clock_error: Duration = 0s }
-
-fn Mechanics.now(self) -> Moment { Clock.now() + @clock_error }
-
-fn Mechanics.fit_with_no_time(self) {
-  (before, began) = (fittings_of(@part), @now())
-  reply = fit_at(@part, "red", none)
+fn fit_with_no_time(part: Str) {
+  (before, began) = (fittings_of(part), Clock.now())
+  reply = fit_at(part, "red", none)
   if before.any(each => each.removed_at is none) {
-    expect reply.text_at("code") == "already_fitted" and fittings_of(@part) == before
+    expect reply.text_at("code") == "already_fitted" and fittings_of(part) == before
     return
   }
 
   expect reply.status() == 201
-  after = fittings_of(@part)
+  after = fittings_of(part)
   expect after[..before.size] == before
   free_from = before.filter_map(each => each.removed_at).max() else began
-  expect max(began, free_from) <= after[before.size].fitted_at <= max(@now(), free_from)
+  expect max(began, free_from) <= after[before.size].fitted_at <= max(Clock.now(), free_from)
 }
 
-fn Mechanics.remove_with_no_time(self) {
-  (before, began) = (fittings_of(@part), @now())
-  reply = remove_at(@part, none)
+fn remove_with_no_time(part: Str) {
+  (before, began) = (fittings_of(part), Clock.now())
+  reply = remove_at(part, none)
   open = before.find_where(each => each.removed_at is none) else {
-    expect reply.text_at("code") == "not_fitted" and fittings_of(@part) == before
+    expect reply.text_at("code") == "not_fitted" and fittings_of(part) == before
     return
   }
 
   expect reply.status() == 200
   earliest = before[open].fitted_at + 1ms
-  expect fittings_of(@part)[open].removed_at is some(end)
-    and max(began, earliest) <= end <= max(@now(), earliest)
+  expect fittings_of(part)[open].removed_at is some(end)
+    and max(began, earliest) <= end <= max(Clock.now(), earliest)
 }
 
 // A step that gives a time may be refused. src/model.tests says when.
-fn Mechanics.take_step(edit self, step: Step) {
-  now = @now()
+fn take_step(part: Str, step: Step) {
+  now = Clock.now()
   match step {
-    :fit(none) => @fit_with_no_time()
-    :remove(none) => @remove_with_no_time()
-    :fit(some(lead)) => _ = fit_at(@part, "blue", now + lead.length)
-    :remove(some(lead)) => _ = remove_at(@part, now + lead.length)
-    :fit_between(from, until) => _ = fit_at(@part, "blue", now + from.length, now + until.length)
-    :erase_latest => if fittings_of(@part).last() is some(latest) {
+    :fit(none) => fit_with_no_time(part)
+    :remove(none) => remove_with_no_time(part)
+    :fit(some(lead)) => _ = fit_at(part, "blue", now + lead.length)
+    :remove(some(lead)) => _ = remove_at(part, now + lead.length)
+    :fit_between(from, until) => _ = fit_at(part, "blue", now + from.length, now + until.length)
+    :erase_latest => if fittings_of(part).last() is some(latest) {
       expect chief().delete("/fittings/{latest.id}").status() == 204
     }
     :pause => wait(20s)
-    :set_clock_back => {
-      scenarios.move_clock(-10m)
-      @clock_error -= 10m
-    }
+    :set_clock_back => scenarios.move_clock(-10m)
   }
 }
 
@@ -304,14 +330,13 @@ test "after any history, a fitted part can be removed and a loose one fitted, wi
 ) {
   set_time_limit(5m)
   with_parts(() => {
-    var mechanics = Mechanics { part: "" }
     for number, history in histories {
-      mechanics.part = "P{number}"
-      team.add_part(mechanics.part, "hub")
-      for step in history { mechanics.take_step(step) }
-      mechanics.fit_with_no_time()
-      mechanics.remove_with_no_time()
-      mechanics.fit_with_no_time()
+      part = "P{number}"
+      team.add_part(part, "hub")
+      for step in history { take_step(part, step) }
+      fit_with_no_time(part)
+      remove_with_no_time(part)
+      fit_with_no_time(part)
     }
   })
 }
