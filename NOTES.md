@@ -1,9 +1,7 @@
 # Notes
 
 ## Open questions
-- Is it right that a named spare is passed over if anything in it is unfit? The ticket puts your choice
-  first "however much less life it has", but SPEC.md and rule 5 forbid such a spare. They win, so it's
-  listed in `not_used`, with no reason given.
+None.
 
 ## Rules that must always hold
 1. A part's distance is exactly the sum of the runs during which it was on a car, at any depth,

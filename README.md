@@ -6,7 +6,10 @@ spares to swap in before a race.
 
 Mechanics record fittings, removals and inspections, and the pit wall logs runs. Either may do so late,
 because a part's state is worked out from those records each time it's asked for. Any order will do,
-except that a removal has to come after its part's fitting, and before the next one.
+except that a removal has to come after its part's fitting, and before the next one. Order also matters
+when two parts trade places as inner and outer: the removal comes first.
+
+A run is accepted even if nothing was on the car, and then wears no part. So check its date.
 
 ## Running it
 Postgres 14 or later has to be installed. This starts a development database too:
@@ -18,7 +21,11 @@ Postgres 14 or later has to be installed. This starts a development database too
 It listens on 127.0.0.1:8080, unless you set HOST or PORT. For real use, build with `stet release`,
 and set DATABASE_URL and HOSTS (the names that it answers to). Several copies can share a database.
 Stop any copy that has no `POST /inspections` before you upgrade, since it would call a quarantined
-part fit to race. It won't start again on the upgraded database.
+part fit to race. It won't start again on the upgraded database. "Retries" has another step to take
+before an upgrade.
+
+**Restoring a backup brings back the tokens that were ended since it was made,** including those that
+were replaced, so they must be ended again.
 
     api() { path=$1; shift; curl -s "127.0.0.1:8080$path" -H "Authorization: Bearer $ADMIN_TOKEN" "$@"; echo; }
 
@@ -98,6 +105,8 @@ that part at that moment, at any depth. A failure can't have contents. Beside a 
 
 A pass may be dated up to a minute ahead of the clock. So a failure with no time is dated at the later
 of now and the latest recorded pass that names that very part, which quarantines the part at once.
+**A failure whose given time is before a pass of that part quarantines nothing, even if that pass is
+ahead of the clock.** So leave the time out of a failure that has just been found.
 
 `inspect_every_metres` is 1 to 1,000,000,000, and `inspect_after_strikes` is 1 to 1,000,000. Each is
 shown only if it's set.
@@ -128,8 +137,8 @@ To use up a spare first, name its outermost part, as in `&prefer=B-2&prefer=H-7`
 order listed, gets the first-named spare that fits and that no earlier swap got. If there's none, it
 gets the one with the most life left. That changes only which spares go on, and reserves nothing.
 **A named spare is still passed over if anything in it is unfit.** `not_used` has the named serials
-that are no swap's `fit`, in the order named. One that's repeated counts at its first place. An unknown
-one gets 404, and an empty or malformed one 400.
+that are no swap's `fit`, in the order named, and gives no reason. One that's repeated counts at its
+first place. An unknown one gets 404, and an empty or malformed one 400.
 
 ## When a chief leaves
 Ending their token ends that one alone. They may also have added accounts, kept a copy of any token
@@ -245,3 +254,8 @@ on the cars, and begins to fail at about 800,000 of their fittings. slow/archive
 hand, checks that 130,000 scrapped or obsolete parts don't hold it up, and nor do their inspections.
 A plan also reads every pass with contents of each assembly that its parts have been in. It took half
 a second with a million of those, and failed with two million.
+
+Reads fail from about 800,000 runs of one car. That's its plan and its parts' reports, and scrapping
+parts doesn't help. Reads also slow down when nested assemblies are each refitted hundreds of times.
+With 1,000 parts in three that were fitted 100, 300 and 1,000 times, a plan took 3.5 seconds. With 300,
+1,000 and 3,000 it took 30, and the car's report got 504.
