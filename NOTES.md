@@ -78,8 +78,8 @@ None.
   part's next fitting is refused until the removal is.
 - A fitting that's recorded after a later one of the same part needs its `removed_at`. To correct a
   fitting, a removal or a run, erase the fitting or the run and record it again.
-- A fitting that gives only its `removed_at` gets 400 unless that's after the start that it's given,
-  which may be a removal that's ahead of the clock.
+- A fitting with a `removed_at` and no `fitted_at` gets 400 unless it ends after both now and the part's
+  latest removal.
 - A time that's given can't be before 1900, or more than a minute ahead of the server's clock. One
   that's worked out may be further ahead.
 - A name, a serial or a kind is 1 to 64 ASCII letters, digits, dots, dashes or underscores, and

@@ -237,8 +237,8 @@ So is the order of `not_used`.
   changing ADMIN_TOKEN, are compared with a model (src/accounts.tests).
 - Who may do what, that no write begins with a token that has been ended or replaced, people writing
   at the same time, and retries after a failure.
-- That a repeat under a key gets the first reply and changes nothing. Every write is repeated up to a
-  century later, across restarts, and three times at once (src/retries.tests).
+- That a repeat under a key gets the first reply and changes nothing. Each write that honours a key
+  is repeated up to a century later, across restarts, and three times at once (src/retries.tests).
 - That a plan refuses a name that it doesn't know (src/races.tests).
 - That with no times given, a fitted part can be removed and a loose one isn't refused as already
   fitted, and the times that they get. It's tried after drawn histories (src/fittings.tests).
