@@ -1,8 +1,5 @@
 # Notes
 
-## Open questions
-None.
-
 ## Rules that must always hold
 1. A part's distance is exactly the sum of the runs during which it was on a car, at any depth,
    whatever order the fittings and the runs were typed in.
@@ -23,66 +20,63 @@ None.
 11. An inspection never gives a part life back. Its metres and strikes since inspection are exactly
     the sums over its runs that ended after the latest pass that covers it, whatever order the
     fittings, runs and inspections were recorded or erased in.
-12. A part that has failed is quarantined until a strictly later pass names that very part, or the
-    failure is erased.
-13. A part that has just been failed, with no time given, is quarantined.
-14. Naming spares changes only which ones go on. The same parts come off, and `expiring`, `unresolved`
-    and `is_fewest` are the same.
-15. With no `prefer`, spares are chosen by life alone, and `not_used` is empty.
-16. Repeating an accepted write under its key changes nothing, however late it comes. Issuing a token
+12. A failure quarantines the part that it names, and no other, until it's erased or a strictly later
+    pass names that very part. One with no time always quarantines it at once, because it's dated at
+    the later of now and the latest such pass. It keeps that time even if the pass is erased, and
+    while that time is ahead of the clock, a pass with no time releases nothing.
+13. Each swap in turn gets the first-named spare that fits and is still free, or else the one with the
+    most life left. Naming spares changes nothing else but `not_used`, which has only named serials.
+    The same parts come off, and `expiring`, `unresolved` and `is_fewest` are the same.
+14. Repeating an accepted write under its key changes nothing, however late it comes. Issuing a token
     is the one exception.
-17. A plan is given only if every name in its query was understood.
-18. With no times given, a fitted part can always be removed, and a loose one is never refused as
+15. A plan is given only if every name in its query was understood.
+16. With no times given, a fitted part can always be removed, and a loose one is never refused as
     already fitted.
 
 ## Other rules
+These are the ones that neither SPEC.md nor README.md gives.
+
+### Accounts
 - One server belongs to one team.
-- Only chiefs list accounts, or end tokens, which may be their own. No token or hash is listed.
-- Ending or replacing a token ends that one alone. Those that its holder issued go on working, and
-  still name their issuer. The account stays listed, and can be given a token again.
-- `token_issued_by` is null if there's no token, or it was issued before issuers were recorded.
-- Curb strikes are counted for every part that was on the car. They can make it due for inspection,
-  but they retire nothing.
-- A failure quarantines the named part alone. What's inside it can be taken out and used as a spare.
-- A failure with no time is dated at the later of now and the latest recorded pass that names that very
-  part. It keeps that time if the pass is erased. While that time is ahead of the clock, a pass with no
-  time is the earlier of the two, and releases nothing.
-- Passing an assembly with its contents restarts the counts of a quarantined part in it, which stays
-  quarantined.
-- A part that passes in the middle of a run has the whole run counted since, even if it had come off.
-- An inspection that's sent twice with no `Idempotency-Key` is listed twice, and each is erased by
-  itself.
-- A part that reaches its life exactly at the finish has lasted.
+- A chief may end their own token. No token or hash is ever listed.
+- An account whose token has ended stays listed, and can be given another.
+- A token goes on working, and still names its issuer, when the issuer's own is ended or replaced.
+  `token_issued_by` is null if there's no token, or it was issued before issuers were recorded.
+
+### Records
 - A part starts with no distance. For a used one, register the life that it has left.
-- A spare is a part that's fitted to nothing, with all that's inside it. It isn't stripped for its
-  pieces, but a piece that has been removed is a spare of its own.
-- A spare fits if it's of the same kind, and holds the same kinds in the same nesting. So an assembly
-  whose own housing is worn needs a complete spare, and a bare housing isn't proposed.
-- The records don't say what a car should hold, so one with parts missing, or with none, may have
-  nothing unresolved.
-- The best plan leaves the fewest `must_replace` parts unresolved, then the fewest parts of any sort,
-  then has the fewest swaps, and then replaces the fewest parts. So a spare that's free is proposed
-  even where an inspection would do.
-- Each swap in turn gets the first-named spare that fits and is still free, or else the one with the
-  most life left.
-- Naming a part that's on a car, or inside another, doesn't make it a spare or name the assembly around
-  it. It's listed in `not_used`, as is a scrapped part.
-- The search stops after a fixed effort, which often cuts it short on a pair of 5,000-part cars.
-- A plan reserves nothing. Plans that are asked for separately may propose the same spare.
 - There are no slots, so nothing stops a fifth wheel being fitted. Nor is a fitting or a run refused
   because a part is worn out: it happened, and the part's `metres_left` is then negative.
 - A part that's fitted just as a run ends, or removed just as it starts, isn't credited with it.
-- A part that's changed in the middle of a run gets the whole run, and so does the one that replaced
-  it. To be exact, log the laps before and after a pit stop as two runs.
-- A removal ends the part's open fitting. So it's refused until that fitting is recorded, and the
-  part's next fitting is refused until the removal is.
+- A run is never split. A part that's changed during one gets all of it, and so does its replacement.
+  One that passes during it has all of it counted since, even if the part had come off. To be exact,
+  log the laps before and after a pit stop as two runs.
 - A fitting that's recorded after a later one of the same part needs its `removed_at`. To correct a
   fitting, a removal or a run, erase the fitting or the run and record it again.
 - A fitting with a `removed_at` and no `fitted_at` gets 400 unless it ends after both now and the part's
   latest removal.
-- A time that's given can't be before 1900, or more than a minute ahead of the server's clock. One
-  that's worked out may be further ahead.
-- A name, a serial or a kind is 1 to 64 ASCII letters, digits, dots, dashes or underscores, and
+- Passing an assembly with its contents restarts the counts of a quarantined part in it too.
+- An inspection that's sent twice with no `Idempotency-Key` is listed twice, and each is erased by
+  itself.
+
+### Plans
+- A part that reaches its life exactly at the finish has lasted.
+- Curb strikes retire nothing, but a spare that's free is proposed even where an inspection would do.
+- A spare is a part that's fitted to nothing, with all that's inside it. It isn't stripped for its
+  pieces, but a piece that has been removed is a spare of its own, even from a quarantined part.
+- A spare fits if it's of the same kind, and holds the same kinds in the same nesting. So an assembly
+  whose own housing is unfit needs a complete spare, and a bare housing isn't proposed.
+- Naming a part that's on a car, or inside another, doesn't make it a spare or name the assembly around
+  it. It's listed in `not_used`, as is a scrapped part.
+- The records don't say what a car should hold, so one with parts missing, or with none, may have
+  nothing unresolved.
+- A plan reserves nothing. Plans that are asked for separately may propose the same spare.
+- The search stops after a fixed effort, which often cuts it short on a pair of 5,000-part cars.
+
+### What a request may give
+- A time that's given can't be before 1900. One that's worked out may be more than a minute ahead of
+  the server's clock, though one that's given may not.
+- A car's name, a serial or a kind is 1 to 64 ASCII letters, digits, dots, dashes or underscores, and
   doesn't begin with a dot. Case matters. Cars and parts can't be renamed or deleted.
 - A life is at most 1,000,000 km. A run or a race has at most 100,000 laps of at most 10,000 km, and
   a run at most 1,000,000 curb strikes.
