@@ -2,7 +2,7 @@ import keys
 import tasks
 import server/scenarios { Reply, wait }
 import server/test_db
-import ./team { chief, fit }
+import ./team { chief, fit, minute, remove }
 
 with scenarios
 with keys.Keys, KeyChecks = team.test_keys()
@@ -17,13 +17,13 @@ fn with_parts(scene: fn()) {
 
 test "a part has to be removed before it's fitted elsewhere" {
   with_parts(() => {
-    expect fit("A", "red", 10).status() == 201
-    expect fit("A", "blue", 20).text_at("code") == "already_fitted"
-    expect team.remove("A", 10).text_at("code") == "not_fitted"
-    expect team.remove("A", 20).status() == 200
-    expect team.remove("A", 30).text_at("code") == "not_fitted"
-    expect fit("A", "B", 19).text_at("code") == "already_fitted"
-    expect fit("A", "B", 20).status() == 201
+    expect fit("A", :car("red"), minute(10)).status() == 201
+    expect fit("A", :car("blue"), minute(20)).text_at("code") == "already_fitted"
+    expect remove("A", minute(10)).text_at("code") == "not_fitted"
+    expect remove("A", minute(20)).status() == 200
+    expect remove("A", minute(30)).text_at("code") == "not_fitted"
+    expect fit("A", :part("B"), minute(19)).text_at("code") == "already_fitted"
+    expect fit("A", :part("B"), minute(20)).status() == 201
 
     listed = chief().get("/parts/A/fittings")
     expect listed.text_at("items.0.into_car") == "red"
@@ -34,35 +34,37 @@ test "a part has to be removed before it's fitted elsewhere" {
 
 test "a forgotten fitting goes in a gap, and a wrong one can be erased" {
   with_parts(() => {
-    id = fit("A", "red", 20).int_at("id")
-    expect fit("A", "blue", 10).status() == 409 and fit("A", "blue", 10, 21).status() == 409
-    expect fit("A", "blue", 10, 20).status() == 201
+    id = fit("A", :car("red"), minute(20)).int_at("id")
+    expect fit("A", :car("blue"), minute(10)).status() == 409
+      and fit("A", :car("blue"), minute(10), minute(21)).status() == 409
+    expect fit("A", :car("blue"), minute(10), minute(20)).status() == 201
     expect chief().delete("/fittings/{id}").status() == 204
     expect chief().delete("/fittings/{id}").status() == 404
-    expect fit("A", "B", 20).status() == 201
+    expect fit("A", :part("B"), minute(20)).status() == 201
   })
 }
 
 test "a part is never inside itself, even in the past" {
   with_parts(() => {
-    expect fit("A", "A").text_at("code") == "inside_itself"
-    expect fit("A", "B", 10, 30).status() == 201 and fit("B", "C", 20, 40).status() == 201
-    expect fit("C", "A", 0).text_at("code") == "inside_itself"
-    expect fit("C", "A", 30).status() == 201
+    expect fit("A", :part("A")).text_at("code") == "inside_itself"
+    expect fit("A", :part("B"), minute(10), minute(30)).status() == 201
+      and fit("B", :part("C"), minute(20), minute(40)).status() == 201
+    expect fit("C", :part("A"), minute(0)).text_at("code") == "inside_itself"
+    expect fit("C", :part("A"), minute(30)).status() == 201
   })
 }
 
 test "a time that's left out is now, and a wrong time or name is refused" {
   with_parts(() => {
-    expect fit("A", "red", 5, 5).text_at("field") == "removed_at"
-    expect fit("A", "red", 9999).text_at("code") == "future"
-    expect fit("A", "red", 0, 9999).text_at("code") == "future"
-    expect fit("Z", "red").status() == 404 and fit("A", "Z").status() == 404
+    expect fit("A", :car("red"), minute(5), minute(5)).text_at("field") == "removed_at"
+    expect fit("A", :car("red"), minute(9999)).text_at("code") == "future"
+    expect fit("A", :car("red"), minute(0), minute(9999)).text_at("code") == "future"
+    expect fit("Z", :car("red")).status() == 404 and fit("A", :part("Z")).status() == 404
 
-    expect chief().post("/fittings", `{"part":"A","into":{"car":"red"}}`).status() == 201
+    expect fit("A", :car("red"), none).status() == 201
     wait(1m)
-    expect team.remove("A", 9999).text_at("code") == "future"
-    expect chief().post("/removals", `{"part":"A"}`).status() == 200
+    expect remove("A", minute(9999)).text_at("code") == "future"
+    expect remove("A", none).status() == 200
     expect chief()
       .get("/parts/A/fittings")
       .text_at("items.0.removed_at")
@@ -75,14 +77,17 @@ test "a time that's left out is now, and a wrong time or name is refused" {
 
 test "of two mechanics who fit one part at once, only one does" {
   with_parts(() => {
-    statuses = tasks.map_index(2, i => fit("A", ["red", "blue"][i], i).status())
+    statuses = tasks.map_index(2, i => fit("A", :car(["red", "blue"][i]), minute(i)).status())
     expect statuses.sorted() == [201, 409]
   })
 }
 
 test "the mechanic who loses a race for a part is told what's in the way" {
   with_parts(() => {
-    replies = simulate(only: [], () => tasks.map_index(2, i => fit("A", ["red", "blue"][i], i)))
+    replies = simulate(
+      only: [],
+      () => tasks.map_index(2, i => fit("A", :car(["red", "blue"][i]), minute(i))),
+    )
     refusals = replies.filter(reply => reply.status() != 201)
     expect refusals.map(reply => reply.text_at("code")) == ["already_fitted"]
   })
@@ -91,14 +96,14 @@ test "the mechanic who loses a race for a part is told what's in the way" {
 test "three fittings at once can't close a loop" {
   with_parts(() => {
     ring = ["A", "B", "C"]
-    statuses = tasks.map_index(3, i => fit(ring[i], ring[(i + 1) % 3]).status())
+    statuses = tasks.map_index(3, i => fit(ring[i], :part(ring[(i + 1) % 3])).status())
     expect statuses.sorted() == [201, 201, 409]
   })
 }
 
 test "the database itself refuses a second place" {
   with_parts(() => {
-    expect fit("A", "red", 10).status() == 201
+    expect fit("A", :car("red"), minute(10)).status() == 201
     with db.Pool = db.new_pool(), db.Db = test_db.of_scene() {
       expect db.transaction(tx => {
         tx.execute("insert into fitting (part_id, car_id, fitted_at) values (1, 2, now())")
@@ -119,7 +124,7 @@ fn objection_to(statement: sql.Statement) -> Text? {
 
 // A, B and C have the ids 1, 2 and 3.
 fn insertion(part: Int, outer: Int, from: Int) -> sql.Statement {
-  "insert into fitting (part_id, outer_id, fitted_at) values ({part}, {outer}, {team.minute(from)})"
+  "insert into fitting (part_id, outer_id, fitted_at) values ({part}, {outer}, {minute(from)})"
 }
 
 fn is_refused_as_a_loop(statement: sql.Statement) -> Bool {
@@ -128,7 +133,8 @@ fn is_refused_as_a_loop(statement: sql.Statement) -> Bool {
 
 test "the database itself refuses a new fitting that closes a loop" {
   with_parts(() => {
-    expect fit("A", "B", 10, 30).status() == 201 and fit("B", "C", 20, 40).status() == 201
+    expect fit("A", :part("B"), minute(10), minute(30)).status() == 201
+      and fit("B", :part("C"), minute(20), minute(40)).status() == 201
     expect is_refused_as_a_loop(insertion(3, 3, 0))
     expect is_refused_as_a_loop(insertion(3, 2, 39))
     expect is_refused_as_a_loop(insertion(3, 1, 29))
@@ -138,11 +144,13 @@ test "the database itself refuses a new fitting that closes a loop" {
 
 test "the database itself refuses a change to a fitting that closes a loop" {
   with_parts(() => {
-    _ = [fit("A", "B", 10, 30), fit("B", "C", 20, 40), fit("C", "A", 30)]
+    _ = [
+      fit("A", :part("B"), minute(10), minute(30)),
+      fit("B", :part("C"), minute(20), minute(40)),
+      fit("C", :part("A"), minute(30)),
+    ]
     expect is_refused_as_a_loop("update fitting set removed_at = null where part_id = 1")
-    expect is_refused_as_a_loop(
-      "update fitting set fitted_at = {team.minute(29)} where part_id = 3"
-    )
+    expect is_refused_as_a_loop("update fitting set fitted_at = {minute(29)} where part_id = 3")
     expect is_refused_as_a_loop("update fitting set outer_id = 2 where part_id = 3")
     expect objection_to("update fitting set removed_at = null where part_id = 2") is none
   })
@@ -159,16 +167,6 @@ test "the database itself refuses a loop that's written in one statement, or by 
 }
 
 // ## Fittings and removals that give no time
-
-fn fit_at(part: Str, car: Str, at: Moment?, until: Moment? = none) -> Reply {
-  new = NewFitting { part: Name(part), into: :car(Name(car)), fitted_at: at, removed_at: until }
-  chief().post("/fittings", json.encode(new))
-}
-
-fn remove_at(part: Str, at: Moment?) -> Reply {
-  removal = Removal { part: Name(part), removed_at: at }
-  chief().post("/removals", json.encode(removal))
-}
 
 data Listed is Json { items: List<Fitting> }
 
@@ -187,12 +185,12 @@ test "a plan's spare can be fitted at once, though its removal is dated ahead of
   with_parts(() => {
     team.add_part("B1", "bearing", 10_000)
     team.add_part("G1", "bearing")
-    _ = [fit("B1", "blue"), fit("G1", "red")]
+    _ = [fit("B1", :car("blue")), fit("G1", :car("red"))]
     began = Clock.now()
-    expect remove_at("G1", began + 50s).status() == 200
+    expect remove("G1", began + 50s).status() == 200
     expect_swap("blue", "B1", "G1")
 
-    expect remove_at("B1", none).status() == 200 and fit_at("G1", "blue", none).status() == 201
+    expect remove("B1", none).status() == 200 and fit("G1", :car("blue"), none).status() == 201
     expect fittings_of("B1")[0].removed_at is some(end) and began <= end <= Clock.now()
     expect fittings_of("G1")[1].fitted_at == began + 50s
     expect plan_for("blue").int_at("expiring.size") == 0
@@ -216,29 +214,30 @@ test "a plan's worn part can be removed at once, though its fitting is dated ahe
     team.add_part("F1", "clutch", 10_000)
     team.add_part("F2", "clutch")
     began = Clock.now()
-    expect fit("A", "red").status() == 201 and fit_at("F1", "red", began + 50s).status() == 201
+    expect fit("A", :car("red")).status() == 201
+      and fit("F1", :car("red"), began + 50s).status() == 201
     expect_swap("red", "F1", "F2")
 
-    expect remove_at("F1", none).status() == 200 and fit_at("F2", "red", none).status() == 201
+    expect remove("F1", none).status() == 200 and fit("F2", :car("red"), none).status() == 201
     expect fittings_of("F1")[0].removed_at == began + 50s + 1ms
     expect began <= fittings_of("F2")[0].fitted_at <= Clock.now()
 
-    expect fit_at("F1", "blue", Clock.now()).text_at("code") == "already_fitted"
-    expect fit_at("A", "blue", none).text_at("code") == "already_fitted"
-    expect remove_at("F1", none).text_at("code") == "not_fitted"
+    expect fit("F1", :car("blue"), Clock.now()).text_at("code") == "already_fitted"
+    expect fit("A", :car("blue"), none).text_at("code") == "already_fitted"
+    expect remove("F1", none).text_at("code") == "not_fitted"
   })
 }
 
 test "a time that's given is refused as ever, even beside one that's worked out" {
   with_parts(() => {
     ahead = Clock.now() + 50s
-    expect fit_at("A", "red", ahead).status() == 201
-    expect remove_at("A", each(Clock.now(), ahead)).text_at("code") == "not_fitted"
-    expect remove_at("A", ahead + 1s).status() == 200
+    expect fit("A", :car("red"), ahead).status() == 201
+    expect remove("A", each(Clock.now(), ahead)).text_at("code") == "not_fitted"
+    expect remove("A", ahead + 1s).status() == 200
 
-    expect fit_at("A", "blue", none, until: ahead + 1s).text_at("field") == "removed_at"
-    expect fit_at("A", "blue", none, until: ahead + 1m).text_at("code") == "future"
-    expect fit_at("A", "blue", none, until: ahead + 2s).status() == 201
+    expect fit("A", :car("blue"), none, until: ahead + 1s).text_at("field") == "removed_at"
+    expect fit("A", :car("blue"), none, until: ahead + 1m).text_at("code") == "future"
+    expect fit("A", :car("blue"), none, until: ahead + 2s).status() == 201
     expect fittings_of("A")[1].fitted_at == ahead + 1s
   })
 }
@@ -246,20 +245,20 @@ test "a time that's given is refused as ever, even beside one that's worked out"
 test "of several mechanics who remove a part, or fit it, at once and with no time, one does" {
   with_parts(() => {
     ahead = Clock.now() + 50s
-    expect fit_at("A", "red", ahead).status() == 201
-    expect tasks.map_index(3, _ => remove_at("A", none).status()).sorted() == [200, 409, 409]
-    expect tasks.map_index(3, _ => fit_at("A", "blue", none).status()).sorted() == [201, 409, 409]
+    expect fit("A", :car("red"), ahead).status() == 201
+    expect tasks.map_index(3, _ => remove("A", none).status()).sorted() == [200, 409, 409]
+    expect tasks.map_index(3, _ => fit("A", :car("blue"), none).status()).sorted()
+      == [201, 409, 409]
     expect fittings_of("A").map(each => each.fitted_at) == [ahead, ahead + 1ms]
   })
 }
 
 test "two parts can't trade places as inner and outer until a removal that's ahead has passed" {
   with_parts(() => {
-    expect fit("A", "B").status() == 201 and remove_at("A", Clock.now() + 50s).status() == 200
-    body = `{"part":"B","into":{"part":"A"}}`
-    expect chief().post("/fittings", body).text_at("code") == "inside_itself"
+    expect fit("A", :part("B")).status() == 201 and remove("A", Clock.now() + 50s).status() == 200
+    expect fit("B", :part("A"), none).text_at("code") == "inside_itself"
     wait(50s)
-    expect chief().post("/fittings", body).status() == 201
+    expect fit("B", :part("A"), none).status() == 201
   })
 }
 
@@ -281,7 +280,7 @@ type Step =
 
 fn fit_with_no_time(part: Str) {
   (before, began) = (fittings_of(part), Clock.now())
-  reply = fit_at(part, "red", none)
+  reply = fit(part, :car("red"), none)
   if before.any(each => each.removed_at is none) {
     expect reply.text_at("code") == "already_fitted" and fittings_of(part) == before
     return
@@ -296,7 +295,7 @@ fn fit_with_no_time(part: Str) {
 
 fn remove_with_no_time(part: Str) {
   (before, began) = (fittings_of(part), Clock.now())
-  reply = remove_at(part, none)
+  reply = remove(part, none)
   open = before.find_where(each => each.removed_at is none) else {
     expect reply.text_at("code") == "not_fitted" and fittings_of(part) == before
     return
@@ -314,9 +313,9 @@ fn take_step(part: Str, step: Step) {
   match step {
     :fit(none) => fit_with_no_time(part)
     :remove(none) => remove_with_no_time(part)
-    :fit(some(lead)) => _ = fit_at(part, "blue", now + lead.length)
-    :remove(some(lead)) => _ = remove_at(part, now + lead.length)
-    :fit_between(from, until) => _ = fit_at(part, "blue", now + from.length, now + until.length)
+    :fit(some(lead)) => _ = fit(part, :car("blue"), now + lead.length)
+    :remove(some(lead)) => _ = remove(part, now + lead.length)
+    :fit_between(from, until) => _ = fit(part, :car("blue"), now + from.length, now + until.length)
     :erase_latest => if fittings_of(part).last() is some(latest) {
       expect chief().delete("/fittings/{latest.id}").status() == 204
     }

@@ -1,7 +1,7 @@
 import keys
 import tasks
 import server/scenarios
-import ./team { chief, fit, inspect, remove }
+import ./team { chief, fit, inspect, minute, remove }
 
 with scenarios
 with keys.Keys, KeyChecks = team.test_keys()
@@ -45,17 +45,21 @@ test "an inspection with contents covers what was inside just then, at any depth
   with_parts(() => {
     ids = [9, 10, 19, 20, 30, 40].map(at => inspect("C", "pass", at, with_contents: true))
     _ = [inspect("C", "pass", 15), inspect("H", "fail", 15)]
-    _ = [fit("B", "H", 10), fit("H", "C", 0, 20), fit("H", "C", 30)]
+    _ = [
+      fit("B", :part("H"), minute(10)),
+      fit("H", :part("C"), minute(0), minute(20)),
+      fit("H", :part("C"), minute(30)),
+    ]
     expect ids_covering("B") == [ids[1], ids[2], ids[4], ids[5]]
 
-    _ = remove("B", 40)
+    _ = remove("B", minute(40))
     expect ids_covering("B") == [ids[1], ids[2], ids[4]]
   })
 }
 
 test "pages come earliest first and then by id, without those that were erased" {
   with_parts(() => {
-    _ = fit("B", "H")
+    _ = fit("B", :part("H"))
     ids = [("B", 30), ("H", 20), ("B", 20), ("H", 20), ("B", 10)].map(
       ((part, at)) => inspect(part, "pass", at, with_contents: true)
     )
@@ -149,7 +153,7 @@ test "it takes the latest pass's time to the microsecond, and only a later pass 
 
 test "it's dated now despite an earlier pass, a later failure, or a pass of another part" {
   with_parts(() => {
-    _ = [fit("B", "H"), fit("H", "C")]
+    _ = [fit("B", :part("H")), fit("H", :part("C"))]
     _ = [record("C", :pass, ahead, with_contents: true), record("B", :pass, ahead)]
     _ = [record("H", :pass, start - 1h), record("H", :fail, ahead), record("H", :fail)]
     (verdict, at) = verdicts_on("H")[1]

@@ -3,7 +3,7 @@ import tasks
 import server/access_test { Customer }
 import server/scenarios { Reply, TestClient, anonymous, wait }
 import server/test_db
-import ./team { add_car, chief, hire, with_server, writes }
+import ./team { add_car, chief, hire, minute, with_server, writes }
 
 with scenarios
 with Keys, KeyChecks = team.test_keys()
@@ -110,14 +110,14 @@ test "no write is done if its token ends while it's on its way" {
 fn set_up_team(name: Str) -> Customer {
   (mechanic, pit_wall) = (hire("{name}-mechanic", "mechanic"), hire("{name}-pit-wall", "pit_wall"))
   add_car(name)
-  for serial in ["{name}-hub", "{name}-bearing"] { team.add_part(serial, "any") }
-  _ = mechanic.post("/fittings", "\{\"part\":\"{name}-hub\",\"into\":\{\"car\":\"{name}\"}}")
-  _ = mechanic.post("/fittings", "\{\"part\":\"{name}-bearing\",\"into\":\{\"car\":\"{name}\"}}")
-  _ = team.fit("{name}-bearing", "{name}-hub", 0, 1)
-  _ = mechanic.post("/removals", "\{\"part\":\"{name}-bearing\"}")
+  (hub, bearing) = ("{name}-hub", "{name}-bearing")
+  for serial in [hub, bearing] { team.add_part(serial, "any") }
+  for serial in [hub, bearing] { _ = team.fit(serial, :car(name), none, by: mechanic) }
+  _ = team.fit(bearing, :part(hub), minute(0), minute(1))
+  _ = team.remove(bearing, none, by: mechanic)
   _ = mechanic.post("/inspections", "\{\"part\":\"{name}-hub\",\"result\":\"fail\"}")
   _ = pit_wall.post("/cars/{name}/runs", team.run_body(0, 1, 5000))
-  _ = pit_wall.get("/race-plan?car={name}&laps=60&lap_metres=5000&prefer={name}-bearing")
+  _ = pit_wall.get("/race-plan?car={name}&laps=60&lap_metres=5000&prefer={bearing}")
   Customer {
     people: [chief(), mechanic, pit_wall],
     never_changes: [

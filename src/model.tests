@@ -175,16 +175,16 @@ fn Model.contents(self, holder: Holder) -> List<Piece> {
 
 fn Model.with_contents(self, part: Part) -> List<Piece> { @contents(:part(part)) + [@piece(part)] }
 
-fn Holder.name(self) -> Str {
+fn Holder.named(self) -> team.Into {
   match self {
-    :car(car) => car.name
-    :part(part) => part.name
+    :car(car) => :car(car.name)
+    :part(part) => :part(part.name)
   }
 }
 
 // This and `remove` return whether the server accepted the record.
 fn Model.fit(edit self, part: Part, holder: Holder, from: Int, until: Int?) -> Bool {
-  reply = team.fit(part.name, holder.name(), from, until)
+  reply = team.fit(part.name, holder.named(), team.minute(from), until.map(team.minute))
   id = if reply.status() == 201 { reply.int_at("id") } else { 0 }
   @fittings.push(Fitting { id, part, holder, from, until })
   expect reply.status() == if @is_possible() { 201 } else { 409 }
@@ -195,7 +195,8 @@ fn Model.fit(edit self, part: Part, holder: Holder, from: Int, until: Int?) -> B
 fn Model.remove(edit self, part: Part, minute: Int) -> Bool {
   open =
     @fittings.find_where(each => each.part == part and each.until is none and each.from < minute)
-  expect team.remove(part.name, minute).status() == if open is none { 409 } else { 200 }
+  expect team.remove(part.name, team.minute(minute)).status()
+    == if open is none { 409 } else { 200 }
   if open is some(at) { @fittings[at].until = minute }
   open is not none
 }

@@ -7,7 +7,7 @@ import server/scenarios
 import server/test_db
 import ./database
 import ./main
-import ./team { add_part, chief, drive, fit, inspect, is_quarantined, remove, since }
+import ./team { add_part, chief, drive, fit, inspect, is_quarantined, minute, remove, since }
 
 with scenarios
 with keys.Keys, KeyChecks = team.test_keys()
@@ -55,7 +55,7 @@ data Inspections is Json { items: List<Inspection> }
 // Returns the part that each names, and its minute.
 fn inspections_of(serial: Str) -> List<(Text, Int)> {
   listed = json.decode<Inspections>(chief().get("/parts/{serial}/inspections").body)
-  listed.items.map(item => (copy item.part, (item.inspected_at - team.minute(0)).seconds() / 60))
+  listed.items.map(item => (copy item.part, (item.inspected_at - minute(0)).seconds() / 60))
 }
 
 fn shown(serial: Str, field: Str) -> Int { chief().get("/parts/{serial}").int_at("part.{field}") }
@@ -73,7 +73,7 @@ fn reach_the_limits() {
   add_part("B1", "bearing")
   add_part("H1", "hub")
   amend("B1", `{"inspect_every_metres":300000,"inspect_after_strikes":10}`)
-  _ = [fit("B1", "H1", 8 * hour), fit("H1", "red", 8 * hour)]
+  _ = [fit("B1", :part("H1"), minute(8 * hour)), fit("H1", :car("red"), minute(8 * hour))]
   _ = drive("red", 10 * hour, 11 * hour, 5000, laps: 40, curb_strikes: 9)
   expect since("B1") == (200_000, 9) and not is_quarantined("B1")
   expect plan_for("red", 20) == Outline {}
@@ -108,10 +108,10 @@ fn pass_an_assembly() {
   expect since("B1") == (0, 0)
 
   add_part("R1", "roller")
-  _ = fit("R1", "B1", 8 * hour)
+  _ = fit("R1", :part("B1"), minute(8 * hour))
   expect shown("R1", "metres") == 250_000 and since("R1") == (0, 0)
   expect inspections_of("R1") == [("H1", 14 * hour)]
-  _ = remove("R1", 14 * hour)
+  _ = remove("R1", minute(14 * hour))
   expect since("R1") == (250_000, 10) and inspections_of("R1").is_empty()
   expect inspections_of("B1") == [("B1", 9 * hour), ("B1", 12 * hour + 30), ("H1", 14 * hour)]
 }
@@ -136,7 +136,7 @@ fn hub_swap(spare_metres_left: Int) -> Outline {
 fn look_for_a_spare() {
   add_part("H2", "hub")
   add_part("B2", "bearing")
-  _ = fit("B2", "H2", 8 * hour)
+  _ = fit("B2", :part("H2"), minute(8 * hour))
   expect plan_for("red", 1) == hub_swap(1_000_000)
   failure = inspect("B2", "fail", 15 * hour)
   no_swap = unresolved(["replace B1: quarantine"])
@@ -157,13 +157,13 @@ fn share_one_spare() {
     add_part(upright, "upright")
     for stud in ["{upright}a", "{upright}b"] {
       add_part(stud, "stud")
-      _ = fit(stud, upright, 8 * hour)
+      _ = fit(stud, :part(upright), minute(8 * hour))
     }
   }
 
   for stud in ["U1a", "U1b"] { amend(stud, `{"inspect_after_strikes":1}`) }
   amend("U2a", `{"life_metres":5000}`)
-  _ = [fit("U1", "blue", 8 * hour), fit("U2", "blue", 8 * hour)]
+  _ = [fit("U1", :car("blue"), minute(8 * hour)), fit("U2", :car("blue"), minute(8 * hour))]
   _ = drive("blue", 10 * hour, 11 * hour, 5000, curb_strikes: 1)
   cleared = Outline { expiring: ["replace U2a: life"], swaps: [("U2", "U3", 1_000_000)] }
   due: List<Text> = ["inspect U1a: strikes", "inspect U1b: strikes"]

@@ -1,6 +1,6 @@
 import keys
 import server/scenarios { Reply, TestClient }
-import ./team { add_part, chief, drive, fit, remove }
+import ./team { add_part, chief, drive, fit, minute, remove }
 
 with scenarios
 with keys.Keys, KeyChecks = team.test_keys()
@@ -10,7 +10,7 @@ fn add_hub(number: Int) {
   add_part("H-{number}", "hub", 9_000_000)
   for bearing in ["B-{number}a", "B-{number}b"] {
     add_part(bearing, "bearing")
-    _ = fit(bearing, "H-{number}")
+    _ = fit(bearing, :part("H-{number}"))
   }
 }
 
@@ -20,7 +20,7 @@ fn with_worn_cars(scene: fn()) {
     for number, car in ["red", "blue"] {
       team.add_car(car)
       add_hub(number)
-      _ = [fit("H-{number}", car), drive(car, 10, 20, 5000, laps: 160)]
+      _ = [fit("H-{number}", :car(car)), drive(car, 10, 20, 5000, laps: 160)]
     }
 
     scene()
@@ -47,7 +47,7 @@ test "a plan names the buried parts, and once it's carried out there are none" {
     expect reply.text_at("swaps.0.remove.serial") == "H-0" and reply.text_at("swaps.0.fit") == "H-2"
     expect reply.int_at("swaps.0.spare_metres_left") == 1_000_000
 
-    _ = [remove("H-0", 30), fit("H-2", "red", 30)]
+    _ = [remove("H-0", minute(30)), fit("H-2", :car("red"), minute(30))]
     expect plan_for("car=red").int_at("expiring.size") == 0
 
     // The hub that came off is on the shelf now, but its bearings are still worn.
@@ -69,9 +69,9 @@ test "two cars aren't promised the same spare" {
 test "a spare isn't taken from another car, or proposed with a scrapped part in it" {
   with_worn_cars(() => {
     add_hub(2)
-    _ = fit("H-2", "blue", 30)
+    _ = fit("H-2", :car("blue"), minute(30))
     expect plan_for("car=red").int_at("swaps.size") == 0
-    _ = remove("H-2", 40)
+    _ = remove("H-2", minute(40))
     expect plan_for("car=red").int_at("swaps.size") == 1
     _ = chief().patch("/parts/B-2b", `{"life_metres":0}`)
     expect plan_for("car=red").int_at("swaps.size") == 0
@@ -84,7 +84,7 @@ test "a spare is found if it has just the race's life, and its kind is buried in
       add_part(serial, "seal", life_metres)
     }
 
-    _ = fit("S-1", each("B-0a", "B-1a"))
+    _ = fit("S-1", :part(each("B-0a", "B-1a")))
     reply = plan_for("car=red&car=blue")
     expect reply.text_at("swaps.0.remove.serial") == "S-1" and reply.text_at("swaps.0.fit") == "S-3"
   })
@@ -107,7 +107,7 @@ fn with_worn_blue(scene: fn()) {
     for car in ["red", "blue"] { team.add_car(car) }
     add_part("R1", "hub")
     add_part("B1", "bearing", 10_000)
-    _ = [fit("R1", "red"), fit("B1", "blue")]
+    _ = [fit("R1", :car("red")), fit("B1", :car("blue"))]
     scene()
   })
 }
@@ -211,7 +211,7 @@ fn choices(query: Str, caller: TestClient = chief()) -> (List<Text>, List<Text>)
 fn add_small_hub(number: Int, bearing_life: Int = 1_000_000) {
   add_part("H{number}", "hub")
   add_part("B{number}", "bearing", bearing_life)
-  _ = fit("B{number}", "H{number}")
+  _ = fit("B{number}", :part("H{number}"))
 }
 
 // Each car has a bearing that won't last, and three are on the shelf.
@@ -220,7 +220,7 @@ fn with_loose_bearings(scene: fn()) {
     for (number, car) in [(1, "red"), (2, "blue")] {
       team.add_car(car)
       add_small_hub(number, 10_000)
-      _ = fit("H{number}", car)
+      _ = fit("H{number}", :car(car))
     }
 
     for (serial, life_metres) in [("S1", 900_000), ("S2", 600_000), ("S3", 300_000)] {

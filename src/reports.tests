@@ -1,6 +1,6 @@
 import keys
 import server/scenarios { kill, start }
-import ./team { chief, drive, fit, inspect, remove, since }
+import ./team { chief, drive, fit, inspect, minute, remove, since }
 
 with scenarios
 with keys.Keys, KeyChecks = team.test_keys()
@@ -19,11 +19,16 @@ fn metres(serial: Str) -> Int { chief().get("/parts/{serial}").int_at("part.metr
 
 test "a bearing keeps its distance as it moves between hubs that move between cars" {
   with_hubs(() => {
-    _ = [fit("C-1", "red"), fit("H-1", "C-1"), fit("B-1", "H-1"), fit("H-2", "blue")]
+    _ = [
+      fit("C-1", :car("red")),
+      fit("H-1", :part("C-1")),
+      fit("B-1", :part("H-1")),
+      fit("H-2", :car("blue")),
+    ]
     _ = [drive("red", 10, 20, 5000, laps: 2, curb_strikes: 3), drive("blue", 10, 20, 100)]
-    _ = [remove("B-1", 30), fit("B-1", "H-2", 30)]
+    _ = [remove("B-1", minute(30)), fit("B-1", :part("H-2"), minute(30))]
     _ = [drive("red", 40, 50, 7), drive("blue", 40, 50, 2000, curb_strikes: 1)]
-    _ = [remove("H-1", 60), remove("H-2", 60), fit("H-2", "C-1", 60)]
+    _ = [remove("H-1", minute(60)), remove("H-2", minute(60)), fit("H-2", :part("C-1"), minute(60))]
     _ = [drive("red", 70, 80, 30), drive("blue", 70, 80, 400)]
     kill()
     start([])
@@ -44,11 +49,11 @@ test "a bearing keeps its distance as it moves between hubs that move between ca
 
 test "late and erased records change the distance of all that was inside" {
   with_hubs(() => {
-    _ = fit("B-1", "H-1")
+    _ = fit("B-1", :part("H-1"))
     run = drive("red", 10, 20, 5000).int_at("id")
     expect metres("B-1") == 0
 
-    fitting = fit("H-1", "red", 5, 45).int_at("id")
+    fitting = fit("H-1", :car("red"), minute(5), minute(45)).int_at("id")
     expect metres("B-1") == 5000
     _ = [drive("red", 50, 60, 7), drive("red", 30, 40, 60_000)]
     expect chief().get("/parts/B-1").int_at("part.metres_left") == -15_000
@@ -65,7 +70,12 @@ test "a part keeps the pass that it had in a hub, and gets none from before or a
   with_hubs(() => {
     for at in [20, 50] { _ = inspect("H-1", "pass", at, with_contents: true) }
     _ = [inspect("H-2", "pass", 45, with_contents: true), inspect("H-2", "pass", 80)]
-    _ = [fit("H-1", "red"), fit("H-2", "red"), fit("B-1", "H-1", 0, 50), fit("B-1", "H-2", 50)]
+    _ = [
+      fit("H-1", :car("red")),
+      fit("H-2", :car("red")),
+      fit("B-1", :part("H-1"), minute(0), minute(50)),
+      fit("B-1", :part("H-2"), minute(50)),
+    ]
     for (from, length) in [(10, 1), (30, 20), (60, 300)] {
       _ = drive("red", from, from + 10, length, curb_strikes: 2 * length)
     }
@@ -77,7 +87,7 @@ test "a part keeps the pass that it had in a hub, and gets none from before or a
 
 test "only a strictly later pass that names a part releases it" {
   with_hubs(() => {
-    _ = [fit("H-1", "C-1"), fit("B-1", "H-1")]
+    _ = [fit("H-1", :part("C-1")), fit("B-1", :part("H-1"))]
     _ = [inspect("H-1", "fail", 20), inspect("H-1", "fail", 5)]
     _ = [inspect("H-1", "pass", 10), inspect("H-1", "pass", 20)]
     _ = inspect("C-1", "pass", 30, with_contents: true)

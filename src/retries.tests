@@ -32,7 +32,7 @@ fn with_car(scene: fn()) {
       add_part(serial, kind)
     }
 
-    _ = [fit("K1", "red"), fit("K2", "red")]
+    _ = [fit("K1", :car("red")), fit("K2", :car("red"))]
     scene()
   })
 }
@@ -61,7 +61,7 @@ test "a late retry doesn't take a refitted part off, or give a scrapped part its
     amendment = keyed("c").new_request("PATCH", "/parts/K3", `{"life_metres":900000}`)
     (removed, amended) = (removal.send(), amendment.send())
     expect removed.status() == 200 and amended.status() == 200
-    expect chief().post("/fittings", `{"part":"K2","into":{"car":"red"}}`).status() == 201
+    expect fit("K2", :car("red"), none).status() == 201
     expect chief().patch("/parts/K3", `{"life_metres":0}`).status() == 200
 
     wait(25h)

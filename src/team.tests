@@ -1,5 +1,5 @@
 // What the scenes share: the real server beside an empty database, and the people who call it.
-import json
+import json { Json }
 import keys { FakeKeys }
 import server/db { Schema }
 import server/scenarios { Reply, TestClient, as_user }
@@ -41,16 +41,25 @@ pub fn add_part(serial: Str, kind: Str, life_metres: Int = 1_000_000) {
 // A time on 2027-02-28, the day before the scene begins, so that it's in the past.
 pub fn minute(count: Int) -> Moment { Moment.from_seconds(1_803_772_800) + 1m * count }
 
-// In these tests, the cars are red and blue, and any other name is a part's.
-pub fn fit(part: Str, into: Str, from: Int = 0, until: Int? = none) -> Reply {
-  target = json.object().put(if into is "red" | "blue" { "car" } else { "part" }, into)
-  var body = json.object().put("part", part).object("into", target).put("fitted_at", minute(from))
-  if until is some(end) { body = body.put("removed_at", minute(end)) }
-  chief().post("/fittings", body.finish())
+// What a part is fitted to.
+pub type Into = car(Text) | part(Text)
+
+data FittingBody is Json { part: Text, into: Into, fitted_at: Moment?, removed_at: Moment? }
+
+pub fn fit(
+  part: Str,
+  into: Into,
+  from: Moment? = minute(0),
+  until: Moment? = none,
+  by: TestClient = chief(),
+) -> Reply {
+  by.post("/fittings", json.encode(FittingBody { part, into, fitted_at: from, removed_at: until }))
 }
 
-pub fn remove(part: Str, at: Int) -> Reply {
-  chief().post("/removals", json.object().put("part", part).put("removed_at", minute(at)).finish())
+data RemovalBody is Json { part: Text, removed_at: Moment? }
+
+pub fn remove(part: Str, at: Moment?, by: TestClient = chief()) -> Reply {
+  by.post("/removals", json.encode(RemovalBody { part, removed_at: at }))
 }
 
 pub fn run_body(
