@@ -197,12 +197,7 @@ test "a plan's spare can be fitted at once, though its removal is dated ahead of
 
     // Until then it gets red's laps, and not blue's.
     for (car, from, lap_metres) in [("red", 40s, 1), ("blue", 40s, 20), ("blue", 50s, 300)] {
-      run = json.object()
-        .put("started_at", began + from)
-        .put("ended_at", began + from + 10s)
-        .put("laps", 1)
-        .put("lap_metres", lap_metres)
-      expect chief().post("/cars/{car}/runs", run.finish()).status() == 201
+      expect team.drive(car, began + from, began + from + 10s, lap_metres).status() == 201
     }
 
     expect chief().get("/parts/G1").int_at("part.metres") == 301

@@ -29,7 +29,7 @@ fn ids_covering(serial: Str) -> List<Int> {
 test "an inspection is listed with all its fields, and is of now and of one part unless it says" {
   with_parts(() => {
     expect chief().post("/inspections", `{"part":"H","result":"fail"}`).body == `{"id":1}`
-    _ = inspect("H", "pass", 10, with_contents: true)
+    _ = inspect("H", "pass", minute(10), with_contents: true)
 
     listed = team.hire("bo", "pit_wall").get("/parts/H/inspections")
     expect listed.json_at("items.0")
@@ -43,8 +43,8 @@ test "an inspection is listed with all its fields, and is of now and of one part
 
 test "an inspection with contents covers what was inside just then, at any depth" {
   with_parts(() => {
-    ids = [9, 10, 19, 20, 30, 40].map(at => inspect("C", "pass", at, with_contents: true))
-    _ = [inspect("C", "pass", 15), inspect("H", "fail", 15)]
+    ids = [9, 10, 19, 20, 30, 40].map(at => inspect("C", "pass", minute(at), with_contents: true))
+    _ = [inspect("C", "pass", minute(15)), inspect("H", "fail", minute(15))]
     _ = [
       fit("B", :part("H"), minute(10)),
       fit("H", :part("C"), minute(0), minute(20)),
@@ -61,7 +61,7 @@ test "pages come earliest first and then by id, without those that were erased" 
   with_parts(() => {
     _ = fit("B", :part("H"))
     ids = [("B", 30), ("H", 20), ("B", 20), ("H", 20), ("B", 10)].map(
-      ((part, at)) => inspect(part, "pass", at, with_contents: true)
+      ((part, at)) => inspect(part, "pass", minute(at), with_contents: true)
     )
     expect ids_covering("B") == [ids[4], ids[1], ids[2], ids[3], ids[0]]
     expect ids_covering("H") == [ids[1], ids[3]]
@@ -93,7 +93,7 @@ test "an inspection that can't have happened is refused" {
 
 test "inspections that are recorded at once are all kept, and one is erased only once" {
   with_parts(() => {
-    ids = tasks.map_index(3, at => inspect("H", "fail", at))
+    ids = tasks.map_index(3, at => inspect("H", "fail", minute(at)))
     statuses = tasks.map_index(2, _ => chief().delete("/inspections/{ids[0]}").status())
     expect statuses.sorted() == [204, 404] and ids_covering("H") == ids[1..]
   })
@@ -111,14 +111,6 @@ test "a retry records an inspection exactly once, whatever failed" {
 
 // ## A failure that gives no time
 
-// Returns the inspection's id.
-fn record(part: Str, verdict: Verdict, at: Moment? = none, with_contents: Bool = false) -> Int {
-  new = NewInspection { part, result: verdict, inspected_at: at, with_contents }
-  reply = chief().post("/inspections", json.encode(new))
-  expect reply.status() == 201
-  reply.int_at("id")
-}
-
 fn verdicts_on(serial: Str) -> List<(Verdict, Moment)> {
   listed = json.decode<Listed>(chief().get("/parts/{serial}/inspections").body)
   listed.items.map(item => (item.result, item.inspected_at))
@@ -130,23 +122,23 @@ const ahead = start + 50s
 
 test "a failure with no time quarantines a part whose pass is dated ahead of the clock" {
   with_parts(() => {
-    _ = record("H", :pass, ahead, with_contents: each(false, true))
-    failure = record("H", :fail)
+    _ = inspect("H", "pass", ahead, with_contents: each(false, true))
+    failure = inspect("H", "fail", none)
     expect team.is_quarantined("H") and verdicts_on("H") == [(:pass, ahead), (:fail, ahead)]
 
     expect chief().delete("/inspections/{failure}").status() == 204
     given = each(json.decode<Moment>(`"2026-07-04T09:00:00Z"`), ahead - 1ms)
-    _ = record("H", :fail, given)
+    _ = inspect("H", "fail", given)
     expect not team.is_quarantined("H") and verdicts_on("H") == [(:fail, given), (:pass, ahead)]
   })
 }
 
 test "it takes the latest pass's time to the microsecond, and only a later pass releases it" {
   with_parts(() => {
-    for at in [start - 1h, ahead + 1us, ahead] { _ = record("H", :pass, at) }
-    _ = [record("H", :fail), record("H", :pass), record("H", :pass, ahead + 1us)]
+    for at in [start - 1h, ahead + 1us, ahead] { _ = inspect("H", "pass", at) }
+    _ = [inspect("H", "fail", none), inspect("H", "pass", none), inspect("H", "pass", ahead + 1us)]
     expect team.is_quarantined("H") and verdicts_on("H")[1].1 < start + 1s
-    _ = record("H", :pass, ahead + 2us)
+    _ = inspect("H", "pass", ahead + 2us)
     expect not team.is_quarantined("H")
   })
 }
@@ -154,8 +146,8 @@ test "it takes the latest pass's time to the microsecond, and only a later pass 
 test "it's dated now despite an earlier pass, a later failure, or a pass of another part" {
   with_parts(() => {
     _ = [fit("B", :part("H")), fit("H", :part("C"))]
-    _ = [record("C", :pass, ahead, with_contents: true), record("B", :pass, ahead)]
-    _ = [record("H", :pass, start - 1h), record("H", :fail, ahead), record("H", :fail)]
+    _ = [inspect("C", "pass", ahead, with_contents: true), inspect("B", "pass", ahead)]
+    _ = [inspect("H", "pass", start - 1h), inspect("H", "fail", ahead), inspect("H", "fail", none)]
     (verdict, at) = verdicts_on("H")[1]
     expect verdict is :fail and start <= at < start + 1s
   })
@@ -163,17 +155,17 @@ test "it's dated now despite an earlier pass, a later failure, or a pass of anot
 
 test "it isn't refused if the clock has gone back since the pass" {
   with_parts(() => {
-    _ = record("H", :pass, ahead)
+    _ = inspect("H", "pass", ahead)
     scenarios.move_clock(-10m)
-    _ = record("H", :fail)
+    _ = inspect("H", "fail", none)
     expect team.is_quarantined("H") and verdicts_on("H") == [(:pass, ahead), (:fail, ahead)]
   })
 }
 
 test "failures that are recorded at once all take the pass's time, and keep it if that's erased" {
   with_parts(() => {
-    pass = record("H", :pass, ahead)
-    _ = tasks.map_index(3, _ => record("H", :fail))
+    pass = inspect("H", "pass", ahead)
+    _ = tasks.map_index(3, _ => inspect("H", "fail", none))
     expect chief().delete("/inspections/{pass}").status() == 204
     expect verdicts_on("H") == [(:fail, ahead), (:fail, ahead), (:fail, ahead)]
   })

@@ -115,8 +115,8 @@ fn set_up_team(name: Str) -> Customer {
   for serial in [hub, bearing] { _ = team.fit(serial, :car(name), none, by: mechanic) }
   _ = team.fit(bearing, :part(hub), minute(0), minute(1))
   _ = team.remove(bearing, none, by: mechanic)
-  _ = mechanic.post("/inspections", "\{\"part\":\"{name}-hub\",\"result\":\"fail\"}")
-  _ = pit_wall.post("/cars/{name}/runs", team.run_body(0, 1, 5000))
+  _ = team.inspect(hub, "fail", none, by: mechanic)
+  _ = team.drive(name, minute(0), minute(1), 5000, by: pit_wall)
   _ = pit_wall.get("/race-plan?car={name}&laps=60&lap_metres=5000&prefer={bearing}")
   Customer {
     people: [chief(), mechanic, pit_wall],

@@ -215,7 +215,14 @@ fn Model.act(edit self, action: Action) {
       // Each run has a bit of its own, so no two sets of runs have the same sum.
       @runs_tried += 1
       (metres, laps, curb_strikes) = (1 << @runs_tried, 1 << (@runs_tried / 2), 3 * @runs_tried)
-      reply = team.drive(car.name, from, from + length, metres / laps, laps, curb_strikes)
+      reply = team.drive(
+        car.name,
+        team.minute(from),
+        team.minute(from + length),
+        metres / laps,
+        laps,
+        curb_strikes,
+      )
       id = if reply.status() == 201 { reply.int_at("id") } else { 0 }
       @runs.push(Run { id, car, from, until: from + length, metres, laps, curb_strikes })
       expect reply.status() == if @is_possible() { 201 } else { 409 }
@@ -227,7 +234,7 @@ fn Model.act(edit self, action: Action) {
     }
     :inspect(part, finding, minute) => {
       verdict = if finding is :fail { "fail" } else { "pass" }
-      id = team.inspect(part.name, verdict, minute, finding is :pass_with_contents)
+      id = team.inspect(part.name, verdict, team.minute(minute), finding is :pass_with_contents)
       @inspections.push(Inspection { id, part, finding, minute })
     }
     :erase_inspection(pick) => if not @inspections.is_empty() {

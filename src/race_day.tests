@@ -74,7 +74,7 @@ fn reach_the_limits() {
   add_part("H1", "hub")
   amend("B1", `{"inspect_every_metres":300000,"inspect_after_strikes":10}`)
   _ = [fit("B1", :part("H1"), minute(8 * hour)), fit("H1", :car("red"), minute(8 * hour))]
-  _ = drive("red", 10 * hour, 11 * hour, 5000, laps: 40, curb_strikes: 9)
+  _ = drive("red", minute(10 * hour), minute(11 * hour), 5000, laps: 40, curb_strikes: 9)
   expect since("B1") == (200_000, 9) and not is_quarantined("B1")
   expect plan_for("red", 20) == Outline {}
   for laps in [21, 60] {
@@ -83,28 +83,28 @@ fn reach_the_limits() {
 
   expect plan_for("red", 61) == unresolved(["replace B1: metres"])
 
-  _ = drive("red", 12 * hour, 13 * hour, 5000, laps: 10, curb_strikes: 1)
+  _ = drive("red", minute(12 * hour), minute(13 * hour), 5000, laps: 10, curb_strikes: 1)
   expect plan_for("red", 10) == unresolved(["inspect B1: strikes"])
   expect plan_for("red", 151)
     == unresolved(["replace H1: life", "replace B1: life, metres, strikes"])
 }
 
 fn pass_single_parts() {
-  _ = inspect("H1", "pass", 13 * hour)
+  _ = inspect("H1", "pass", minute(13 * hour))
   expect since("B1") == (250_000, 10)
-  _ = inspect("B1", "pass", 12 * hour + 30)
+  _ = inspect("B1", "pass", minute(12 * hour + 30))
   expect since("B1") == (50_000, 1)
-  latest = inspect("B1", "pass", 13 * hour)
+  latest = inspect("B1", "pass", minute(13 * hour))
   expect since("B1") == (0, 0)
   expect shown("B1", "metres") == 250_000 and shown("B1", "curb_strikes") == 10
-  _ = inspect("B1", "pass", 9 * hour)
+  _ = inspect("B1", "pass", minute(9 * hour))
   expect since("B1") == (0, 0)
   erase(latest)
   expect since("B1") == (50_000, 1)
 }
 
 fn pass_an_assembly() {
-  _ = inspect("H1", "pass", 14 * hour, with_contents: true)
+  _ = inspect("H1", "pass", minute(14 * hour), with_contents: true)
   expect since("B1") == (0, 0)
 
   add_part("R1", "roller")
@@ -117,13 +117,16 @@ fn pass_an_assembly() {
 }
 
 fn find_a_crack() {
-  _ = inspect("B1", "fail", 15 * hour)
+  _ = inspect("B1", "fail", minute(15 * hour))
   expect is_quarantined("B1") and not is_quarantined("H1")
   expect plan_for("red", 1) == unresolved(["replace B1: quarantine"])
-  _ = [inspect("B1", "pass", 15 * hour), inspect("H1", "pass", 16 * hour, with_contents: true)]
+  _ = [
+    inspect("B1", "pass", minute(15 * hour)),
+    inspect("H1", "pass", minute(16 * hour), with_contents: true),
+  ]
   expect is_quarantined("B1")
 
-  release = inspect("B1", "pass", 17 * hour)
+  release = inspect("B1", "pass", minute(17 * hour))
   expect not is_quarantined("B1") and plan_for("red", 1) == Outline {}
   erase(release)
   expect is_quarantined("B1")
@@ -138,7 +141,7 @@ fn look_for_a_spare() {
   add_part("B2", "bearing")
   _ = fit("B2", :part("H2"), minute(8 * hour))
   expect plan_for("red", 1) == hub_swap(1_000_000)
-  failure = inspect("B2", "fail", 15 * hour)
+  failure = inspect("B2", "fail", minute(15 * hour))
   no_swap = unresolved(["replace B1: quarantine"])
   expect plan_for("red", 1) == no_swap
 
@@ -164,13 +167,13 @@ fn share_one_spare() {
   for stud in ["U1a", "U1b"] { amend(stud, `{"inspect_after_strikes":1}`) }
   amend("U2a", `{"life_metres":5000}`)
   _ = [fit("U1", :car("blue"), minute(8 * hour)), fit("U2", :car("blue"), minute(8 * hour))]
-  _ = drive("blue", 10 * hour, 11 * hour, 5000, curb_strikes: 1)
+  _ = drive("blue", minute(10 * hour), minute(11 * hour), 5000, curb_strikes: 1)
   cleared = Outline { expiring: ["replace U2a: life"], swaps: [("U2", "U3", 1_000_000)] }
   due: List<Text> = ["inspect U1a: strikes", "inspect U1b: strikes"]
   expect plan_for("blue", 1)
     == Outline { ..cleared, expiring: cleared.expiring + due, unresolved: due }
 
-  _ = chief().post("/inspections", `{"part":"U1","result":"pass","with_contents":true}`)
+  _ = inspect("U1", "pass", none, with_contents: true)
   expect plan_for("blue", 1) == cleared
 }
 

@@ -20,7 +20,7 @@ fn with_worn_cars(scene: fn()) {
     for number, car in ["red", "blue"] {
       team.add_car(car)
       add_hub(number)
-      _ = [fit("H-{number}", :car(car)), drive(car, 10, 20, 5000, laps: 160)]
+      _ = [fit("H-{number}", :car(car)), drive(car, minute(10), minute(20), 5000, laps: 160)]
     }
 
     scene()
@@ -272,7 +272,7 @@ test "a named spare isn't used if anything in it is unfit" {
       add_part(serial, "bearing", life_metres)
     }
 
-    _ = team.inspect("S2", "fail", 10)
+    _ = team.inspect("S2", "fail", minute(10))
     _ = chief().patch("/parts/S3", `{"inspect_every_metres":99999}`)
     expect choices("car=red&prefer=S2&prefer=S3&prefer=S4&prefer=S5&prefer=S6")
       == (["B1>S6 100000"], ["S2", "S3", "S4", "S5"])

@@ -25,11 +25,17 @@ test "a bearing keeps its distance as it moves between hubs that move between ca
       fit("B-1", :part("H-1")),
       fit("H-2", :car("blue")),
     ]
-    _ = [drive("red", 10, 20, 5000, laps: 2, curb_strikes: 3), drive("blue", 10, 20, 100)]
+    _ = [
+      drive("red", minute(10), minute(20), 5000, laps: 2, curb_strikes: 3),
+      drive("blue", minute(10), minute(20), 100),
+    ]
     _ = [remove("B-1", minute(30)), fit("B-1", :part("H-2"), minute(30))]
-    _ = [drive("red", 40, 50, 7), drive("blue", 40, 50, 2000, curb_strikes: 1)]
+    _ = [
+      drive("red", minute(40), minute(50), 7),
+      drive("blue", minute(40), minute(50), 2000, curb_strikes: 1),
+    ]
     _ = [remove("H-1", minute(60)), remove("H-2", minute(60)), fit("H-2", :part("C-1"), minute(60))]
-    _ = [drive("red", 70, 80, 30), drive("blue", 70, 80, 400)]
+    _ = [drive("red", minute(70), minute(80), 30), drive("blue", minute(70), minute(80), 400)]
     kill()
     start([])
 
@@ -50,12 +56,12 @@ test "a bearing keeps its distance as it moves between hubs that move between ca
 test "late and erased records change the distance of all that was inside" {
   with_hubs(() => {
     _ = fit("B-1", :part("H-1"))
-    run = drive("red", 10, 20, 5000).int_at("id")
+    run = drive("red", minute(10), minute(20), 5000).int_at("id")
     expect metres("B-1") == 0
 
     fitting = fit("H-1", :car("red"), minute(5), minute(45)).int_at("id")
     expect metres("B-1") == 5000
-    _ = [drive("red", 50, 60, 7), drive("red", 30, 40, 60_000)]
+    _ = [drive("red", minute(50), minute(60), 7), drive("red", minute(30), minute(40), 60_000)]
     expect chief().get("/parts/B-1").int_at("part.metres_left") == -15_000
 
     _ = chief().delete("/runs/{run}")
@@ -68,8 +74,11 @@ test "late and erased records change the distance of all that was inside" {
 
 test "a part keeps the pass that it had in a hub, and gets none from before or after its stay" {
   with_hubs(() => {
-    for at in [20, 50] { _ = inspect("H-1", "pass", at, with_contents: true) }
-    _ = [inspect("H-2", "pass", 45, with_contents: true), inspect("H-2", "pass", 80)]
+    for at in [20, 50] { _ = inspect("H-1", "pass", minute(at), with_contents: true) }
+    _ = [
+      inspect("H-2", "pass", minute(45), with_contents: true),
+      inspect("H-2", "pass", minute(80)),
+    ]
     _ = [
       fit("H-1", :car("red")),
       fit("H-2", :car("red")),
@@ -77,7 +86,7 @@ test "a part keeps the pass that it had in a hub, and gets none from before or a
       fit("B-1", :part("H-2"), minute(50)),
     ]
     for (from, length) in [(10, 1), (30, 20), (60, 300)] {
-      _ = drive("red", from, from + 10, length, curb_strikes: 2 * length)
+      _ = drive("red", minute(from), minute(from + 10), length, curb_strikes: 2 * length)
     }
 
     expect since("B-1") == (320, 640) and metres("B-1") == 321
@@ -88,12 +97,12 @@ test "a part keeps the pass that it had in a hub, and gets none from before or a
 test "only a strictly later pass that names a part releases it" {
   with_hubs(() => {
     _ = [fit("H-1", :part("C-1")), fit("B-1", :part("H-1"))]
-    _ = [inspect("H-1", "fail", 20), inspect("H-1", "fail", 5)]
-    _ = [inspect("H-1", "pass", 10), inspect("H-1", "pass", 20)]
-    _ = inspect("C-1", "pass", 30, with_contents: true)
+    _ = [inspect("H-1", "fail", minute(20)), inspect("H-1", "fail", minute(5))]
+    _ = [inspect("H-1", "pass", minute(10)), inspect("H-1", "pass", minute(20))]
+    _ = inspect("C-1", "pass", minute(30), with_contents: true)
     expect ["C-1", "H-1", "B-1"].map(serial => team.is_quarantined(serial)) == [false, true, false]
 
-    _ = inspect("H-1", "pass", 21, with_contents: each(false, true))
+    _ = inspect("H-1", "pass", minute(21), with_contents: each(false, true))
     expect not team.is_quarantined("H-1")
   })
 }

@@ -1,10 +1,9 @@
 // Writes that are sent again under their Idempotency-Key.
-import json
 import keys
 import tasks
 import server/scenarios { Call, Reply, TestClient, day, kill, start, wait }
 import server/test_db
-import ./team { add_car, add_part, chief, fit, hire, with_server, writes }
+import ./team { add_car, add_part, chief, fit, hire, inspection_body, with_server, writes }
 
 with scenarios
 with keys.Keys, KeyChecks = team.test_keys()
@@ -15,10 +14,6 @@ fn keyed(key: Str, sender: TestClient = chief()) -> TestClient {
 
 fn expect_repeated(reply: Reply, first: Reply) {
   expect (reply.status(), reply.body) == (first.status(), first.body)
-}
-
-fn inspect(sender: TestClient, part: Str, verdict: Str) -> Reply {
-  sender.post("/inspections", json.object().put("part", part).put("result", verdict).finish())
 }
 
 fn inspection_count(serial: Str) -> Int {
@@ -39,15 +34,17 @@ fn with_car(scene: fn()) {
 
 test "a pass that's retried late doesn't release a part that has failed since" {
   with_car(() => {
-    first = inspect(keyed("a"), "K1", "pass")
-    expect first.status() == 201 and inspect(chief(), "K1", "fail").status() == 201
+    pass = keyed("a").new_request("POST", "/inspections", inspection_body("K1", "pass", none))
+    first = pass.send()
+    expect first.status() == 201
+    _ = team.inspect("K1", "fail", none)
 
     wait(25h)
-    expect_repeated(inspect(keyed("a"), "K1", "pass"), first)
+    expect_repeated(pass.send(), first)
     wait(day * 400)
     kill()
     start([])
-    expect_repeated(inspect(keyed("a"), "K1", "pass"), first)
+    expect_repeated(pass.send(), first)
 
     expect inspection_count("K1") == 2 and team.is_quarantined("K1")
     plan = chief().get("/race-plan?car=red&laps=20&lap_metres=5000")
@@ -74,24 +71,24 @@ test "a late retry doesn't take a refitted part off, or give a scrapped part its
 
 test "a key is one account's, outlasts its record, and needs a working token" {
   with_car(() => {
-    expect inspect(keyed("a"), "K1", "pass").status() == 201
+    _ = team.inspect("K1", "pass", none, by: keyed("a"))
     wait(25h)
-    reused = inspect(keyed("a"), "K2", "fail")
+    reused = keyed("a").post("/inspections", inspection_body("K2", "fail", none))
     expect reused.status() == 409 and reused.text_at("code") == "key_reused"
 
-    ann = keyed("a", hire("ann", "mechanic"))
-    first = inspect(ann, "K2", "pass")
+    (ann, pass) = (keyed("a", hire("ann", "mechanic")), inspection_body("K2", "pass", none))
+    first = ann.post("/inspections", pass)
     expect first.status() == 201
     expect chief().delete("/inspections/{first.int_at("id")}").status() == 204
     wait(25h)
-    expect_repeated(inspect(ann, "K2", "pass"), first)
+    expect_repeated(ann.post("/inspections", pass), first)
     expect inspection_count("K2") == 0
 
     expect chief().delete("/accounts/2/token").status() == 204
-    expect inspect(ann, "K2", "pass").status() == 401
+    expect ann.post("/inspections", pass).status() == 401
 
     token = chief().post("/accounts/2/token", "").text_at("token")
-    expect_repeated(inspect(keyed("a", team.with_token("ann", token)), "K2", "pass"), first)
+    expect_repeated(keyed("a", team.with_token("ann", token)).post("/inspections", pass), first)
   })
 }
 

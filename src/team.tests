@@ -63,15 +63,15 @@ pub fn remove(part: Str, at: Moment?, by: TestClient = chief()) -> Reply {
 }
 
 pub fn run_body(
-  from: Int,
-  until: Int,
+  from: Moment,
+  until: Moment,
   lap_metres: Int,
   laps: Int = 1,
   curb_strikes: Int = 0,
 ) -> Text {
   json.object()
-    .put("started_at", minute(from))
-    .put("ended_at", minute(until))
+    .put("started_at", from)
+    .put("ended_at", until)
     .put("laps", laps)
     .put("lap_metres", lap_metres)
     .put("curb_strikes", curb_strikes)
@@ -80,23 +80,31 @@ pub fn run_body(
 
 pub fn drive(
   car: Str,
-  from: Int,
-  until: Int,
+  from: Moment,
+  until: Moment,
   lap_metres: Int,
   laps: Int = 1,
   curb_strikes: Int = 0,
+  by: TestClient = chief(),
 ) -> Reply {
-  chief().post("/cars/{car}/runs", run_body(from, until, lap_metres, laps, curb_strikes))
+  by.post("/cars/{car}/runs", run_body(from, until, lap_metres, laps, curb_strikes))
 }
 
-// Returns the inspection's id.
-pub fn inspect(part: Str, verdict: Str, at: Int, with_contents: Bool = false) -> Int {
-  body = json.object()
-    .put("part", part)
-    .put("result", verdict)
-    .put("inspected_at", minute(at))
-    .put("with_contents", with_contents)
-  reply = chief().post("/inspections", body.finish())
+data InspectionBody is Json { part: Text, result: Text, inspected_at: Moment?, with_contents: Bool }
+
+pub fn inspection_body(part: Str, verdict: Str, at: Moment?, with_contents: Bool = false) -> Text {
+  json.encode(InspectionBody { part, result: verdict, inspected_at: at, with_contents })
+}
+
+// Expects it to be accepted, and returns its id.
+pub fn inspect(
+  part: Str,
+  verdict: Str,
+  at: Moment?,
+  with_contents: Bool = false,
+  by: TestClient = chief(),
+) -> Int {
+  reply = by.post("/inspections", inspection_body(part, verdict, at, with_contents))
   expect reply.status() == 201
   reply.int_at("id")
 }
@@ -120,7 +128,7 @@ pub fn writes() -> List<(Text, Text, Text, Text)> {
     ("mechanic", "DELETE", "/fittings/1", ""),
     ("mechanic", "POST", "/inspections", `{"part":"H-1","result":"pass"}`),
     ("mechanic", "DELETE", "/inspections/1", ""),
-    ("pit_wall", "POST", "/cars/red/runs", run_body(0, 1, 5000)),
+    ("pit_wall", "POST", "/cars/red/runs", run_body(minute(0), minute(1), 5000)),
     ("pit_wall", "DELETE", "/runs/1", ""),
     ("chief", "POST", "/cars", `{"name":"blue"}`),
     ("chief", "POST", "/parts", `{"serial":"H-2","kind":"hub","life_metres":9}`),
