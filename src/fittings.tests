@@ -174,10 +174,8 @@ fn fittings_of(part: Str) -> List<Fitting> {
   json.decode<Listed>(chief().get("/parts/{part}/fittings").body).items
 }
 
-fn plan_for(car: Str) -> Reply { chief().get("/race-plan?car={car}&laps=20&lap_metres=5000") }
-
 fn expect_swap(car: Str, worn: Str, spare: Str) {
-  plan = plan_for(car)
+  plan = team.plan_for("car={car}")
   expect plan.text_at("swaps.0.remove.serial") == worn and plan.text_at("swaps.0.fit") == spare
 }
 
@@ -193,7 +191,7 @@ test "a plan's spare can be fitted at once, though its removal is dated ahead of
     expect remove("B1", none).status() == 200 and fit("G1", :car("blue"), none).status() == 201
     expect fittings_of("B1")[0].removed_at is some(end) and began <= end <= Clock.now()
     expect fittings_of("G1")[1].fitted_at == began + 50s
-    expect plan_for("blue").int_at("expiring.size") == 0
+    expect team.plan_for("car=blue").int_at("expiring.size") == 0
 
     // Until then it gets red's laps, and not blue's.
     for (car, from, lap_metres) in [("red", 40s, 1), ("blue", 40s, 20), ("blue", 50s, 300)] {

@@ -117,7 +117,7 @@ fn set_up_team(name: Str) -> Customer {
   _ = team.remove(bearing, none, by: mechanic)
   _ = team.inspect(hub, "fail", none, by: mechanic)
   _ = team.drive(name, minute(0), minute(1), 5000, by: pit_wall)
-  _ = pit_wall.get("/race-plan?car={name}&laps=60&lap_metres=5000&prefer={bearing}")
+  _ = team.plan_for("car={name}&prefer={bearing}", laps: 60, by: pit_wall)
   Customer {
     people: [chief(), mechanic, pit_wall],
     never_changes: [

@@ -364,7 +364,7 @@ fn subsets(parts: [Part]) -> List<List<Part>> {
 
 fn Race.ask(self) -> PlanReply {
   names = @cars().map(car => "car={car.name}") + @prefer.map(part => "prefer={part.name}")
-  reply = chief().get("/race-plan?{names.join("&")}&laps={@laps}&lap_metres={race_lap_metres}")
+  reply = team.plan_for(names.join("&"), @laps, race_lap_metres)
   json.decode<PlanReply>(reply.body)
 }
 

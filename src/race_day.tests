@@ -7,45 +7,15 @@ import server/scenarios
 import server/test_db
 import ./database
 import ./main
-import ./team { add_part, chief, drive, fit, inspect, is_quarantined, minute, remove, since }
+import ./team {
+  Outline, add_part, chief, drive, fit, inspect, is_quarantined, minute, outline, plan_for, remove,
+  since,
+}
 
 with scenarios
 with keys.Keys, KeyChecks = team.test_keys()
 
 const hour = 60
-
-data Unfit { serial: Text, reasons: List<Text>, must_replace: Bool }
-data Removed { serial: Text }
-data Swap { remove: Removed, fit: Text, spare_metres_left: Int }
-
-data Plan is Json {
-  expiring: List<Unfit>,
-  swaps: List<Swap>,
-  unresolved: List<Unfit>,
-  is_fewest: Bool,
-}
-
-fn Unfit.summary(self) -> Text {
-  "{if @must_replace { "replace" } else { "inspect" }} {@serial}: {@reasons.join(", ")}"
-}
-
-// `expiring` and `unresolved` have each part's summary.
-data Outline {
-  expiring: List<Text> = [],
-  swaps: List<(Text, Text, Int)> = [],
-  unresolved: List<Text> = [],
-}
-
-fn plan_for(car: Str, laps: Int, lap_metres: Int = 5000) -> Outline {
-  reply = chief().get("/race-plan?car={car}&laps={laps}&lap_metres={lap_metres}")
-  plan = json.decode<Plan>(reply.body)
-  expect plan.is_fewest
-  Outline {
-    expiring: plan.expiring.map(part => part.summary()),
-    swaps: plan.swaps.map(swap => (copy swap.remove.serial, copy swap.fit, swap.spare_metres_left)),
-    unresolved: plan.unresolved.map(part => part.summary()),
-  }
-}
 
 fn unresolved(parts: List<Text>) -> Outline { Outline { expiring: parts, unresolved: parts } }
 
@@ -76,16 +46,16 @@ fn reach_the_limits() {
   _ = [fit("B1", :part("H1"), minute(8 * hour)), fit("H1", :car("red"), minute(8 * hour))]
   _ = drive("red", minute(10 * hour), minute(11 * hour), 5000, laps: 40, curb_strikes: 9)
   expect since("B1") == (200_000, 9) and not is_quarantined("B1")
-  expect plan_for("red", 20) == Outline {}
+  expect outline(plan_for("car=red", 20)) == Outline {}
   for laps in [21, 60] {
-    expect plan_for("red", laps) == unresolved(["inspect B1: metres"])
+    expect outline(plan_for("car=red", laps)) == unresolved(["inspect B1: metres"])
   }
 
-  expect plan_for("red", 61) == unresolved(["replace B1: metres"])
+  expect outline(plan_for("car=red", 61)) == unresolved(["replace B1: metres"])
 
   _ = drive("red", minute(12 * hour), minute(13 * hour), 5000, laps: 10, curb_strikes: 1)
-  expect plan_for("red", 10) == unresolved(["inspect B1: strikes"])
-  expect plan_for("red", 151)
+  expect outline(plan_for("car=red", 10)) == unresolved(["inspect B1: strikes"])
+  expect outline(plan_for("car=red", 151))
     == unresolved(["replace H1: life", "replace B1: life, metres, strikes"])
 }
 
@@ -119,7 +89,7 @@ fn pass_an_assembly() {
 fn find_a_crack() {
   _ = inspect("B1", "fail", minute(15 * hour))
   expect is_quarantined("B1") and not is_quarantined("H1")
-  expect plan_for("red", 1) == unresolved(["replace B1: quarantine"])
+  expect outline(plan_for("car=red", 1)) == unresolved(["replace B1: quarantine"])
   _ = [
     inspect("B1", "pass", minute(15 * hour)),
     inspect("H1", "pass", minute(16 * hour), with_contents: true),
@@ -127,31 +97,32 @@ fn find_a_crack() {
   expect is_quarantined("B1")
 
   release = inspect("B1", "pass", minute(17 * hour))
-  expect not is_quarantined("B1") and plan_for("red", 1) == Outline {}
+  expect not is_quarantined("B1") and outline(plan_for("car=red", 1)) == Outline {}
   erase(release)
   expect is_quarantined("B1")
 }
 
 fn hub_swap(spare_metres_left: Int) -> Outline {
-  Outline { expiring: ["replace B1: quarantine"], swaps: [("H1", "H2", spare_metres_left)] }
+  Outline { expiring: ["replace B1: quarantine"], swaps: ["H1>H2 {spare_metres_left}"] }
 }
 
 fn look_for_a_spare() {
   add_part("H2", "hub")
   add_part("B2", "bearing")
   _ = fit("B2", :part("H2"), minute(8 * hour))
-  expect plan_for("red", 1) == hub_swap(1_000_000)
+  expect outline(plan_for("car=red", 1)) == hub_swap(1_000_000)
   failure = inspect("B2", "fail", minute(15 * hour))
   no_swap = unresolved(["replace B1: quarantine"])
-  expect plan_for("red", 1) == no_swap
+  expect outline(plan_for("car=red", 1)) == no_swap
 
   erase(failure)
   amend("B2", `{"inspect_every_metres":5000}`)
-  expect plan_for("red", 1) == hub_swap(1_000_000) and plan_for("red", 2) == no_swap
+  expect outline(plan_for("car=red", 1)) == hub_swap(1_000_000)
+    and outline(plan_for("car=red", 2)) == no_swap
   amend("B2", `{"life_metres":900000}`)
-  expect shown("B2", "inspect_every_metres") == 5000 and plan_for("red", 2) == no_swap
+  expect shown("B2", "inspect_every_metres") == 5000 and outline(plan_for("car=red", 2)) == no_swap
   amend("B2", `{"inspect_every_metres":null}`)
-  expect plan_for("red", 2) == hub_swap(900_000)
+  expect outline(plan_for("car=red", 2)) == hub_swap(900_000)
 }
 
 fn share_one_spare() {
@@ -168,13 +139,13 @@ fn share_one_spare() {
   amend("U2a", `{"life_metres":5000}`)
   _ = [fit("U1", :car("blue"), minute(8 * hour)), fit("U2", :car("blue"), minute(8 * hour))]
   _ = drive("blue", minute(10 * hour), minute(11 * hour), 5000, curb_strikes: 1)
-  cleared = Outline { expiring: ["replace U2a: life"], swaps: [("U2", "U3", 1_000_000)] }
+  cleared = Outline { expiring: ["replace U2a: life"], swaps: ["U2>U3 1000000"] }
   due: List<Text> = ["inspect U1a: strikes", "inspect U1b: strikes"]
-  expect plan_for("blue", 1)
+  expect outline(plan_for("car=blue", 1))
     == Outline { ..cleared, expiring: cleared.expiring + due, unresolved: due }
 
   _ = inspect("U1", "pass", none, with_contents: true)
-  expect plan_for("blue", 1) == cleared
+  expect outline(plan_for("car=blue", 1)) == cleared
 }
 
 test "cracked and uninspected parts are kept out of a race" {
@@ -211,7 +182,7 @@ test "records from before there were inspections give the same plan" {
   test_db.run(main.main, database.Migrations.steps[..old_steps], inserts: inserts, () => {
     expect not chief().get("/parts/B-1").contains("inspect_")
     expect since("B-1") == (306_332, 7) and not is_quarantined("B-1")
-    expect plan_for("red", 44, 7004)
-      == Outline { expiring: ["replace B-1: life"], swaps: [("B-1", "B-2", 500_000)] }
+    expect outline(plan_for("car=red", 44, 7004))
+      == Outline { expiring: ["replace B-1: life"], swaps: ["B-1>B-2 500000"] }
   })
 }

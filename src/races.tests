@@ -1,6 +1,6 @@
 import keys
 import server/scenarios { Reply, TestClient }
-import ./team { add_part, chief, drive, fit, minute, remove }
+import ./team { add_part, chief, drive, fit, minute, plan_for, remove }
 
 with scenarios
 with keys.Keys, KeyChecks = team.test_keys()
@@ -27,10 +27,6 @@ fn with_worn_cars(scene: fn()) {
   })
 }
 
-fn plan_for(cars: Str, laps: Int = 60) -> Reply {
-  chief().get("/race-plan?{cars}&laps={laps}&lap_metres=5000")
-}
-
 test "a plan names the buried parts, and once it's carried out there are none" {
   with_worn_cars(() => {
     add_hub(2)
@@ -39,7 +35,7 @@ test "a plan names the buried parts, and once it's carried out there are none" {
       == `{"race_metres":200000,"expiring":[],"swaps":[],"unresolved":[],"is_fewest":true,`
         + `"not_used":[]}`
 
-    reply = plan_for("car=red")
+    reply = plan_for("car=red", laps: 60)
     expect reply.int_at("expiring.size") == 2 and reply.text_at("expiring.0.serial") == "B-0a"
     expect reply.json_at("expiring.0.within") == `["H-0"]`
       and reply.int_at("expiring.0.metres_left") == 200_000
@@ -48,18 +44,18 @@ test "a plan names the buried parts, and once it's carried out there are none" {
     expect reply.int_at("swaps.0.spare_metres_left") == 1_000_000
 
     _ = [remove("H-0", minute(30)), fit("H-2", :car("red"), minute(30))]
-    expect plan_for("car=red").int_at("expiring.size") == 0
+    expect plan_for("car=red", laps: 60).int_at("expiring.size") == 0
 
     // The hub that came off is on the shelf now, but its bearings are still worn.
-    expect plan_for("car=blue").text_at("swaps.0.fit") == "B-8"
-    expect plan_for("car=blue").text_at("swaps.1.fit") == "B-9"
+    expect plan_for("car=blue", laps: 60).text_at("swaps.0.fit") == "B-8"
+    expect plan_for("car=blue", laps: 60).text_at("swaps.1.fit") == "B-9"
   })
 }
 
 test "two cars aren't promised the same spare" {
   with_worn_cars(() => {
     add_hub(2)
-    reply = plan_for("car=red&car=blue&car=red")
+    reply = plan_for("car=red&car=blue&car=red", laps: 60)
     expect reply.int_at("expiring.size") == 4
     expect reply.int_at("swaps.size") == 1 and reply.int_at("unresolved.size") == 2
     expect reply.text_at("swaps.0.remove.car") != reply.text_at("unresolved.0.car")
@@ -70,11 +66,11 @@ test "a spare isn't taken from another car, or proposed with a scrapped part in 
   with_worn_cars(() => {
     add_hub(2)
     _ = fit("H-2", :car("blue"), minute(30))
-    expect plan_for("car=red").int_at("swaps.size") == 0
+    expect plan_for("car=red", laps: 60).int_at("swaps.size") == 0
     _ = remove("H-2", minute(40))
-    expect plan_for("car=red").int_at("swaps.size") == 1
+    expect plan_for("car=red", laps: 60).int_at("swaps.size") == 1
     _ = chief().patch("/parts/B-2b", `{"life_metres":0}`)
-    expect plan_for("car=red").int_at("swaps.size") == 0
+    expect plan_for("car=red", laps: 60).int_at("swaps.size") == 0
   })
 }
 
@@ -85,17 +81,17 @@ test "a spare is found if it has just the race's life, and its kind is buried in
     }
 
     _ = fit("S-1", :part(each("B-0a", "B-1a")))
-    reply = plan_for("car=red&car=blue")
+    reply = plan_for("car=red&car=blue", laps: 60)
     expect reply.text_at("swaps.0.remove.serial") == "S-1" and reply.text_at("swaps.0.fit") == "S-3"
   })
 }
 
 test "a plan needs a car and a distance" {
   with_worn_cars(() => {
-    expect plan_for("").status() == 400 and plan_for("car=").status() == 400
+    expect plan_for("", laps: 60).status() == 400 and plan_for("car=", laps: 60).status() == 400
     expect plan_for("car=red", laps: 0).status() == 400
     expect chief().get("/race-plan?car=red").status() == 400
-    expect plan_for("car=red&car=green").status() == 404
+    expect plan_for("car=red&car=green", laps: 60).status() == 404
   })
 }
 
@@ -120,7 +116,7 @@ fn expect_unknown(reply: Reply, name: Str) {
 test "a mistyped name is refused, and doesn't leave a car out of the plan" {
   with_worn_blue(() => {
     for cars in ["car=red&car=blue", "car=red&%63ar=blue", "car=red&&car=blue"] {
-      expect plan_for(cars, laps: 20).text_at("unresolved.0.serial") == "B1"
+      expect plan_for(cars).text_at("unresolved.0.serial") == "B1"
     }
 
     for (cars, name) in [
@@ -130,7 +126,7 @@ test "a mistyped name is refused, and doesn't leave a car out of the plan" {
       ("car=red&prefers=R1", "prefers"),
       ("car=nope&y=1&x=2", "y"),
     ] {
-      expect_unknown(plan_for(cars, laps: 20), name)
+      expect_unknown(plan_for(cars), name)
     }
 
     expect chief().get("/parts?kinds=hub").status() == 200
@@ -189,23 +185,18 @@ test "a name that's empty, badly encoded or encoded twice is unknown too" {
       ("c%zzar=blue", "c%zzar"),
       ("%ff=blue", "\u{fffd}"),
     ] {
-      expect_unknown(plan_for("{term}&car=red"), name)
+      expect_unknown(plan_for("{term}&car=red", laps: 60), name)
     }
   })
 }
 
 // ## Naming the spares to use up first
 
-data Removed { serial: Text }
-data Swapped { remove: Removed, fit: Text, spare_metres_left: Int }
-data Choices is Json { swaps: List<Swapped>, not_used: List<Text> }
-
-// Returns the swaps for a race of 100 km, and the serials that weren't used.
+// Returns the swaps of a plan that leaves nothing unresolved, and the serials that weren't used.
 fn choices(query: Str, caller: TestClient = chief()) -> (List<Text>, List<Text>) {
-  reply = caller.get("/race-plan?{query}&laps=20&lap_metres=5000")
-  expect reply.json_at("unresolved") == "[]" and reply.json_at("is_fewest") == "true"
-  Choices { swaps, not_used } = json.decode<Choices>(reply.body)
-  (swaps.map(swap => "{swap.remove.serial}>{swap.fit} {swap.spare_metres_left}"), not_used)
+  plan = team.outline(plan_for(query, by: caller))
+  expect plan.unresolved.is_empty()
+  (plan.swaps, plan.not_used)
 }
 
 fn add_small_hub(number: Int, bearing_life: Int = 1_000_000) {
@@ -288,11 +279,11 @@ test "a named serial has to be well formed, and a part's" {
   with_loose_bearings(() => {
     add_small_hub(4)
     for named in ["prefer=H4&prefer=nope", "prefer=h4", "prefer=NULL"] {
-      expect plan_for("car=red&{named}").status() == 404
+      expect plan_for("car=red&{named}", laps: 60).status() == 404
     }
 
     for named in ["prefer=", "prefer", "prefer=.x", "prefer=H4&prefer=", "prefer=S1,S2"] {
-      expect plan_for("car=red&{named}").status() == 400
+      expect plan_for("car=red&{named}", laps: 60).status() == 400
     }
   })
 }

@@ -47,8 +47,7 @@ test "a pass that's retried late doesn't release a part that has failed since" {
     expect_repeated(pass.send(), first)
 
     expect inspection_count("K1") == 2 and team.is_quarantined("K1")
-    plan = chief().get("/race-plan?car=red&laps=20&lap_metres=5000")
-    expect plan.text_at("unresolved.0.serial") == "K1"
+    expect team.plan_for("car=red").text_at("unresolved.0.serial") == "K1"
   })
 }
 

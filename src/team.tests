@@ -119,6 +119,57 @@ pub fn is_quarantined(serial: Str) -> Bool {
   json.decode<Bool>(chief().get("/parts/{serial}").json_at("part.quarantined"))
 }
 
+// ## Plans
+
+// `query` has the rest of the request, as in "car=red&prefer=B1". The usual race is 100 km.
+pub fn plan_for(
+  query: Str,
+  laps: Int = 20,
+  lap_metres: Int = 5000,
+  by: TestClient = chief(),
+) -> Reply {
+  by.get("/race-plan?{query}&laps={laps}&lap_metres={lap_metres}")
+}
+
+data ListedPart { serial: Text }
+data ListedUnfit { serial: Text, reasons: List<Text>, must_replace: Bool }
+data ListedSwap { remove: ListedPart, fit: Text, spare_metres_left: Int }
+
+data ListedPlan is Json {
+  expiring: List<ListedUnfit>,
+  swaps: List<ListedSwap>,
+  unresolved: List<ListedUnfit>,
+  is_fewest: Bool,
+  not_used: List<Text>,
+}
+
+// A plan in brief. An unfit part is written as "replace B1: life, metres" or "inspect B1: strikes",
+// and a swap as "B1>B2 900000", where the number is the spare's metres left.
+pub data Outline {
+  expiring: List<Text> = [],
+  swaps: List<Text> = [],
+  unresolved: List<Text> = [],
+  not_used: List<Text> = [],
+}
+
+// Expects the plan to be the best.
+pub fn outline(reply: Reply) -> Outline {
+  plan = json.decode<ListedPlan>(reply.body)
+  expect plan.is_fewest
+  Outline {
+    expiring: plan.expiring.map(part => part.summary()),
+    swaps: plan.swaps.map(swap => "{swap.remove.serial}>{swap.fit} {swap.spare_metres_left}"),
+    unresolved: plan.unresolved.map(part => part.summary()),
+    not_used: plan.not_used,
+  }
+}
+
+fn ListedUnfit.summary(self) -> Text {
+  "{if @must_replace { "replace" } else { "inspect" }} {@serial}: {@reasons.join(", ")}"
+}
+
+// ## Every write
+
 // Returns the job, method, path and body of each kind of write. They succeed in this order, given
 // the car red, the part H-1 and three accounts.
 pub fn writes() -> List<(Text, Text, Text, Text)> {
