@@ -1,6 +1,5 @@
 // Giving and ending tokens, as the people who hold them see it.
 import error
-import json
 import keys { Keys }
 import tasks
 import server/db { Schema }
@@ -8,7 +7,7 @@ import server/scenarios { Reply, TestClient, anonymous, kill, start }
 import server/test_db
 import ./database
 import ./main
-import ./team { chief, hire, with_server, with_token }
+import ./team { chief, give_token, hire, with_server, with_token }
 
 with scenarios
 with Keys, KeyChecks = team.test_keys()
@@ -32,24 +31,16 @@ fn expect_page(page: Reply, items: [Text]) {
 
 fn expect_listed(items: [Text]) { expect_page(chief().get("/accounts"), items) }
 
-fn new_account(sender: TestClient, name: Str, role: Str) -> Int {
-  sender.post("/accounts", json.object().put("name", name).put("role", role).finish()).int_at("id")
-}
-
-fn give_token(sender: TestClient, account: Int) -> TestClient {
-  with_token("account {account}", sender.post("/accounts/{account}/token", "").text_at("token"))
-}
-
 test "the list shows every account, and who issued its token" {
   with_server(() => {
     admin = item(1, "admin", "chief")
     expect_listed([admin])
-    expect new_account(chief(), "eve", "chief") == 2
+    expect team.add_account("eve", "chief") == 2
     expect_listed([admin, item(2, "eve", "chief")])
 
-    eve = give_token(chief(), 2)
-    _ = give_token(eve, new_account(eve, "fay", "chief"))
-    _ = give_token(eve, new_account(eve, "ann", "mechanic"))
+    eve = give_token(2)
+    _ = hire("fay", "chief", by: eve)
+    _ = hire("ann", "mechanic", by: eve)
     all = [
       admin,
       item(2, "eve", "chief", true, 1),
@@ -82,8 +73,8 @@ test "only a chief lists accounts, or ends a token" {
 test "a token ends alone, and its account can be given another" {
   with_server(() => {
     eve = hire("eve", "chief")
-    fay = give_token(eve, new_account(eve, "fay", "chief"))
-    ann = give_token(eve, new_account(eve, "ann", "mechanic"))
+    fay = hire("fay", "chief", by: eve)
+    ann = hire("ann", "mechanic", by: eve)
     for _ in 0..2 { expect chief().delete("/accounts/2/token").status() == 204 }
     expect chief().delete("/accounts/999999/token").status() == 404
     expect [eve, fay, ann].map(holder => holder.get("/cars").status()) == [401, 200, 200]
@@ -94,9 +85,9 @@ test "a token ends alone, and its account can be given another" {
       item(4, "ann", "mechanic", true, 2),
     ])
 
-    new_ann = give_token(fay, 4)
+    new_ann = give_token(4, by: fay)
     expect fay.delete("/accounts/3/token").status() == 204
-    new_eve = give_token(chief(), 2)
+    new_eve = give_token(2)
     expect [eve, fay, ann].all(holder => holder.get("/cars").status() == 401)
     expect [new_eve, new_ann].all(holder => holder.get("/cars").status() == 200)
     expect_listed([
@@ -111,10 +102,10 @@ test "a token ends alone, and its account can be given another" {
 test "a repeat of a request to end a token leaves a later token alone" {
   with_server(() => {
     _ = hire("ann", "mechanic")
-    keyed = chief().with_header("idempotency-key", "end ann's first token")
-    expect keyed.delete("/accounts/2/token").status() == 204
-    ann = give_token(chief(), 2)
-    expect keyed.delete("/accounts/2/token").status() == 204 and ann.get("/cars").status() == 200
+    sender = team.keyed("end ann's first token")
+    expect sender.delete("/accounts/2/token").status() == 204
+    ann = give_token(2)
+    expect sender.delete("/accounts/2/token").status() == 204 and ann.get("/cars").status() == 200
   })
 }
 
@@ -180,13 +171,8 @@ test "an upgrade ends a token that was issued for the admin, and keeps everyone 
   })
 }
 
-// Goes past the handlers, as a route that forgot its check would.
 fn store_token(account: Int) {
-  with db.Pool = db.new_pool(), db.Db = test_db.of_scene() {
-    db.transaction(tx => {
-      tx.execute("update account set token_hash = sha256('any') where id = {account}")
-    })
-  }
+  team.execute_sql("update account set token_hash = sha256('any') where id = {account}")
 }
 
 test "the database itself refuses a token for the admin" {

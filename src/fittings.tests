@@ -1,13 +1,12 @@
 import keys
 import tasks
 import server/scenarios { Reply, wait }
-import server/test_db
 import ./team { chief, fit, minute, remove }
 
 with scenarios
 with keys.Keys, KeyChecks = team.test_keys()
 
-fn with_parts(scene: fn()) {
+fn with_cars_and_hubs(scene: fn()) {
   team.with_server(() => {
     for car in ["red", "blue"] { team.add_car(car) }
     for serial in ["A", "B", "C"] { team.add_part(serial, "hub") }
@@ -16,7 +15,7 @@ fn with_parts(scene: fn()) {
 }
 
 test "a part has to be removed before it's fitted elsewhere" {
-  with_parts(() => {
+  with_cars_and_hubs(() => {
     expect fit("A", :car("red"), minute(10)).status() == 201
     expect fit("A", :car("blue"), minute(20)).text_at("code") == "already_fitted"
     expect remove("A", minute(10)).text_at("code") == "not_fitted"
@@ -33,7 +32,7 @@ test "a part has to be removed before it's fitted elsewhere" {
 }
 
 test "a forgotten fitting goes in a gap, and a wrong one can be erased" {
-  with_parts(() => {
+  with_cars_and_hubs(() => {
     id = fit("A", :car("red"), minute(20)).int_at("id")
     expect fit("A", :car("blue"), minute(10)).status() == 409
       and fit("A", :car("blue"), minute(10), minute(21)).status() == 409
@@ -45,7 +44,7 @@ test "a forgotten fitting goes in a gap, and a wrong one can be erased" {
 }
 
 test "a part is never inside itself, even in the past" {
-  with_parts(() => {
+  with_cars_and_hubs(() => {
     expect fit("A", :part("A")).text_at("code") == "inside_itself"
     expect fit("A", :part("B"), minute(10), minute(30)).status() == 201
       and fit("B", :part("C"), minute(20), minute(40)).status() == 201
@@ -55,7 +54,7 @@ test "a part is never inside itself, even in the past" {
 }
 
 test "a time that's left out is now, and a wrong time or name is refused" {
-  with_parts(() => {
+  with_cars_and_hubs(() => {
     expect fit("A", :car("red"), minute(5), minute(5)).text_at("field") == "removed_at"
     expect fit("A", :car("red"), minute(9999)).text_at("code") == "future"
     expect fit("A", :car("red"), minute(0), minute(9999)).text_at("code") == "future"
@@ -76,14 +75,14 @@ test "a time that's left out is now, and a wrong time or name is refused" {
 }
 
 test "of two mechanics who fit one part at once, only one does" {
-  with_parts(() => {
+  with_cars_and_hubs(() => {
     statuses = tasks.map_index(2, i => fit("A", :car(["red", "blue"][i]), minute(i)).status())
     expect statuses.sorted() == [201, 409]
   })
 }
 
 test "the mechanic who loses a race for a part is told what's in the way" {
-  with_parts(() => {
+  with_cars_and_hubs(() => {
     replies = simulate(
       only: [],
       () => tasks.map_index(2, i => fit("A", :car(["red", "blue"][i]), minute(i))),
@@ -94,7 +93,7 @@ test "the mechanic who loses a race for a part is told what's in the way" {
 }
 
 test "three fittings at once can't close a loop" {
-  with_parts(() => {
+  with_cars_and_hubs(() => {
     ring = ["A", "B", "C"]
     statuses = tasks.map_index(3, i => fit(ring[i], :part(ring[(i + 1) % 3])).status())
     expect statuses.sorted() == [201, 201, 409]
@@ -102,23 +101,16 @@ test "three fittings at once can't close a loop" {
 }
 
 test "the database itself refuses a second place" {
-  with_parts(() => {
+  with_cars_and_hubs(() => {
     expect fit("A", :car("red"), minute(10)).status() == 201
-    with db.Pool = db.new_pool(), db.Db = test_db.of_scene() {
-      expect db.transaction(tx => {
-        tx.execute("insert into fitting (part_id, car_id, fitted_at) values (1, 2, now())")
-      }) fails error.Error { status: 409, .. }
-    }
+    expect team.execute_sql(
+      "insert into fitting (part_id, car_id, fitted_at) values (1, 2, now())"
+    ) fails error.Error { status: 409, .. }
   })
 }
 
-// Sends a statement past the handlers, as a route that forgot its check would. Returns the
-// database's objection.
 fn objection_to(statement: sql.Statement) -> Text? {
-  with db.Pool = db.new_pool(), db.Db = test_db.of_scene() {
-    db.transaction(tx => { _ = tx.execute(statement) }) catch e { return "{e}" }
-  }
-
+  team.execute_sql(statement) catch e { return "{e}" }
   none
 }
 
@@ -132,7 +124,7 @@ fn is_refused_as_a_loop(statement: sql.Statement) -> Bool {
 }
 
 test "the database itself refuses a new fitting that closes a loop" {
-  with_parts(() => {
+  with_cars_and_hubs(() => {
     expect fit("A", :part("B"), minute(10), minute(30)).status() == 201
       and fit("B", :part("C"), minute(20), minute(40)).status() == 201
     expect is_refused_as_a_loop(insertion(3, 3, 0))
@@ -143,7 +135,7 @@ test "the database itself refuses a new fitting that closes a loop" {
 }
 
 test "the database itself refuses a change to a fitting that closes a loop" {
-  with_parts(() => {
+  with_cars_and_hubs(() => {
     _ = [
       fit("A", :part("B"), minute(10), minute(30)),
       fit("B", :part("C"), minute(20), minute(40)),
@@ -157,7 +149,7 @@ test "the database itself refuses a change to a fitting that closes a loop" {
 }
 
 test "the database itself refuses a loop that's written in one statement, or by three at once" {
-  with_parts(() => {
+  with_cars_and_hubs(() => {
     expect is_refused_as_a_loop(
       "insert into fitting (part_id, outer_id, fitted_at) values (1, 2, now()), (2, 1, now())"
     )
@@ -168,10 +160,10 @@ test "the database itself refuses a loop that's written in one statement, or by 
 
 // ## Fittings and removals that give no time
 
-data Listed is Json { items: List<Fitting> }
+data FittingsPage is Json { items: List<Fitting> }
 
 fn fittings_of(part: Str) -> List<Fitting> {
-  json.decode<Listed>(chief().get("/parts/{part}/fittings").body).items
+  json.decode<FittingsPage>(chief().get("/parts/{part}/fittings").body).items
 }
 
 fn expect_swap(car: Str, worn: Str, spare: Str) {
@@ -180,7 +172,7 @@ fn expect_swap(car: Str, worn: Str, spare: Str) {
 }
 
 test "a plan's spare can be fitted at once, though its removal is dated ahead of the clock" {
-  with_parts(() => {
+  with_cars_and_hubs(() => {
     team.add_part("B1", "bearing", 10_000)
     team.add_part("G1", "bearing")
     _ = [fit("B1", :car("blue")), fit("G1", :car("red"))]
@@ -203,7 +195,7 @@ test "a plan's spare can be fitted at once, though its removal is dated ahead of
 }
 
 test "a plan's worn part can be removed at once, though its fitting is dated ahead of the clock" {
-  with_parts(() => {
+  with_cars_and_hubs(() => {
     team.add_part("F1", "clutch", 10_000)
     team.add_part("F2", "clutch")
     began = Clock.now()
@@ -222,7 +214,7 @@ test "a plan's worn part can be removed at once, though its fitting is dated ahe
 }
 
 test "a time that's given is refused as ever, even beside one that's worked out" {
-  with_parts(() => {
+  with_cars_and_hubs(() => {
     ahead = Clock.now() + 50s
     expect fit("A", :car("red"), ahead).status() == 201
     expect remove("A", each(Clock.now(), ahead)).text_at("code") == "not_fitted"
@@ -236,7 +228,7 @@ test "a time that's given is refused as ever, even beside one that's worked out"
 }
 
 test "of several mechanics who remove a part, or fit it, at once and with no time, one does" {
-  with_parts(() => {
+  with_cars_and_hubs(() => {
     ahead = Clock.now() + 50s
     expect fit("A", :car("red"), ahead).status() == 201
     expect tasks.map_index(3, _ => remove("A", none).status()).sorted() == [200, 409, 409]
@@ -247,7 +239,7 @@ test "of several mechanics who remove a part, or fit it, at once and with no tim
 }
 
 test "two parts can't trade places as inner and outer until a removal that's ahead has passed" {
-  with_parts(() => {
+  with_cars_and_hubs(() => {
     expect fit("A", :part("B")).status() == 201 and remove("A", Clock.now() + 50s).status() == 200
     expect fit("B", :part("A"), none).text_at("code") == "inside_itself"
     wait(50s)
@@ -321,7 +313,7 @@ test "after any history, a fitted part can be removed and a loose one fitted, wi
   histories: [[Step; 4]; 8],
 ) {
   set_time_limit(5m)
-  with_parts(() => {
+  with_cars_and_hubs(() => {
     for number, history in histories {
       part = "P{number}"
       team.add_part(part, "hub")

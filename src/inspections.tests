@@ -13,14 +13,14 @@ fn with_parts(scene: fn()) {
   })
 }
 
-data Listed is Json { items: List<InspectionView>, next: Text? }
+data InspectionsPage is Json { items: List<InspectionView>, next: Text? }
 
 // Reads every page, two items at a time.
 fn ids_covering(serial: Str) -> List<Int> {
   var ids = List<Int>(), after = ""
   loop {
     reply = chief().get("/parts/{serial}/inspections?limit=2&after={after}")
-    page = json.decode<Listed>(reply.body)
+    page = json.decode<InspectionsPage>(reply.body)
     ids.append(page.items.map(item => item.id))
     after = page.next else return ids
   }
@@ -102,7 +102,7 @@ test "inspections that are recorded at once are all kept, and one is erased only
 test "a retry records an inspection exactly once, whatever failed" {
   set_time_limit(5m)
   with_parts(() => {
-    (sender, body) = (chief().with_header("idempotency-key", "k"), `{"part":"H","result":"pass"}`)
+    (sender, body) = (team.keyed("k"), `{"part":"H","result":"pass"}`)
     _ = simulate(() => sender.post("/inspections", body))
     reply = sender.post("/inspections", body)
     expect reply.status() == 201 and ids_covering("H") == [reply.int_at("id")]
@@ -112,7 +112,7 @@ test "a retry records an inspection exactly once, whatever failed" {
 // ## A failure that gives no time
 
 fn verdicts_on(serial: Str) -> List<(Verdict, Moment)> {
-  listed = json.decode<Listed>(chief().get("/parts/{serial}/inspections").body)
+  listed = json.decode<InspectionsPage>(chief().get("/parts/{serial}/inspections").body)
   listed.items.map(item => (item.result, item.inspected_at))
 }
 

@@ -246,23 +246,19 @@ fn Model.act(edit self, action: Action) {
       @ratings[part].strikes_limit = strikes
       limits =
         json.object().put("inspect_every_metres", metres).put("inspect_after_strikes", strikes)
-      amend(part, limits.finish())
+      team.amend(part.name, limits.finish())
     }
     :set_life(part, metres_left) => {
       life_metres = @piece(part).metres + metres_left
       @ratings[part].life_metres = life_metres
-      amend(part, json.object().put("life_metres", life_metres).finish())
+      team.amend(part.name, json.object().put("life_metres", life_metres).finish())
     }
     :set_kind(part, kind) => {
       @ratings[part].kind = kind
-      amend(part, json.object().put("kind", kind.name).finish())
+      team.amend(part.name, json.object().put("kind", kind.name).finish())
     }
     :plan(race) => _ = @checked_plan(race)
   }
-}
-
-fn amend(part: Part, body: Str) {
-  expect chief().patch("/parts/{part.name}", body).status() == 200
 }
 
 // Parts with the same life left may come in any order.

@@ -8,8 +8,8 @@ import server/test_db
 import ./database
 import ./main
 import ./team {
-  Outline, add_part, chief, drive, fit, inspect, is_quarantined, minute, outline, plan_for, remove,
-  since,
+  Outline, add_part, amend, chief, drive, fit, inspect, is_quarantined, minute, outline, plan_for,
+  remove, since,
 }
 
 with scenarios
@@ -29,10 +29,6 @@ fn inspections_of(serial: Str) -> List<(Text, Int)> {
 }
 
 fn shown(serial: Str, field: Str) -> Int { chief().get("/parts/{serial}").int_at("part.{field}") }
-
-fn amend(serial: Str, body: Str) {
-  expect chief().patch("/parts/{serial}", body).status() == 200
-}
 
 fn erase(inspection: Int) {
   expect chief().delete("/inspections/{inspection}").status() == 204

@@ -1,6 +1,6 @@
 import keys
 import server/scenarios { Reply, TestClient }
-import ./team { add_part, chief, drive, fit, minute, plan_for, remove }
+import ./team { add_part, amend, chief, drive, fit, minute, plan_for, remove }
 
 with scenarios
 with keys.Keys, KeyChecks = team.test_keys()
@@ -69,7 +69,7 @@ test "a spare isn't taken from another car, or proposed with a scrapped part in 
     expect plan_for("car=red", laps: 60).int_at("swaps.size") == 0
     _ = remove("H-2", minute(40))
     expect plan_for("car=red", laps: 60).int_at("swaps.size") == 1
-    _ = chief().patch("/parts/B-2b", `{"life_metres":0}`)
+    amend("B-2b", `{"life_metres":0}`)
     expect plan_for("car=red", laps: 60).int_at("swaps.size") == 0
   })
 }
@@ -244,7 +244,7 @@ test "a named spare only replaces its like, and doesn't change what comes off" {
     expect choices("car=red&prefer=W1&prefer=H3") == (["B1>S1 900000"], ["W1", "H3"])
 
     add_small_hub(4, 200_000)
-    _ = chief().patch("/parts/H1", `{"life_metres":10000}`)
+    amend("H1", `{"life_metres":10000}`)
     for caller in [chief(), team.hire("bo", "pit_wall"), team.hire("ann", "mechanic")] {
       expect choices("car=red&car=blue", caller) == (["H1>H3 1000000", "B2>S1 900000"], [])
       expect choices("car=red&car=blue&prefer=S2&prefer=H4", caller)
@@ -264,13 +264,13 @@ test "a named spare isn't used if anything in it is unfit" {
     }
 
     _ = team.inspect("S2", "fail", minute(10))
-    _ = chief().patch("/parts/S3", `{"inspect_every_metres":99999}`)
+    amend("S3", `{"inspect_every_metres":99999}`)
     expect choices("car=red&prefer=S2&prefer=S3&prefer=S4&prefer=S5&prefer=S6")
       == (["B1>S6 100000"], ["S2", "S3", "S4", "S5"])
 
     add_small_hub(3)
     add_small_hub(4, 99_999)
-    _ = chief().patch("/parts/H1", `{"life_metres":0}`)
+    amend("H1", `{"life_metres":0}`)
     expect choices("car=red&prefer=H4") == (["H1>H3 1000000"], ["H4"])
   })
 }

@@ -1,16 +1,12 @@
 // Writes that are sent again under their Idempotency-Key.
 import keys
 import tasks
-import server/scenarios { Call, Reply, TestClient, day, kill, start, wait }
+import server/scenarios { Call, Reply, day, kill, start, wait }
 import server/test_db
-import ./team { add_car, add_part, chief, fit, hire, inspection_body, with_server, writes }
+import ./team { add_car, add_part, chief, fit, hire, inspection_body, keyed, with_server, writes }
 
 with scenarios
 with keys.Keys, KeyChecks = team.test_keys()
-
-fn keyed(key: Str, sender: TestClient = chief()) -> TestClient {
-  sender.with_header("idempotency-key", key)
-}
 
 fn expect_repeated(reply: Reply, first: Reply) {
   expect (reply.status(), reply.body) == (first.status(), first.body)
@@ -58,7 +54,7 @@ test "a late retry doesn't take a refitted part off, or give a scrapped part its
     (removed, amended) = (removal.send(), amendment.send())
     expect removed.status() == 200 and amended.status() == 200
     expect fit("K2", :car("red"), none).status() == 201
-    expect chief().patch("/parts/K3", `{"life_metres":0}`).status() == 200
+    team.amend("K3", `{"life_metres":0}`)
 
     wait(25h)
     expect_repeated(removal.send(), removed)
@@ -86,8 +82,7 @@ test "a key is one account's, outlasts its record, and needs a working token" {
     expect chief().delete("/accounts/2/token").status() == 204
     expect ann.post("/inspections", pass).status() == 401
 
-    token = chief().post("/accounts/2/token", "").text_at("token")
-    expect_repeated(keyed("a", team.with_token("ann", token)).post("/inspections", pass), first)
+    expect_repeated(keyed("a", team.give_token(2)).post("/inspections", pass), first)
   })
 }
 
@@ -143,7 +138,7 @@ test "a repeat of any write gets the first reply and changes nothing, however la
     expect firsts.all(first => first.status() is 200 | 201 | 204)
 
     // Without these, doing the amendment or ending the token again would change nothing.
-    expect chief().patch("/parts/H-1", `{"life_metres":0}`).status() == 200
+    team.amend("H-1", `{"life_metres":0}`)
     expect chief().post("/accounts/4/token", "").status() == 201
     before = all_rows()
 
@@ -217,7 +212,7 @@ test "a refusal doesn't use up a key, and a blank key is refused" {
 test "issuing a token ignores the key, so a repeat issues another and ends the first" {
   with_server(() => {
     _ = hire("ann", "mechanic")
-    tokens = List.filled_by(2, _ => keyed("a").post("/accounts/2/token", "").text_at("token"))
-    expect tokens.map(token => team.with_token("ann", token).get("/cars").status()) == [401, 200]
+    holders = List.filled_by(2, _ => team.give_token(2, by: keyed("a")))
+    expect holders.map(holder => holder.get("/cars").status()) == [401, 200]
   })
 }

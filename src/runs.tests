@@ -1,7 +1,6 @@
 import keys
 import tasks
 import server/scenarios
-import server/test_db
 import ./team { chief, drive, minute }
 
 with scenarios
@@ -65,8 +64,7 @@ test "the person who loses a race to log some laps is told what's in the way" {
 test "a retry logs a run exactly once, whatever failed" {
   set_time_limit(5m)
   with_cars(() => {
-    (sender, body) =
-      (chief().with_header("idempotency-key", "k"), team.run_body(minute(10), minute(20), 5000))
+    (sender, body) = (team.keyed("k"), team.run_body(minute(10), minute(20), 5000))
     _ = simulate(() => sender.post("/cars/red/runs", body))
     expect sender.post("/cars/red/runs", body).status() == 201
     expect chief().get("/cars/red/runs").int_at("items.size") == 1
@@ -76,13 +74,9 @@ test "a retry logs a run exactly once, whatever failed" {
 test "the database itself refuses a run that overlaps another" {
   with_cars(() => {
     expect drive("red", minute(10), minute(20), 5000).status() == 201
-    with db.Pool = db.new_pool(), db.Db = test_db.of_scene() {
-      expect db.transaction(tx => {
-        tx.execute("""
-          insert into run (car_id, started_at, ended_at, laps, lap_metres, curb_strikes)
-          values (1, {minute(19)}, {minute(30)}, 1, 1, 0)
-          """)
-      }) fails error.Error { status: 409, .. }
-    }
+    expect team.execute_sql("""
+      insert into run (car_id, started_at, ended_at, laps, lap_metres, curb_strikes)
+      values (1, {minute(19)}, {minute(30)}, 1, 1, 0)
+      """) fails error.Error { status: 409, .. }
   })
 }

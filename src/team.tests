@@ -1,6 +1,9 @@
-// What the scenes share: the real server beside an empty database, and the people who call it.
+// What the scenes share: the real server beside an empty database, the people who call it, and one
+// helper for each request that they make. The admin sends it, unless `by` says who does. A test
+// writes a request out only if it's about that request's path or body.
 import json { Json }
 import keys { FakeKeys }
+import sql
 import server/db { Schema }
 import server/scenarios { Reply, TestClient, as_user }
 import server/test_db
@@ -16,18 +19,42 @@ pub fn test_keys() -> FakeKeys {
 
 pub fn with_server(scene: fn()) { test_db.run(main.main, database.Migrations.steps, scene) }
 
+// Sends a statement past the handlers, as a route that forgot its check would. It fails with the
+// database's objection, if there is one.
+pub fn execute_sql(statement: sql.Statement) {
+  with db.Pool = db.new_pool(), db.Db = test_db.of_scene() {
+    db.transaction(tx => { _ = tx.execute(statement) })
+  }
+}
+
+// ## People
+
 pub fn with_token(name: Str, token: Str) -> TestClient {
   as_user(name).with_header("authorization", "Bearer {token}")
 }
 
 pub fn chief() -> TestClient { with_token("chief", admin_token) }
 
-pub fn hire(name: Str, role: Str) -> TestClient {
-  id = chief()
-    .post("/accounts", json.object().put("name", name).put("role", role).finish())
-    .int_at("id")
-  with_token(name, chief().post("/accounts/{id}/token", "").text_at("token"))
+// Returns a sender whose requests all have this Idempotency-Key.
+pub fn keyed(key: Str, sender: TestClient = chief()) -> TestClient {
+  sender.with_header("idempotency-key", key)
 }
+
+// Returns the id of the account, which has no token yet.
+pub fn add_account(name: Str, role: Str, by: TestClient = chief()) -> Int {
+  by.post("/accounts", json.object().put("name", name).put("role", role).finish()).int_at("id")
+}
+
+// Returns the holder of the new token.
+pub fn give_token(account: Int, by: TestClient = chief()) -> TestClient {
+  with_token("account {account}", by.post("/accounts/{account}/token", "").text_at("token"))
+}
+
+pub fn hire(name: Str, role: Str, by: TestClient = chief()) -> TestClient {
+  give_token(add_account(name, role, by), by)
+}
+
+// ## Cars and parts
 
 pub fn add_car(name: Str) {
   expect chief().post("/cars", json.object().put("name", name).finish()).status() == 201
@@ -37,6 +64,13 @@ pub fn add_part(serial: Str, kind: Str, life_metres: Int = 1_000_000) {
   body = json.object().put("serial", serial).put("kind", kind).put("life_metres", life_metres)
   expect chief().post("/parts", body.finish()).status() == 201
 }
+
+pub fn amend(serial: Str, patch: Str) {
+  expect chief().patch("/parts/{serial}", patch).status() == 200
+}
+
+// ## Records
+// A time that's none is left out of the request.
 
 // A time on 2027-02-28, the day before the scene begins, so that it's in the past.
 pub fn minute(count: Int) -> Moment { Moment.from_seconds(1_803_772_800) + 1m * count }
