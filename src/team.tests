@@ -1,6 +1,5 @@
 // What the scenes share: the real server beside an empty database, the people who call it, and one
-// helper for each request that they make. The admin sends it, unless `by` says who does. A test
-// writes a request out only if it's about that request's path or body.
+// helper for each request that they often make. The admin sends it, unless `by` says who does.
 import json { Json }
 import keys { FakeKeys }
 import sql
