@@ -239,6 +239,23 @@ test "if no inspection would clear a part, the choice is the one that it has alw
   expect digest == 732_300_659
 }
 
+// The same for a search that has routine inspections.
+test "if an inspection would clear some part, the choice is the one that it has always been" {
+  set_time_limit(5m)
+  var digest = 0
+  for seed in 0..100 {
+    for garage in [small_garage(u64(seed), due: 2), two_cars_of_290_parts(u64(seed), due: 150)] {
+      for effort in [0, 4000, 300_000, default_effort] {
+        for byte in "{choose(garage.candidates, garage.spares, effort)}".bytes {
+          digest = (digest * 257 + byte) % 1_000_000_007
+        }
+      }
+    }
+  }
+
+  expect digest == 500_484_596
+}
+
 // This isn't promised for every garage. It notices a change that makes the sweep worse, and the two
 // searches share no reasoning, so each also checks the other at a size that can't be tried in full.
 test "a sweep that's cut short saves as many parts as the best plan, in as few swaps" {
