@@ -1,4 +1,6 @@
-// Mechanics record what they fit and remove. They may do it late, and in any order.
+// Mechanics record what they fit and remove. They may do it late, but each record has to be
+// possible given those before it. So a removal is recorded after the fitting that it ends, and
+// before any fitting that needs the part to have come off.
 import error
 import json { Json }
 import sql { Row }
@@ -23,6 +25,13 @@ pub fn add_routes(edit router: http.Router<Person>) {
 
 type Target = car(Name) | part(Name)
 
+fn Target.holder(self, edit tx: Tx) -> Holder {
+  match self {
+    :car(name) => :car(records.car_id(edit tx, name))
+    :part(serial) => :part(records.part_id(edit tx, serial))
+  }
+}
+
 // `removed_at` is for a fitting that was already over when it was written down.
 data NewFitting is Json {
   part: Name,
@@ -33,44 +42,42 @@ data NewFitting is Json {
 
 data Recorded is Json, Row { id: Int }
 
+// With no time given, it's the later of now and the part's latest removal. That may be dated ahead
+// of the clock, and the part is a spare as soon as it's recorded.
+fn NewFitting.time(self, edit tx: Tx, part: PartId, now: Moment) -> Moment {
+  @fitted_at else max(now, latest_removal(edit tx, part) else now)
+}
+
+// This comes before any name is looked up, so it only knows that the time won't be before now.
+fn NewFitting.check_times(self, now: Moment) {
+  times.check_is_plausible("fitted_at", @fitted_at, now)
+  times.check_is_plausible("removed_at", @removed_at, now)
+  _ = @span_from(@fitted_at else now)
+}
+
+fn NewFitting.span_from(self, start: Moment) -> Span {
+  times.span(start, @removed_at else end_of_time, "removed_at")
+}
+
 fn add_fitting(mechanic: Mechanic, edit tx: Tx, new: NewFitting) -> Created<Recorded> {
-  var span = new.span(Clock.now())
+  now = Clock.now()
+  new.check_times(now)
   part = records.part_id(edit tx, new.part)
-  holder: Holder = match new.into {
-    :car(name) => :car(records.car_id(edit tx, name))
-    :part(serial) => :part(records.part_id(edit tx, serial))
-  }
-
-  // A removal may be dated ahead of the clock, and the part is a spare as soon as it's recorded.
-  if new.fitted_at is none and latest_removal(edit tx, part) is some(removed_at) {
-    span = times.span(max(span.from, removed_at), span.until, "removed_at")
-  }
-
+  holder = new.into.holder(edit tx)
+  span = new.span_from(new.time(edit tx, part, now))
   check_is_free(edit tx, part, span)
-
-  // The rule new_fitting_closes_no_loop would refuse the row too, but as a fault of the server's.
-  if holder is :part(outer)
-      and records.history_of(edit tx, [outer]).would_loop(part, Stay { holder, span }) {
-    fail error.conflict("That would put the part inside itself.", code: "inside_itself")
-  }
+  check_closes_no_loop(edit tx, part, Stay { holder, span })
 
   car_id: CarId? = if holder is :car(id) { id } else { none }
   outer_id: PartId? = if holder is :part(id) { id } else { none }
 
   // With `on conflict`, a clash with a write that began at the same time runs this transaction
-  // again, and the check above then sees it. Plain inserts can deadlock on an exclusion constraint.
+  // again, and `check_is_free` then sees it. Plain inserts can deadlock on an exclusion constraint.
   Created(row.required(tx.execute_one<Recorded>("""
     insert into {access.fittings_for(mechanic)} (part_id, car_id, outer_id, fitted_at, removed_at)
     values ({part}, {car_id}, {outer_id}, {span.from}, {new.removed_at})
     on conflict do nothing returning id
     """)))
-}
-
-fn NewFitting.span(self, now: Moment) -> Span {
-  fitted_at = @fitted_at else now
-  times.check_has_passed("fitted_at", fitted_at, now)
-  if @removed_at is some(removed_at) { times.check_has_passed("removed_at", removed_at, now) }
-  times.span(fitted_at, @removed_at else end_of_time, "removed_at")
 }
 
 // A part's fittings don't overlap, so they end in the order that they begin.
@@ -98,13 +105,27 @@ fn check_is_free(edit tx: Tx, part: PartId, span: Span) {
   }
 }
 
+// The rule new_fitting_closes_no_loop would refuse the row too, but as a fault of the server's.
+fn check_closes_no_loop(edit tx: Tx, part: PartId, fitting: Stay) {
+  if fitting.holder is :part(outer)
+      and records.history_of(edit tx, [outer]).would_loop(part, fitting) {
+    fail error.conflict("That would put the part inside itself.", code: "inside_itself")
+  }
+}
+
 data Removal is Json { part: Name, removed_at: Moment? = none }
 data OpenFitting is Row { id: Int, fitted_at: Moment }
+
+// With no time given, it's the later of now and a millisecond into the fitting that it ends, since
+// that may be dated ahead of the clock.
+fn Removal.time(self, open: OpenFitting, now: Moment) -> Moment {
+  @removed_at else max(now, open.fitted_at + 1ms)
+}
 
 // Whatever is inside the part stays inside it. The reply names the fitting that has ended.
 fn add_removal(mechanic: Mechanic, edit tx: Tx, removal: Removal) -> Recorded {
   now = Clock.now()
-  if removal.removed_at is some(given) { times.check_has_passed("removed_at", given, now) }
+  times.check_is_plausible("removed_at", removal.removed_at, now)
 
   fittings = access.fittings_for(mechanic)
   part = records.part_id(edit tx, removal.part)
@@ -112,8 +133,7 @@ fn add_removal(mechanic: Mechanic, edit tx: Tx, removal: Removal) -> Recorded {
     "select * from {fittings} where part_id = {part} and removed_at is null"
   ) else fail error.conflict("The part isn't fitted to anything.", code: "not_fitted")
 
-  // The fitting may be dated ahead of the clock.
-  removed_at = removal.removed_at else max(now, open.fitted_at + 1ms)
+  removed_at = removal.time(open, now)
   if removed_at <= open.fitted_at {
     fail error.conflict("The part wasn't fitted until {open.fitted_at}.", code: "not_fitted")
   }

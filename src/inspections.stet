@@ -8,6 +8,7 @@ import server/owned
 import server/row
 import server/verbs { Verbs }
 import ./access { Mechanic, Person }
+import ./history { PartId }
 import ./names { Name }
 import ./records
 import ./retries
@@ -31,20 +32,24 @@ data NewInspection is Json {
 
 data Recorded is Json, Row { id: Int }
 
+// With no time given, a pass is of now. A failure is of the later of now and the part's latest
+// pass, since that may be dated ahead of the clock, and mustn't release it.
+fn NewInspection.time(self, edit tx: Tx, part: PartId, now: Moment) -> Moment {
+  @inspected_at else match @result {
+    :pass => now
+    :fail => records.ledger_of(edit tx, [part], outer_parts: []).failure_time(part, now)
+  }
+}
+
 fn add_inspection(mechanic: Mechanic, edit tx: Tx, new: NewInspection) -> Created<Recorded> {
   now = Clock.now()
-  if new.inspected_at is some(given) { times.check_has_passed("inspected_at", given, now) }
+  times.check_is_plausible("inspected_at", new.inspected_at, now)
   if new.result is :fail and new.with_contents {
     fail error.with_field(error.bad_request("A failure is of one part alone."), "with_contents")
   }
 
   part = records.part_id(edit tx, new.part)
-  inspected_at = match (new.inspected_at, new.result) {
-    (some(given), _) => given
-    (none, :pass) => now
-    (none, :fail) => records.ledger_of(edit tx, [part], outer_parts: []).failure_time(part, now)
-  }
-
+  inspected_at = new.time(edit tx, part, now)
   Created(row.required(tx.execute_one<Recorded>("""
     insert into {access.inspections_for(mechanic)} (part_id, result, inspected_at, with_contents)
     values ({part}, {new.result}, {inspected_at}, {new.with_contents}) returning id

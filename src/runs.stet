@@ -43,8 +43,8 @@ data LoggedRun is Json, Row {
 
 fn add_run(pit_wall: PitWall, edit tx: Tx, car: Name, new: NewRun) -> Created<LoggedRun> {
   now = Clock.now()
-  times.check_has_passed("started_at", new.started_at, now)
-  times.check_has_passed("ended_at", new.ended_at, now)
+  times.check_is_plausible("started_at", new.started_at, now)
+  times.check_is_plausible("ended_at", new.ended_at, now)
   span = times.span(new.started_at, new.ended_at, "ended_at")
   car_id = records.car_id(edit tx, car)
   check_is_unlogged(edit tx, car_id, span)
