@@ -9,6 +9,7 @@ import server/owned
 import server/row
 import server/verbs { Verbs }
 import ./access { Chief, Person, Role }
+import ./replies { SavedId }
 import ./retries
 
 pub fn add_routes(edit router: http.Router<Person>) {
@@ -23,10 +24,9 @@ pub fn add_routes(edit router: http.Router<Person>) {
 type Name = Text where 1 <= it.char_count() <= 100
 
 data NewAccount is Json { name: Name, role: Role }
-data Added is Json, Row { id: Int }
 
-fn add_account(chief: Chief, edit tx: Tx, new: NewAccount) -> Created<Added> {
-  Created(row.required(tx.execute_one<Added>("""
+fn add_account(chief: Chief, edit tx: Tx, new: NewAccount) -> Created<SavedId> {
+  Created(row.required(tx.execute_one<SavedId>("""
     insert into {access.accounts_for(chief)} (name, role) values ({new.name}, {new.role})
     returning *
     """)))

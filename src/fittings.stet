@@ -13,6 +13,7 @@ import ./access { Mechanic, Person }
 import ./history { CarId, Holder, PartId, Span, Stay, end_of_time }
 import ./names { Name }
 import ./records
+import ./replies { SavedId }
 import ./retries
 import ./times
 
@@ -40,8 +41,6 @@ data NewFitting is Json {
   removed_at: Moment? = none,
 }
 
-data Recorded is Json, Row { id: Int }
-
 // With no time given, it's the later of now and the part's latest removal. That may be dated ahead
 // of the clock, and the part is a spare as soon as it's recorded.
 fn NewFitting.time(self, edit tx: Tx, part: PartId, now: Moment) -> Moment {
@@ -59,7 +58,7 @@ fn NewFitting.span_from(self, start: Moment) -> Span {
   times.span(start, @removed_at else end_of_time, "removed_at")
 }
 
-fn add_fitting(mechanic: Mechanic, edit tx: Tx, new: NewFitting) -> Created<Recorded> {
+fn add_fitting(mechanic: Mechanic, edit tx: Tx, new: NewFitting) -> Created<SavedId> {
   now = Clock.now()
   new.check_times(now)
   part = records.part_id(edit tx, new.part)
@@ -73,7 +72,7 @@ fn add_fitting(mechanic: Mechanic, edit tx: Tx, new: NewFitting) -> Created<Reco
 
   // With `on conflict`, a clash with a write that began at the same time runs this transaction
   // again, and `check_is_free` then sees it. Plain inserts can deadlock on an exclusion constraint.
-  Created(row.required(tx.execute_one<Recorded>("""
+  Created(row.required(tx.execute_one<SavedId>("""
     insert into {access.fittings_for(mechanic)} (part_id, car_id, outer_id, fitted_at, removed_at)
     values ({part}, {car_id}, {outer_id}, {span.from}, {new.removed_at})
     on conflict do nothing returning id
@@ -123,7 +122,7 @@ fn Removal.time(self, open: OpenFitting, now: Moment) -> Moment {
 }
 
 // Whatever is inside the part stays inside it. The reply names the fitting that has ended.
-fn add_removal(mechanic: Mechanic, edit tx: Tx, removal: Removal) -> Recorded {
+fn add_removal(mechanic: Mechanic, edit tx: Tx, removal: Removal) -> SavedId {
   now = Clock.now()
   times.check_is_plausible("removed_at", removal.removed_at, now)
 
@@ -139,7 +138,7 @@ fn add_removal(mechanic: Mechanic, edit tx: Tx, removal: Removal) -> Recorded {
   }
 
   tx.must_change("update {fittings} set removed_at = {removed_at} where id = {open.id}")
-  Recorded { id: open.id }
+  SavedId { id: open.id }
 }
 
 // For a fitting that was recorded by mistake. It's then as if it had never happened.

@@ -11,6 +11,7 @@ import ./access { Mechanic, Person }
 import ./history { PartId }
 import ./names { Name }
 import ./records
+import ./replies { SavedId }
 import ./retries
 import ./times
 
@@ -30,8 +31,6 @@ data NewInspection is Json {
   with_contents: Bool = false,
 }
 
-data Recorded is Json, Row { id: Int }
-
 // With no time given, a pass is of now. A failure is of the later of now and the part's latest
 // pass, since that may be dated ahead of the clock, and mustn't release it.
 fn NewInspection.time(self, edit tx: Tx, part: PartId, now: Moment) -> Moment {
@@ -41,7 +40,7 @@ fn NewInspection.time(self, edit tx: Tx, part: PartId, now: Moment) -> Moment {
   }
 }
 
-fn add_inspection(mechanic: Mechanic, edit tx: Tx, new: NewInspection) -> Created<Recorded> {
+fn add_inspection(mechanic: Mechanic, edit tx: Tx, new: NewInspection) -> Created<SavedId> {
   now = Clock.now()
   times.check_is_plausible("inspected_at", new.inspected_at, now)
   if new.result is :fail and new.with_contents {
@@ -50,7 +49,7 @@ fn add_inspection(mechanic: Mechanic, edit tx: Tx, new: NewInspection) -> Create
 
   part = records.part_id(edit tx, new.part)
   inspected_at = new.time(edit tx, part, now)
-  Created(row.required(tx.execute_one<Recorded>("""
+  Created(row.required(tx.execute_one<SavedId>("""
     insert into {access.inspections_for(mechanic)} (part_id, result, inspected_at, with_contents)
     values ({part}, {new.result}, {inspected_at}, {new.with_contents}) returning id
     """)))
