@@ -1,10 +1,15 @@
 // Chooses which assemblies to swap. One corner may do the work of three bearings, but spares are
 // few, and the same bearing may suit several assemblies, so the choices depend on each other.
 //
-// It's solved as a packing problem, which nearly always finishes. If that's too large or too hard,
-// a sweep looks for a better answer than the one that it had reached.
+// The search has up to three stages. It stops at the first that's sure of the best choice, and
+// otherwise gives the best that any of them found.
+// 1. `pack` solves it as a packing problem, which nearly always finishes.
+// 2. If that's too large or too hard, `sweep_twice` goes through the candidates in order.
+// 3. If that's cut short too, and some parts only need inspecting, `replacements_first` searches
+//    again without those.
+// Each stage ends with `using_leftovers`. search/tactics.stet says what else inspections change.
 
-part search/leftovers, search/pack, search/sweep
+part search/leftovers, search/pack, search/sweep, search/tactics
 
 import ./packing { Problem }
 import ./simplex { Limit, Term }
@@ -23,10 +28,6 @@ pub data Candidate {
 
 fn Candidate.is_unfit(self) -> Bool { @need is not :nothing }
 fn Candidate.must_replace(self) -> Bool { @need is :replacement }
-
-fn has_routine_inspections(candidates: [Candidate]) -> Bool {
-  candidates.any(each => each.need is :inspection)
-}
 
 // Returns the position after its contents, if it's at `position` itself.
 fn Candidate.end(self, position: Size) -> Size { position + 1 + @inner_candidates }
@@ -52,10 +53,11 @@ const packing_speed = 4
 
 // `spares` has how many usable spares there are of each build.
 pub fn choose(candidates: [Candidate], spares: [Size], effort: Size = default_effort) -> Choice {
-  packed = pack(candidates, spares, packing_speed * effort)
+  tactics = tactics_for(candidates)
+  packed = pack(candidates, spares, tactics, packing_speed * effort)
   if packed.is_best { return packed }
-  found = better_of(candidates, sweep_twice(candidates, spares, effort), packed)
-  if found.is_best or not has_routine_inspections(candidates) { return found }
+  found = better_of(candidates, sweep_twice(candidates, spares, tactics, effort), packed)
+  if found.is_best or not tactics.searches_again { return found }
   better_of(candidates, found, replacements_first(candidates, spares, effort))
 }
 

@@ -173,9 +173,10 @@ test "with any effort, a choice can be made, and is called the best only if it i
   garage = small_garage(seed, due)
   var spares = copy garage.spares
   least = least_by_trying_all(garage.candidates, edit spares)
+  tactics = tactics_for(garage.candidates)
   for effort in [0, 2000, 4000, 16_000, default_effort] {
-    packed = pack(garage.candidates, spares, packing_speed * effort)
-    swept = sweep_twice(garage.candidates, spares, effort)
+    packed = pack(garage.candidates, spares, tactics, packing_speed * effort)
+    swept = sweep_twice(garage.candidates, spares, tactics, effort)
     chosen = choose(garage.candidates, spares, effort)
     for choice in [packed, swept, chosen] {
       expect garage.cost_of_making(choice) == least or not choice.is_best
@@ -264,7 +265,8 @@ test "a sweep that's cut short saves as many parts as the best plan, in as few s
   for seed in 0..100 {
     garage = two_cars_of_290_parts(u64(seed))
     best = garage.cost_of_making(choose(garage.candidates, garage.spares))
-    swept = sweep_twice(garage.candidates, garage.spares, default_effort / 100)
+    tactics = tactics_for(garage.candidates)
+    swept = sweep_twice(garage.candidates, garage.spares, tactics, default_effort / 100)
     cost = garage.cost_of_making(swept)
     expect cost >= best and (cost.unresolved, cost.swaps) == (best.unresolved, best.swaps)
     if not swept.is_best { cut_short += 1 }

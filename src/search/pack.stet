@@ -10,7 +10,7 @@ fn Candidate.item(self, position: Size) -> Item {
   if @part_count == 1 { :bare_parts(@build, @need) } else { :assembly(position) }
 }
 
-fn pack(candidates: [Candidate], spares: [Size], effort: Size) -> Choice {
+fn pack(candidates: [Candidate], spares: [Size], tactics: Tactics, effort: Size) -> Choice {
   // An item's number is its place in `positions`, which has the first candidate that it stands for.
   var numbers = Map<Item, Size>(), positions = List<Size>()
   for position, candidate in candidates {
@@ -28,7 +28,7 @@ fn pack(candidates: [Candidate], spares: [Size], effort: Size) -> Choice {
     }),
     limits: stock_limits(candidates, positions, spares) + overlap_limits(candidates, numbers),
     goals: goals(candidates, positions),
-    ranks: ranks(candidates, positions),
+    ranks: positions.map(at => if tactics.splits_largest { candidates[at].part_count } else { 0 }),
   }
 
   // A bare part is swapped only if nothing around it is, and the limits leave enough of those.
@@ -48,26 +48,16 @@ fn pack(candidates: [Candidate], spares: [Size], effort: Size) -> Choice {
 
 // These are the fields of Cost, turned so that more is better.
 fn goals(candidates: [Candidate], positions: [Size]) -> List<List<Term>> {
-  var sums = List.filled(4, List<Term>())
-  for item, at in positions {
-    removed = with_contents(candidates, at)
-    (replaced, saved) = (removed.count(Candidate.must_replace), removed.count(Candidate.is_unfit))
-    for goal, weight in [replaced, saved, -1, -candidates[at].part_count] {
-      sums[goal].push(Term { item, weight })
-    }
-  }
-
-  // The first two are one goal, unless an inspection would clear some part.
-  if sums[0] == sums[1] { _ = sums.remove(0) }
-  sums
+  saving = saving_goals(
+    goal(positions, at => with_contents(candidates, at).count(Candidate.must_replace)),
+    goal(positions, at => with_contents(candidates, at).count(Candidate.is_unfit)),
+  )
+  saving + [goal(positions, _ => -1), goal(positions, at => -candidates[at].part_count)]
 }
 
-// With parts of both needs there's a goal more, and the search is cut short several times as often
-// unless it settles the largest assemblies first. Other plans go unranked, since ranks would change
-// which of several equally good ones the team has always been given.
-fn ranks(candidates: [Candidate], positions: [Size]) -> List<Size> {
-  if not has_routine_inspections(candidates) { return List.filled(positions.size, 0) }
-  positions.map(at => candidates[at].part_count)
+// `gain` gives what it's worth to swap the candidate at a position.
+fn goal(positions: [Size], gain: fn(Size) -> Int) -> List<Term> {
+  List.filled_by(positions.size, item => Term { item, weight: gain(positions[item]) })
 }
 
 // No more assemblies of a build are swapped than it has spares.

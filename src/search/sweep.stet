@@ -9,18 +9,24 @@ data Step { position: Size, previous: Size? }
 // `stock` has the spares that are left of each scarce build.
 data Attempt { stock: List<Size>, cost: Cost = Cost {}, last_step: Size? = none }
 
-fn sweep_twice(candidates: [Candidate], spares: [Size], effort: Size) -> Choice {
-  eager = sweep(candidates, spares, List.filled(spares.size, 0.0), effort)
+fn sweep_twice(candidates: [Candidate], spares: [Size], tactics: Tactics, effort: Size) -> Choice {
+  eager = sweep(candidates, spares, List.filled(spares.size, 0.0), tactics.premium, effort)
   if eager.is_best { return eager }
 
   // Keeping only the cheapest attempts favours those that have spent their spares early. So try
   // again, giving each attempt credit for the spares that it has left.
-  thrifty = sweep(candidates, spares, estimate_prices(candidates, spares), effort)
-  better_of(candidates, thrifty, eager)
+  prices = estimate_prices(candidates, spares, tactics.premium)
+  better_of(candidates, sweep(candidates, spares, prices, tactics.premium, effort), eager)
 }
 
 // `prices` has what a spare of each build is worth. They only decide which attempts are dropped.
-fn sweep(candidates: [Candidate], spares: [Size], prices: [F64], effort: Size) -> Choice {
+fn sweep(
+  candidates: [Candidate],
+  spares: [Size],
+  prices: [F64],
+  premium: F64,
+  effort: Size,
+) -> Choice {
   var demand = List<Size>.filled(spares.size, 0)
   var last_to_replace = List<Size>.filled(spares.size, 0)
   for position, candidate in candidates {
@@ -35,7 +41,6 @@ fn sweep(candidates: [Candidate], spares: [Size], prices: [F64], effort: Size) -
   }
 
   scarce_prices = scarce.map(build => prices[build])
-  premium = replacement_premium(candidates)
   width = max(1, effort / ((candidates.size + 1) * (scarce.size + 30)))
   var arrivals = List.filled(candidates.size + 1, List<Attempt>())
   arrivals[0].push(Attempt { stock: scarce.map(build => spares[build]) })
@@ -80,11 +85,6 @@ fn sweep(candidates: [Candidate], spares: [Size], prices: [F64], effort: Size) -
 // Scores and prices are counted in swaps, and this is what an unresolved part adds.
 const unresolved_score = 8.0
 
-// Returns what it adds besides if it must be replaced.
-fn replacement_premium(candidates: [Candidate]) -> F64 {
-  if has_routine_inspections(candidates) { 200.0 } else { 0.0 }
-}
-
 fn Attempt.score(self, prices: [F64], premium: F64) -> F64 {
   var score =
     premium * F64(@cost.unreplaced) + unresolved_score * F64(@cost.unresolved) + F64(@cost.swaps)
@@ -94,9 +94,8 @@ fn Attempt.score(self, prices: [F64], premium: F64) -> F64 {
 
 // Looks for prices at which the cars would buy about as many spares of each build as there are, by
 // raising those that are oversold and lowering the rest. This is a Lagrangian relaxation.
-fn estimate_prices(candidates: [Candidate], spares: [Size]) -> List<F64> {
+fn estimate_prices(candidates: [Candidate], spares: [Size], premium: F64) -> List<F64> {
   var prices = List.filled(spares.size, 0.0)
-  premium = replacement_premium(candidates)
   for round in 1..=400 {
     // The first steps are large enough to reach the premium, and the last fine enough to count
     // swaps.
