@@ -19,7 +19,8 @@ fn sweep_twice(candidates: [Candidate], spares: [Size], tactics: Tactics, effort
   better_of(candidates, sweep(candidates, spares, prices, tactics.premium, effort), eager)
 }
 
-// `prices` has what a spare of each build is worth. They only decide which attempts are dropped.
+// `prices` has what a spare of each build is worth. They and `premium` only decide which attempts
+// are dropped.
 fn sweep(
   candidates: [Candidate],
   spares: [Size],
@@ -27,6 +28,34 @@ fn sweep(
   premium: F64,
   effort: Size,
 ) -> Choice {
+  var state = Sweep(candidates, spares, effort)
+  scarce_prices = state.scarce.map(build => prices[build])
+  for position, candidate in candidates {
+    attempts = state.take_survivors(position, scarce_prices, premium)
+    state.advance(attempts, position, candidate, spares[candidate.build])
+  }
+
+  state.best_choice().using_leftovers(candidates, spares)
+}
+
+// A sweep that's under way.
+data Sweep {
+  scarce: List<Size>,           // The builds whose spares have to be counted.
+  last_to_replace: List<Size>,  // For each build, the last candidate that must be replaced.
+  width: Size,                  // How many attempts may go on from one position.
+  demand: List<Size>,           // For each build, how many candidates are still to come.
+  // For each position and the end, the attempts that have got there.
+  arrivals: List<List<Attempt>>,
+  steps: List<Step> = [],
+  is_best: Bool = true,
+}
+
+// An attempt takes one unit of effort for each number in its stock. This is a rough allowance for
+// the rest of its work, such as being allocated, sorted and hashed, so that a sweep with few scarce
+// builds still keeps to its time. Changing it changes the choices of searches that are cut short.
+const attempt_overhead = 30
+
+fn Sweep.new(candidates: [Candidate], spares: [Size], effort: Size) -> Sweep {
   var demand = List<Size>.filled(spares.size, 0)
   var last_to_replace = List<Size>.filled(spares.size, 0)
   for position, candidate in candidates {
@@ -40,46 +69,66 @@ fn sweep(
     if 0 < count < demand[build] { scarce.push(build) }
   }
 
-  scarce_prices = scarce.map(build => prices[build])
-  width = max(1, effort / ((candidates.size + 1) * (scarce.size + 30)))
+  width = max(1, effort / ((candidates.size + 1) * (scarce.size + attempt_overhead)))
   var arrivals = List.filled(candidates.size + 1, List<Attempt>())
   arrivals[0].push(Attempt { stock: scarce.map(build => spares[build]) })
-  var steps = List<Step>(), is_best = true
+  Sweep { scarce, last_to_replace, width, demand, arrivals }
+}
 
-  for position, candidate in candidates {
-    var attempts =
-      best_for_each_stock(replace(edit arrivals[position], []), scarce.map(build => demand[build]))
-    if attempts.size > width {
-      attempts.sort_by(attempt => attempt.score(scarce_prices, premium))
-      attempts.truncate(width)
-      is_best = false
-    }
-
-    slot = scarce.find(candidate.build)
-    for attempt in attempts {
-      has_spare = (if slot is some(at) { attempt.stock[at] } else { spares[candidate.build] }) > 0
-      if has_spare {
-        arrivals[candidate.end(position)].push(attempt.swapping(candidate, slot, steps.size))
-        steps.push(Step { position, previous: attempt.last_step })
-      }
-
-      // A spare that holds nothing can save only one part, so it's only worth keeping back from a
-      // part that could be inspected, for one that must be replaced.
-      is_needed_later = slot is not none
-        and not candidate.must_replace()
-        and position < last_to_replace[candidate.build]
-      if not has_spare or candidate.part_count > 1 or is_needed_later {
-        arrivals[position + 1].push(attempt.keeping(candidate))
-      }
-    }
-
-    demand[candidate.build] -= 1
+// Takes the attempts that have got to this position, and returns those that are to go on.
+fn Sweep.take_survivors(
+  edit self,
+  position: Size,
+  scarce_prices: [F64],
+  premium: F64,
+) -> List<Attempt> {
+  arrived = replace(edit @arrivals[position], [])
+  var attempts = best_for_each_stock(arrived, @scarce.map(build => @demand[build]))
+  if attempts.size > @width {
+    attempts.sort_by(attempt => attempt.score(scarce_prices, premium))
+    attempts.truncate(@width)
+    @is_best = false
   }
 
-  best = arrivals[candidates.size].min_by(attempt => attempt.cost)
+  attempts
+}
+
+// Takes each attempt past the candidate, by swapping it, by keeping it, or both. `spare_count` is
+// how many spares its build had at the start.
+fn Sweep.advance(
+  edit self,
+  attempts: [Attempt],
+  position: Size,
+  candidate: Candidate,
+  spare_count: Size,
+) {
+  slot = @scarce.find(candidate.build)
+
+  // A spare that holds nothing can save only one part, so it's only worth keeping back from a part
+  // that could be inspected, for one that must be replaced.
+  is_needed_later = slot is not none
+    and not candidate.must_replace()
+    and position < @last_to_replace[candidate.build]
+
+  for attempt in attempts {
+    has_spare = (if slot is some(at) { attempt.stock[at] } else { spare_count }) > 0
+    if has_spare {
+      @arrivals[candidate.end(position)].push(attempt.swapping(candidate, slot, @steps.size))
+      @steps.push(Step { position, previous: attempt.last_step })
+    }
+
+    if not has_spare or candidate.part_count > 1 or is_needed_later {
+      @arrivals[position + 1].push(attempt.keeping(candidate))
+    }
+  }
+
+  @demand[candidate.build] -= 1
+}
+
+fn Sweep.best_choice(self) -> Choice {
+  best = @arrivals[@arrivals.size - 1].min_by(attempt => attempt.cost)
     else panic("each attempt leads to another")
-  positions = positions_up_to(steps, best.last_step)
-  Choice { positions, is_best }.using_leftovers(candidates, spares)
+  Choice { positions: positions_up_to(@steps, best.last_step), is_best: @is_best }
 }
 
 // Scores and prices are counted in swaps, and this is what an unresolved part adds.
@@ -92,13 +141,16 @@ fn Attempt.score(self, prices: [F64], premium: F64) -> F64 {
   score
 }
 
+// The steps by which prices move shrink with each round. After this many, the premium has died out
+// of them, and they're under half a swap, which is fine enough to count swaps.
+const pricing_rounds = 400
+
 // Looks for prices at which the cars would buy about as many spares of each build as there are, by
 // raising those that are oversold and lowering the rest. This is a Lagrangian relaxation.
 fn estimate_prices(candidates: [Candidate], spares: [Size], premium: F64) -> List<F64> {
   var prices = List.filled(spares.size, 0.0)
-  for round in 1..=400 {
-    // The first steps are large enough to reach the premium, and the last fine enough to count
-    // swaps.
+  for round in 1..=pricing_rounds {
+    // The first steps are large enough to reach the premium.
     step = (unresolved_score + premium * F64(0.97).powi(round)) / F64(round).sqrt()
     for build, bought in purchases(candidates, spares, prices, premium) {
       if spares[build] == 0 { continue }
