@@ -21,9 +21,9 @@ pub fn add_routes(edit router: http.Router<Person>) {
   retries.change(edit router, "DELETE /accounts/:id/token", end_token)
 }
 
-type Name = Text where 1 <= it.char_count() <= 100
+type PersonName = Text where 1 <= it.char_count() <= 100
 
-data NewAccount is Json { name: Name, role: Role }
+data NewAccount is Json { name: PersonName, role: Role }
 
 fn add_account(chief: Chief, edit tx: Tx, new: NewAccount) -> Created<SavedId> {
   Created(row.required(tx.execute_one<SavedId>("""

@@ -47,16 +47,16 @@ spec fn count_in(assembly: Assembly, kind: Text) -> Int {
 }
 
 // The harm that `are_alike` has to rule out: a swap that leaves a car short of some kind of part.
-pub proof fn nothing_is_missing(worn: Assembly, spare: Assembly, kind: Text) {
-  require are_alike(worn, spare)
-  claim count_in(spare, kind) == count_in(worn, kind)
+pub proof fn nothing_is_missing(outgoing: Assembly, spare: Assembly, kind: Text) {
+  require are_alike(outgoing, spare)
+  claim count_in(spare, kind) == count_in(outgoing, kind)
 
   prove every build: Build {
-    if is_built_as(worn, build) and is_built_as(spare, build) {
-      count_in(spare, kind) == count_in(worn, kind)
+    if is_built_as(outgoing, build) and is_built_as(spare, build) {
+      count_in(spare, kind) == count_in(outgoing, kind)
     }
   } by {
-    counts_as_its_build(worn, build, kind)
+    counts_as_its_build(outgoing, build, kind)
     counts_as_its_build(spare, build, kind)  // So both have the count of the one build.
   }
 }

@@ -112,27 +112,27 @@ fn check_closes_no_loop(edit tx: Tx, part: PartId, fitting: Stay) {
   }
 }
 
-data Removal is Json { part: Name, removed_at: Moment? = none }
+data NewRemoval is Json { part: Name, removed_at: Moment? = none }
 data OpenFitting is Row { id: Int, fitted_at: Moment }
 
 // With no time given, it's the later of now and a millisecond into the fitting that it ends, since
 // that may be dated ahead of the clock.
-fn Removal.time(self, open: OpenFitting, now: Moment) -> Moment {
+fn NewRemoval.time(self, open: OpenFitting, now: Moment) -> Moment {
   @removed_at else max(now, open.fitted_at + 1ms)
 }
 
 // Whatever is inside the part stays inside it. The reply names the fitting that has ended.
-fn add_removal(mechanic: Mechanic, edit tx: Tx, removal: Removal) -> SavedId {
+fn add_removal(mechanic: Mechanic, edit tx: Tx, new: NewRemoval) -> SavedId {
   now = Clock.now()
-  times.check_is_plausible("removed_at", removal.removed_at, now)
+  times.check_is_plausible("removed_at", new.removed_at, now)
 
   fittings = access.fittings_for(mechanic)
-  part = records.part_id(edit tx, removal.part)
+  part = records.part_id(edit tx, new.part)
   open = tx.one<OpenFitting>(
     "select * from {fittings} where part_id = {part} and removed_at is null"
   ) else fail error.conflict("The part isn't fitted to anything.", code: "not_fitted")
 
-  removed_at = removal.time(open, now)
+  removed_at = new.time(open, now)
   if removed_at <= open.fitted_at {
     fail error.conflict("The part wasn't fitted until {open.fitted_at}.", code: "not_fitted")
   }

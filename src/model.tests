@@ -173,7 +173,7 @@ fn Model.contents(self, holder: Holder) -> List<Piece> {
   Part.all.filter(part => @enclosing(part, last_minute).has(holder)).map(part => @piece(part))
 }
 
-fn Model.with_contents(self, part: Part) -> List<Piece> { @contents(:part(part)) + [@piece(part)] }
+fn Model.pieces_of(self, part: Part) -> List<Piece> { @contents(:part(part)) + [@piece(part)] }
 
 fn Holder.named(self) -> team.Into {
   match self {
@@ -333,7 +333,7 @@ fn Model.shape(self, part: Part) -> Text {
 fn Model.spares(self, race: Race) -> List<Part> {
   Part.all.filter(
     part => @holders(part, last_minute).is_empty()
-      and @with_contents(part).all(piece => not race.rules_out(piece))
+      and @pieces_of(part).all(piece => not race.rules_out(piece))
   )
 }
 
@@ -343,7 +343,7 @@ fn Model.cost(self, race: Race, swapped: [Part]) -> (Int, Int, Int, Int)? {
   var shapes = @spares(race).map(spare => @shape(spare))
   for part in swapped { shapes.remove(try shapes.find(@shape(part))) }
 
-  replaced = swapped.flat_map(part => @with_contents(part))
+  replaced = swapped.flat_map(part => @pieces_of(part))
   if Set.of(replaced.map(piece => piece.serial)).size < replaced.size { return none }
   (
     -replaced.count(piece => race.must_replace(piece)),
@@ -373,7 +373,7 @@ fn Model.check_choice_of_spares(self, race: Race, plan: PlanReply) {
       expect swap.fit == named
     } else {
       expect alike.all(
-        spare => @with_contents(spare).any(piece => piece.metres_left <= swap.spare_metres_left)
+        spare => @pieces_of(spare).any(piece => piece.metres_left <= swap.spare_metres_left)
       )
     }
 
@@ -395,7 +395,7 @@ fn Model.checked_plan(self, race: Race) -> PlanReply {
 
   aboard = race.cars().flat_map(car => @contents(:car(car)))
   expiring = aboard.filter(piece => race.rules_out(piece))
-  replaced = plan.swaps.flat_map(swap => @with_contents(swap.remove.serial))
+  replaced = plan.swaps.flat_map(swap => @pieces_of(swap.remove.serial))
   expect plan.race_metres == race.metres()
   race.expect_unfit(plan.expiring, expiring)
   race.expect_unfit(plan.unresolved, expiring.filter(piece => not replaced.has(piece)))
@@ -404,7 +404,7 @@ fn Model.checked_plan(self, race: Race) -> PlanReply {
     expect aboard.has(swap.remove) and @spares(race).has(swap.fit)
     expect plan.swaps.count(other => other.fit == swap.fit) == 1
     expect @shape(swap.fit) == @shape(swap.remove.serial)
-    expect @with_contents(swap.fit).map(piece => piece.metres_left).min() == swap.spare_metres_left
+    expect @pieces_of(swap.fit).map(piece => piece.metres_left).min() == swap.spare_metres_left
   }
 
   costs = subsets(aboard.map(piece => piece.serial)).filter_map(swapped => @cost(race, swapped))

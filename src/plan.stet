@@ -5,10 +5,10 @@ import ./assembly {
 import ./build { Build, are_alike, build_of, is_built_as }
 import ./history { PartId }
 import ./search { Candidate, Need }
-import ./teardown { Removal }
+import ./teardown { Outgoing }
 import ./unfit { can_all_race, can_race, is_unfit }
 
-pub data Swap { worn: Removal, spare: Assembly }
+pub data Swap { outgoing: Outgoing, spare: Assembly }
 
 // `expiring` has every unfit part on the cars, and `unresolved` those that no swap takes off.
 // `is_fewest` is false if the search was cut short, so that a better plan may exist.
@@ -21,7 +21,7 @@ spec fn is_sound(assembly: Assembly, race_metres: Int) -> Bool {
 }
 
 pub spec fn times_removed(swaps: [Swap], part: Part) -> Int {
-  swaps.sum(swap => swap.worn.assembly.count(part))
+  swaps.sum(swap => swap.outgoing.assembly.count(part))
 }
 
 // How many times the part is on the cars once the swaps are made.
@@ -39,7 +39,8 @@ spec fn is_named_before(one: Assembly, other: Assembly, preferred: Set<Text>) ->
 }
 
 spec fn passes_over(swap: Swap, other: Assembly, preferred: Set<Text>) -> Bool {
-  build_of(other) == build_of(swap.worn.assembly) and is_named_before(other, swap.spare, preferred)
+  build_of(other) == build_of(swap.outgoing.assembly)
+    and is_named_before(other, swap.spare, preferred)
 }
 
 // The cars are planned together, so that no spare is promised to two of them. `shelf` has the
@@ -61,14 +62,14 @@ pub fn for_race(cars: [Car], shelf: [Assembly], race_metres: Int, preferred: Set
 
   // Each swap removes something that's on one of these cars, just where it says.
   claim every swap in result.swaps {
-    any car in cars { swap.worn.is_from(car) }
+    any car in cars { swap.outgoing.is_from(car) }
   }
 
   // No part comes off more often than it's on, so no swap is repeated or lies inside another.
   claim every part: Part { times_removed(result.swaps, part) <= times_on(cars, part) }
 
   // Each spare has the pieces of what it replaces, in the same nesting.
-  claim every swap in result.swaps { are_alike(swap.worn.assembly, swap.spare) }
+  claim every swap in result.swaps { are_alike(swap.outgoing.assembly, swap.spare) }
 
   // Exactly the unfit parts that are on a car after the swaps are unresolved.
   claim every part: Part {
@@ -89,11 +90,11 @@ pub fn for_race(cars: [Car], shelf: [Assembly], race_metres: Int, preferred: Set
   }
 
   spares = usable_spares(shelf, race_metres)
-  (chosen, is_fewest) = choose_removals(cars, spares, race_metres)
+  (chosen, is_fewest) = choose_outgoing(cars, spares, race_metres)
   stripped = teardown.of(cars, chosen)
-  swaps = assign(stripped.removals, spares, preferred)
+  swaps = assign(stripped.outgoing, spares, preferred)
   prove every part: Part {
-    times_removed(swaps, part) == stripped.removals.sum(removal => removal.assembly.count(part))
+    times_removed(swaps, part) == stripped.outgoing.sum(each => each.assembly.count(part))
   }
 
   // The spares bring nothing unfit, so only the parts that were kept can be unresolved.
@@ -102,9 +103,9 @@ pub fn for_race(cars: [Car], shelf: [Assembly], race_metres: Int, preferred: Set
   }
 
   Plan {
-    expiring: expiring_among(pieces_on(cars), race_metres),
+    expiring: unfit_among(pieces_on(cars), race_metres),
     swaps,
-    unresolved: expiring_among(stripped.kept, race_metres),
+    unresolved: unfit_among(stripped.kept, race_metres),
     is_fewest,
   }
 }
@@ -121,7 +122,7 @@ pub fn naming_changes_only_the_spares(
   named = for_race(cars, shelf, race_metres, preferred)
   unnamed = for_race(cars, shelf, race_metres, Set())
   proof_only(
-    named.swaps.map(swap => swap.worn) == unnamed.swaps.map(swap => swap.worn)
+    named.swaps.map(swap => swap.outgoing) == unnamed.swaps.map(swap => swap.outgoing)
       and named.expiring == unnamed.expiring
       and named.unresolved == unnamed.unresolved
       and named.is_fewest == unnamed.is_fewest
@@ -139,7 +140,7 @@ pub fn Plan.not_used(self, serials: Set<Text>) -> List<Text> {
   serials.keys().filter(serial => not used.has(serial))
 }
 
-fn expiring_among(pieces: [Piece], race_metres: Int) -> List<Piece> {
+fn unfit_among(pieces: [Piece], race_metres: Int) -> List<Piece> {
   claim every piece in result { pieces.has(piece) }
   claim every part: Part {
     lists(result, part) == (is_unfit(part, race_metres) and lists(pieces, part))
@@ -209,7 +210,7 @@ fn usable_spares(shelf: [Assembly], race_metres: Int) -> List<Spare> {
 
 // Returns the outermost part of each assembly to swap, and whether no choice is better. The claims
 // of `for_race` hold whatever this returns, so only the number of swaps depends on the search.
-fn choose_removals(cars: [Car], spares: [Spare], race_metres: Int) -> (Set<PartId>, Bool) {
+fn choose_outgoing(cars: [Car], spares: [Spare], race_metres: Int) -> (Set<PartId>, Bool) {
   var survey = Survey { race_metres }
   for car in cars {
     for assembly in car.fitted { _ = survey.add(assembly) }
@@ -253,12 +254,12 @@ fn need_of(part: Part, race_metres: Int) -> Need {
   if unfit.must_replace(part, race_metres) { :replacement } else { :inspection }
 }
 
-// Gives each removal the first spare that's left of the build that it needs. The named ones come
-// first, and the sort is stable, so the others keep their order.
-fn assign(removals: [Removal], spares: [Spare], preferred: Set<Text>) -> List<Swap> {
+// Gives each outgoing assembly the first spare that's left of the build that it needs. The named
+// ones come first, and the sort is stable, so the others keep their order.
+fn assign(outgoing: [Outgoing], spares: [Spare], preferred: Set<Text>) -> List<Swap> {
   proved require every spare in spares { is_built_as(spare.assembly, spare.build) }
-  claim result.map(swap => swap.worn) == removals
-  claim every swap in result { are_alike(swap.worn.assembly, swap.spare) }
+  claim result.map(swap => swap.outgoing) == outgoing
+  claim every swap in result { are_alike(swap.outgoing.assembly, swap.spare) }
   claim every swap in result {
     any spare in spares { spare.assembly == swap.spare }
   }
@@ -269,7 +270,7 @@ fn assign(removals: [Removal], spares: [Spare], preferred: Set<Text>) -> List<Sw
   }
 
   claim every at, swap in result, other in spares {
-    if other.build == build_of(swap.worn.assembly)
+    if other.build == build_of(swap.outgoing.assembly)
         and is_named_before(other.assembly, swap.spare, preferred) {
       any earlier in result[..at] { earlier.spare == other.assembly }
     }
@@ -277,7 +278,7 @@ fn assign(removals: [Removal], spares: [Spare], preferred: Set<Text>) -> List<Sw
 
   var swaps = List<Swap>(), left = copy spares
   left.sort_by(spare => preferred.position(spare.assembly.part.serial) else preferred.size)
-  for worn in removals {
+  for next in outgoing {
     invariant every assembly: Assembly {
       swaps.count(swap => swap.spare == assembly) + left.count(spare => spare.assembly == assembly)
         == spares.count(spare => spare.assembly == assembly)
@@ -292,11 +293,11 @@ fn assign(removals: [Removal], spares: [Spare], preferred: Set<Text>) -> List<Sw
     }
 
     invariant every spare in left { spares.has(spare) }
-    invariant every swap in swaps { are_alike(swap.worn.assembly, swap.spare) }
+    invariant every swap in swaps { are_alike(swap.outgoing.assembly, swap.spare) }
 
-    needed = build_of(worn.assembly)
+    needed = build_of(next.assembly)
     at = left.find_where(spare => spare.build == needed) else panic("the search keeps to the stock")
-    swaps.push(Swap { worn, spare: left.remove(at).assembly })
+    swaps.push(Swap { outgoing: next, spare: left.remove(at).assembly })
   }
 
   swaps

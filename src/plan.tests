@@ -23,7 +23,7 @@ fn part(serial: Str, metres_left: Int, inside: List<Assembly> = []) -> Assembly 
 
 fn swaps_for(fitted: List<Assembly>, shelf: List<Assembly>) -> List<Text> {
   plan = for_race([Car { name: "red", fitted }], shelf, race, Set())
-  plan.swaps.map(swap => "{swap.worn.assembly.part.serial}>{swap.spare.part.serial}")
+  plan.swaps.map(swap => "{swap.outgoing.assembly.part.serial}>{swap.spare.part.serial}")
 }
 
 test "a part lasts if it has exactly the race left, and not with a metre less" {
@@ -175,7 +175,7 @@ fn renewed(assembly: Assembly) -> Assembly {
 }
 
 fn after_swaps(assembly: Assembly, swaps: [Swap]) -> Assembly {
-  if swaps.first_where(swap => swap.worn.assembly.part == assembly.part) is some(swap) {
+  if swaps.first_where(swap => swap.outgoing.assembly.part == assembly.part) is some(swap) {
     return swap.spare
   }
 

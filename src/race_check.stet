@@ -22,7 +22,7 @@ spec fn is_on(workshop: Workshop, entrants: Map<CarId, Text>, id: PartId, name: 
 }
 
 spec fn takes_off(workshop: Workshop, swap: Swap, id: PartId) -> Bool {
-  workshop.history.is_part_of(id, swap.worn.assembly.part.id, present)
+  workshop.history.is_part_of(id, swap.outgoing.assembly.part.id, present)
 }
 
 // `entrants` has the cars that are to race, with their names.
@@ -56,14 +56,14 @@ pub fn plan_for(
 
   // Each swap exchanges something on these cars for something like it that's fitted to nothing.
   claim every swap in result.swaps {
-    is_on(workshop, entrants, swap.worn.assembly.part.id, swap.worn.place.car)
+    is_on(workshop, entrants, swap.outgoing.assembly.part.id, swap.outgoing.place.car)
   }
 
   claim every swap in result.swaps { workshop.history.is_loose(swap.spare.part.id) }
   claim every swap in result.swaps {
-    workshop.depicts(swap.worn.assembly)
+    workshop.depicts(swap.outgoing.assembly)
       and workshop.depicts(swap.spare)
-      and are_alike(swap.worn.assembly, swap.spare)
+      and are_alike(swap.outgoing.assembly, swap.spare)
   }
 
   // Nothing that the records put in a spare is unfit.
@@ -81,7 +81,7 @@ pub fn plan_for(
 
   claim if workshop.history.is_possible(present) {
     every swap in result.swaps {
-      result.swaps.count(other => takes_off(workshop, other, swap.worn.assembly.part.id)) == 1
+      result.swaps.count(other => takes_off(workshop, other, swap.outgoing.assembly.part.id)) == 1
     }
   }
 
@@ -93,15 +93,15 @@ pub fn plan_for(
   }
 
   prove every swap in proposed.swaps, car in cars {
-    if swap.worn.is_from(car) {
-      workshop.depicts(swap.worn.assembly) and car.includes(swap.worn.assembly.part)
+    if swap.outgoing.is_from(car) {
+      workshop.depicts(swap.outgoing.assembly) and car.includes(swap.outgoing.assembly.part)
     }
   } by {
-    depicts_within(workshop, car.fitted, swap.worn.place.within, swap.worn.assembly)
+    depicts_within(workshop, car.fitted, swap.outgoing.place.within, swap.outgoing.assembly)
   }
 
   prove every swap in proposed.swaps, part: Part {
-    swap.worn.assembly.includes(part)
+    swap.outgoing.assembly.includes(part)
       == (workshop.describes(part) and takes_off(workshop, swap, part.id))
   }
 
@@ -120,8 +120,8 @@ pub fn plan_for(
   }
 
   prove every swap in proposed.swaps {
-    proposed.swaps.count(other => takes_off(workshop, other, swap.worn.assembly.part.id))
-      <= times_removed(proposed.swaps, swap.worn.assembly.part)
+    proposed.swaps.count(other => takes_off(workshop, other, swap.outgoing.assembly.part.id))
+      <= times_removed(proposed.swaps, swap.outgoing.assembly.part)
   }
 
   prove every swap in proposed.swaps {

@@ -108,7 +108,7 @@ fn view_unfit(piece: Piece, race_metres: Int) -> UnfitView {
 
 fn view_swap(swap: Swap) -> SwapView {
   SwapView {
-    remove: view(Piece { part: swap.worn.assembly.part, place: swap.worn.place }),
+    remove: view(Piece { part: swap.outgoing.assembly.part, place: swap.outgoing.place }),
     fit: swap.spare.part.serial,
     spare_metres_left: plan.range_metres(swap.spare),
   }

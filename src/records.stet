@@ -119,17 +119,17 @@ pub fn parts_on(edit tx: Tx, car: CarId) -> List<PartId> {
 
 // Loads these parts and everything that's in them now. None of them may be inside another.
 pub fn workshop_of(edit tx: Tx, outermost: [PartId]) -> Workshop {
-  entries = with_contents(edit tx, outermost)
+  entries = entries_down_from(edit tx, outermost)
   workshop_with(edit tx, entries)
 }
 
 // Loads what's on these cars now, and every assembly that might be a spare for them.
 pub fn workshop_for_race(edit tx: Tx, cars: [CarId], race_metres: Int) -> Workshop {
   fitted = cars.flat_map(car => parts_on(edit tx, car))
-  aboard = with_contents(edit tx, fitted)
+  aboard = entries_down_from(edit tx, fitted)
   kinds = Set.of(aboard.map(entry => copy entry.kind)).keys()
   loose = possible_spares(edit tx, kinds, race_metres)
-  shelved = with_contents(edit tx, loose)
+  shelved = entries_down_from(edit tx, loose)
   workshop_with(edit tx, aboard + shelved)
 }
 
@@ -144,7 +144,8 @@ fn possible_spares(edit tx: Tx, kinds: [Text], race_metres: Int) -> List<PartId>
     """)
 }
 
-fn with_contents(edit tx: Tx, outermost: [PartId]) -> List<Entry> {
+// Returns the entries of these parts, and of all that's in them now.
+fn entries_down_from(edit tx: Tx, outermost: [PartId]) -> List<Entry> {
   tx.all<Entry>("""
     with recursive inner_part (id) as (
       select unnest({outermost}::bigint[])

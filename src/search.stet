@@ -33,7 +33,7 @@ fn Candidate.must_replace(self) -> Bool { @need is :replacement }
 fn Candidate.end(self, position: Size) -> Size { position + 1 + @inner_candidates }
 
 // Returns the candidate at this position, and those inside it.
-fn with_contents(candidates: [Candidate], position: Size) -> [Candidate] {
+fn subtree(candidates: [Candidate], position: Size) -> [Candidate] {
   candidates[position..candidates[position].end(position)]
 }
 
@@ -67,7 +67,7 @@ pub fn choose(candidates: [Candidate], spares: [Size], effort: Size = default_ef
 fn replacements_first(candidates: [Candidate], spares: [Size], effort: Size) -> Choice {
   positions = List
     .filled_by(candidates.size, at => Size(at))
-    .filter(at => with_contents(candidates, at).any(Candidate.must_replace))
+    .filter(at => subtree(candidates, at).any(Candidate.must_replace))
   var urgent = List<Candidate>()
   for done, at in positions {
     candidate = candidates[at]
@@ -88,7 +88,7 @@ fn better_of(candidates: [Candidate], take first: Choice, take second: Choice) -
 }
 
 fn Choice.cost(self, candidates: [Candidate]) -> Cost {
-  saved = @positions.flat_map(at => copy with_contents(candidates, at))
+  saved = @positions.flat_map(at => copy subtree(candidates, at))
   Cost {
     unreplaced: candidates.count(Candidate.must_replace) - saved.count(Candidate.must_replace),
     unresolved: candidates.count(Candidate.is_unfit) - saved.count(Candidate.is_unfit),

@@ -2,30 +2,31 @@
 import ./assembly { Assembly, Car, Part, Piece, Place, is_within, times_listed, times_on }
 import ./history { PartId }
 
-pub data Removal { assembly: Assembly, place: Place }
+// An assembly that's to come off, and where it is now.
+pub data Outgoing { assembly: Assembly, place: Place }
 
-pub spec fn Removal.is_from(self, car: Car) -> Bool {
+pub spec fn Outgoing.is_from(self, car: Car) -> Bool {
   @place.car == some(car.name) and is_within(car.fitted, @place.within, @assembly)
 }
 
 // The same, for the assemblies that are in some place on a car.
-spec fn Removal.is_among(self, assemblies: [Assembly], outer: Place) -> Bool {
+spec fn Outgoing.is_among(self, assemblies: [Assembly], outer: Place) -> Bool {
   @place.car == outer.car
     and outer.within.is_prefix_of(@place.within)
     and is_within(assemblies, @place.within[outer.within.size..], @assembly)
 }
 
 // `kept` has the parts that stay on the cars.
-pub data Teardown { removals: List<Removal> = [], kept: List<Piece> = [] }
+pub data Teardown { outgoing: List<Outgoing> = [], kept: List<Piece> = [] }
 
 pub spec fn Teardown.count(self, part: Part) -> Int {
-  times_listed(@kept, part) + @removals.sum(removal => removal.assembly.count(part))
+  times_listed(@kept, part) + @outgoing.sum(each => each.assembly.count(part))
 }
 
 // Removes each chosen part, with all that's inside it.
 pub fn of(cars: [Car], chosen: Set<PartId>) -> Teardown {
-  claim every removal in result.removals {
-    any car in cars { removal.is_from(car) }
+  claim every each in result.outgoing {
+    any car in cars { each.is_from(car) }
   }
 
   claim every piece in result.kept {
@@ -43,7 +44,7 @@ pub fn of(cars: [Car], chosen: Set<PartId>) -> Teardown {
 }
 
 fn take_apart(assemblies: [Assembly], place: Place, chosen: Set<PartId>) -> Teardown {
-  claim every removal in result.removals { removal.is_among(assemblies, place) }
+  claim every each in result.outgoing { each.is_among(assemblies, place) }
   claim every piece in result.kept {
     piece.place.car == place.car and any assembly in assemblies { assembly.includes(piece.part) }
   }
@@ -55,7 +56,7 @@ fn take_apart(assemblies: [Assembly], place: Place, chosen: Set<PartId>) -> Tear
   var teardown = Teardown {}
   for assembly in assemblies {
     if chosen.has(assembly.part.id) {
-      teardown.removals.push(Removal { assembly, place })
+      teardown.outgoing.push(Outgoing { assembly, place })
     } else {
       teardown.kept.push(Piece { part: assembly.part, place })
       teardown.append(take_apart(assembly.inside, place.inside(assembly.part), chosen))
@@ -66,6 +67,6 @@ fn take_apart(assemblies: [Assembly], place: Place, chosen: Set<PartId>) -> Tear
 }
 
 fn Teardown.append(edit self, take more: Teardown) {
-  @removals.append(more.removals)
+  @outgoing.append(more.outgoing)
   @kept.append(more.kept)
 }

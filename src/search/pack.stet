@@ -49,8 +49,8 @@ fn pack(candidates: [Candidate], spares: [Size], tactics: Tactics, effort: Size)
 // These are the fields of Cost, turned so that more is better.
 fn goals(candidates: [Candidate], positions: [Size]) -> List<List<Term>> {
   saving = saving_goals(
-    goal(positions, at => with_contents(candidates, at).count(Candidate.must_replace)),
-    goal(positions, at => with_contents(candidates, at).count(Candidate.is_unfit)),
+    goal(positions, at => subtree(candidates, at).count(Candidate.must_replace)),
+    goal(positions, at => subtree(candidates, at).count(Candidate.is_unfit)),
   )
   saving + [goal(positions, _ => -1), goal(positions, at => -candidates[at].part_count)]
 }
