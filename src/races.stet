@@ -2,7 +2,6 @@
 import error
 import format { Flat }
 import json { Json }
-import url
 import server/db
 import server/http { SignedIn }
 import server/verbs { Verbs }
@@ -15,10 +14,11 @@ import ./race_check
 import ./records
 import ./reports { PieceView, view }
 import ./runs { LapMetres, Laps }
+import ./strict_query
 import ./unfit { Reason }
 
 pub fn add_routes(edit router: http.Router<Person>) {
-  router.with_errors(show_refusal, group => group.read("GET /race-plan", show_plan))
+  router.with_errors(strict_query.show_refusal, group => group.read("GET /race-plan", show_plan))
 }
 
 data Race is http.Query {
@@ -26,30 +26,6 @@ data Race is http.Query {
   laps: Laps,
   lap_metres: LapMetres,
   prefer: List<Name> = [],
-}
-
-// The library ignores a name that isn't one of Race's, so `cars=blue` would leave out a car.
-fn check_names(request: http.Request) {
-  (_, query) = request.target().cut('?')
-  for param in url.parse_query(query else "") {
-    if param.name is not "car" | "laps" | "lap_metres" | "prefer" {
-      refusal = error.bad_request(
-        "A plan takes only car, laps, lap_metres and prefer.",
-        code: "unknown_name",
-      )
-      fail error.with_field(refusal, param.name)
-    }
-  }
-}
-
-// `json_errors` leaves out a `field` that's empty, as the name in `&=blue` is.
-fn show_refusal(_: http.Request, e: error.Error) -> http.Response {
-  if e.client_code() != "unknown_name" { fail e }
-  body = json.object()
-    .put("error", e.public_message())
-    .put("code", e.client_code())
-    .put("field", error.field_of(e))
-  http.json(e.status, body.finish())
 }
 
 // `spare_metres_left` is that of the piece in the spare that will run out first.
@@ -67,7 +43,8 @@ data PlanView is Json {
 }
 
 fn show_plan(_: SignedIn<Person>, request: http.Request, race: Race) -> PlanView {
-  check_names(request)
+  // A name that was ignored, as `cars=blue` would be, could leave out a car.
+  strict_query.check_names<Race>(request, "A plan")
   if race.car.is_empty() {
     fail error.with_field(error.bad_request("Name at least one car."), "car")
   }
