@@ -21,9 +21,13 @@ pub Role is Json
 pub Role is Row
 
 // Who has signed in, and with which stored token. ADMIN_TOKEN isn't one.
-pub type Person { account: Int, token_hash: [u8; 32]? }
+pub type Person { pub readonly account: Int, token_hash: [u8; 32]? }
 
-pub check Chief { staff: Staff<Person> }
+// The library knows a person by this, whichever token they have. It's saved with their
+// Idempotency-Keys, so if it changed, those would be forgotten.
+pub fn Person.id_text(self) -> Text { "{@account}" }
+
+pub check Chief { pub readonly staff: Staff<Person> }
 
 pub Chief is verbs.Caller<Person> {
   checks = ["not mechanic", "not pit_wall", "token not ended"]
@@ -34,51 +38,51 @@ pub Chief is verbs.Caller<Person> {
   }
 }
 
-pub fn Chief.account(self) -> Int { @staff.id.account }
+// Someone who has the job, or a chief standing in for them.
+pub check Crew<J: Job> {}
+pub type Mechanic = Crew<MechanicJob>
+pub type PitWall = Crew<PitWallJob>
 
-// A mechanic, or a chief standing in for one.
-pub check Mechanic {}
+pub Crew<J: Job> is verbs.Caller<Person> {
+  checks = [J.shuts_out, "token not ended"]
 
-pub Mechanic is verbs.Caller<Person> {
-  checks = ["not pit_wall", "token not ended"]
-
-  fn admit(take by: SignedIn<Person>, _given: (), edit tx: Tx) -> Mechanic {
+  fn admit(take by: SignedIn<Person>, _given: (), edit tx: Tx) -> Crew<J> {
     require_token(edit tx, by)
-    require_job(by, :mechanic)
-    Mechanic {}
+    if by.role != Int(J.role) and by.role != Int(Role.chief) { fail error.forbidden() }
+    Crew {}
   }
 }
 
-// Someone on the pit wall, or a chief.
-pub check PitWall {}
-
-pub PitWall is verbs.Caller<Person> {
-  checks = ["not mechanic", "token not ended"]
-
-  fn admit(take by: SignedIn<Person>, _given: (), edit tx: Tx) -> PitWall {
-    require_token(edit tx, by)
-    require_job(by, :pit_wall)
-    PitWall {}
-  }
+// `shuts_out` names the role that's refused, so that `stet review` notices if a route lets it in.
+pub trait Job {
+  const role: Role
+  const shuts_out: Str
 }
 
-// A caller who changes something. An Idempotency-Key belongs to their account, and not their token.
-pub trait Writer: verbs.Caller<Person> { account_of(by: Self.By) -> Int }
+pub type MechanicJob {}
+
+MechanicJob is Job {
+  role = :mechanic
+  shuts_out = "not pit_wall"
+}
+
+pub type PitWallJob {}
+
+PitWallJob is Job {
+  role = :pit_wall
+  shuts_out = "not mechanic"
+}
+
+// A caller who changes something. `retries.change` has to know who that is before they're admitted.
+// The library's Staff and SignedIn have no trait that says, so there's a line for each.
+pub trait Writer: verbs.Caller<Person> { person(by: Self.By) -> Person }
 
 pub Chief is Writer {
-  fn account_of(by: Staff<Person>) -> Int { by.id.account }
+  fn person(by: Staff<Person>) -> Person { by.id }
 }
 
-pub Mechanic is Writer {
-  fn account_of(by: SignedIn<Person>) -> Int { by.id.account }
-}
-
-pub PitWall is Writer {
-  fn account_of(by: SignedIn<Person>) -> Int { by.id.account }
-}
-
-fn require_job(caller: SignedIn<Person>, job: Role) {
-  if caller.role != Int(job) and caller.role != Int(Role.chief) { fail error.forbidden() }
+pub Crew<J: Job> is Writer {
+  fn person(by: SignedIn<Person>) -> Person { by.id }
 }
 
 // `sign_in` runs before a request's body has arrived, and the token may end in between. So a
@@ -103,18 +107,16 @@ pub fn sign_in(request: http.SignInRequest, admin_token: keys.Key) -> auth.SignI
   }
 
   if proof is not none {
-    return auth.by_proof_lookup_with_id(proof, _ => :found(admin, Int(Role.chief)), account_id)
+    return auth.by_proof_lookup_with_id(proof, _ => :found(admin, Int(Role.chief)), Person.id_text)
   }
 
-  auth.by_hash_with_id(request.bearer(), hash => owner_of(hash), account_id)
+  auth.by_hash_with_id(request.bearer(), hash => owner_of(hash), Person.id_text)
 }
 
 fn owner_of(token_hash: [u8; 32]) -> auth.LookupResult<Person> {
   owner = Accounts.whole().find_by_token<TokenOwner>("token_hash", token_hash) else return :unknown
   :found(Person { account: owner.id, token_hash }, Int(owner.role))
 }
-
-fn account_id(person: Person) -> Text { "{person.account}" }
 
 // ## Tables
 

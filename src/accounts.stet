@@ -49,7 +49,7 @@ fn replace_token(chief: Chief, edit tx: Tx, id: Int) -> http.Response {
   token = auth.new_token()
   tx.must_change("""
     update {access.accounts_for(chief)}
-    set token_hash = {token.hash}, token_issued_by = {chief.account()} where id = {id}
+    set token_hash = {token.hash}, token_issued_by = {chief.staff.id.account} where id = {id}
     """)
   http.json_with_token(201, "token", token)
 }

@@ -29,7 +29,7 @@ pub fn change<W: Writer, A: record of Input, O: Searchable + Outcome of db.Recor
     route.planned,
     call => verbs.change_once<Router, W, A, O>(
       call,
-      lasting_key(call, W.account_of(call.by)),
+      lasting_key(call, W.person(call.by)),
       :optional,
       (caller, tx) => handler(caller, edit tx, ..call.inputs<A>()),
     ),
@@ -40,12 +40,12 @@ pub fn change<W: Writer, A: record of Input, O: Searchable + Outcome of db.Recor
   )
 }
 
-// A repeat has the same method, target and body.
-fn lasting_key<B>(call: http.Call<B>, account: Int) -> repeats.Key? {
+// A key belongs to an account, and not a token. A repeat has the same method, target and body.
+fn lasting_key<B>(call: http.Call<B>, sender: Person) -> repeats.Key? {
   _ = try repeats.key_sent(call)  // This refuses a malformed key.
   repeats.key(
     call.request,
-    whose: "{account}",
+    whose: sender.id_text(),
     text: try call.request.header("idempotency-key"),
     compared: (call.request.target(), call.sent().body()),
     lifetime: for_good,
