@@ -20,7 +20,7 @@ const for_good = 24h * 365 * 10_000
 // is admitted first, even for a repeat. `..A` stands for what the handler reads from the request.
 pub fn change<W: Writer, A: record of Input, O: Searchable + Outcome of db.Recorded>(
   edit router: Router,
-  route: Route<W, A>,
+  route: CheckedRoute<W, A>,
   handler: pure fn(W, edit Tx, ..A) -> O fails error.Error | json.Error allowing marks.InTx,
 ) {
   from handler
@@ -52,15 +52,23 @@ fn lasting_key<B>(call: http.Call<B>, sender: Person) -> repeats.Key? {
   )
 }
 
-// A method and a path, as in "DELETE /runs/:id". It doesn't compile unless each `:name` is read.
-pub type Route<W: Writer, A> { planned: read http.Planned<Writes, W.By> }
+// The method and path that `change` is given, as in "DELETE /runs/:id". They're checked when the
+// program is built, against the caller W and the handler's inputs A, so a `:name` that nothing
+// reads doesn't compile.
+pub type CheckedRoute<W: Writer, A> { planned: read http.Planned<Writes, W.By> }
 
-pub Route<W: Writer, A: record of Input> is FromLiteral<()> {
+// This lets a string literal stand for one. The trait fixes the names `plan` and `fill`, which have
+// nothing to do with a race plan, and only the compiler calls them.
+pub CheckedRoute<W: Writer, A: record of Input> is FromLiteral<()> {
+  // Checks the literal's text, which is all in the first piece since it can't be interpolated.
   fn plan(pieces: [Str], _known: [type_parts.Nothing?]) -> http.Planned<Writes, W.By>
       fails type_parts.Refused {
     (for_handler, for_caller) = (http.taken_by<A>, http.taken_by<W.Given>)
     http.plan<Writes, Person, W.By>(pieces[0], W.checks, for_handler, for_caller, W.role)
   }
 
-  fn fill(plan: http.Planned<Writes, W.By>, .._holes: ()) -> Route<W, A> { Route { planned: plan } }
+  // Makes the literal's value from what `plan` returned.
+  fn fill(planned: http.Planned<Writes, W.By>, .._holes: ()) -> CheckedRoute<W, A> {
+    CheckedRoute { planned }
+  }
 }
