@@ -71,7 +71,6 @@ These are the ones that neither SPEC.md nor README.md gives.
 - The records don't say what a car should hold, so one with parts missing, or with none, may have
   nothing unresolved.
 - A plan reserves nothing. Plans that are asked for separately may propose the same spare.
-- The search stops after a fixed effort, which often cuts it short on a pair of 5,000-part cars.
 
 ### What a request may give
 - A time that's given can't be before 1900. One that's worked out may be more than a minute ahead of
