@@ -75,8 +75,9 @@ fn Sweep.new(candidates: [Candidate], spares: [Size], effort: Size) -> Sweep {
   Sweep { scarce, last_to_replace, width, demand, arrivals }
 }
 
-// Takes the attempts that have got to this position, and returns those that are to go on.
-fn Sweep.take_survivors(
+// Takes the attempts that have got to this position, and returns those that are to go on. Without
+// `inline`, the scoring compiles to a longer loop.
+inline fn Sweep.take_survivors(
   edit self,
   position: Size,
   scarce_prices: [F64],
